@@ -1,0 +1,40 @@
+// A scene is a series of beats. In each, she gives an order, the dog makes a move, and something
+// comes of it.
+import ./station { Sound, Thing }
+
+pub type Move = go | stop | veer | refuse
+
+// Her plan, in the words that he has been taught.
+pub type Order = forward | show_me | go_round | wait | turn_back
+
+// Both of them can feel which of these happened.
+pub table Event  | ends_scene: Bool {
+  listened       | false
+  balked         | false
+  shown          | false
+  dead_end       | false
+  waited_in_vain | false
+  walked_on      | true
+  blundered      | true
+  went_round     | true
+  indulged       | true
+  let_pass       | true
+  turned_back    | true
+  used_cane      | true
+}
+
+// She has `met` a thing once it has touched her, or been close enough to leave no doubt.
+pub type Cue = heard(Sound) | met(Thing)
+
+pub data Beat { order: Order, move: Move, event: Event, cue: Cue? = none }
+
+// Veering when she has asked for a way round is obedience, and so is stopping when she says to
+// wait.
+pub table is_obedient(order: Order, move: Move) -> Bool {
+  _         | :go   => true
+  :go_round | :veer => true
+  :wait     | :stop => true
+  _         | _     => false
+}
+
+pub fn Beat.is_disobedient(self) -> Bool { not is_obedient(@order, @move) }

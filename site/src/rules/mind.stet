@@ -1,0 +1,183 @@
+// How she works out what the dog means. Nothing here is told what is really in the way: it has only
+// her Clues, and the dog's Record.
+import ./beats { Beat, Move, Order }
+import ./notices { Announcement }
+import ./station { Nature, Place, Sound, Thing }
+
+// All that she has to go on in one scene.
+pub data Clues {
+  place: Place,
+  background: Sound,
+  announcement: Announcement? = none,
+  beats: List<Beat> = [],
+}
+
+// The earlier scenes in which he disobeyed, and she found out whether he had cause.
+pub data Record { justified: Size = 0, false_alarms: Size = 0 }
+
+// Trust is lost faster than it's won.
+pub fn Record.credit(self) -> Int { 2 * Int(@justified) }
+pub fn Record.doubt(self) -> Int { 3 * Int(@false_alarms) }
+pub fn Record.standing(self) -> Int { @credit() - @doubt() }
+
+pub fn Clues.met(self) -> Thing? {
+  for beat in @beats {
+    if beat.cue is some(:met(thing)) { return thing }
+  }
+
+  none
+}
+
+pub fn Clues.sounds(self) -> List<Sound> {
+  var sounds: List<Sound> = [@background]
+  for beat in @beats {
+    if beat.cue is some(:heard(sound)) and not sounds.has(sound) { sounds.push(sound) }
+  }
+
+  sounds
+}
+
+pub fn Clues.was_disobeyed(self) -> Bool { @beats.any(beat => beat.is_disobedient()) }
+
+// The case for one explanation, in points, by where they came from.
+pub data Guess { key thing: Thing, memory: Int, senses: Int, behavior: Int, record: Int = 0 }
+
+pub fn Guess.points(self) -> Int { @memory + @senses + @behavior + @record }
+
+// What she was taught about how a guide dog shows each kind of trouble.
+table manner(move: Move, nature: Nature) -> Int {
+  :go     | _           => 0
+  :stop   | :traffic    => 4
+  :stop   | :clear      => 1
+  :stop   | _           => 2
+  :veer   | :obstacle   => 4
+  :veer   | :temptation => 3
+  :veer   | :clear      => 0
+  :veer   | _           => 1
+  :refuse | :blockage   => 5
+  :refuse | :clear      => 0
+  :refuse | :temptation => 2
+  :refuse | _           => 3
+}
+
+pub table remedy(nature: Nature) -> Order {
+  :clear or :temptation => :forward
+  :obstacle             => :go_round
+  :traffic              => :wait
+  :blockage             => :turn_back
+}
+
+// If he turns down the remedy for a danger, that's no sign of that danger.
+fn sign_of(beat: Beat, thing: Thing) -> Int {
+  turned_down = thing.is_danger() and beat.order == remedy(thing.nature)
+  if beat.is_disobedient() and not turned_down { manner(beat.move, thing.nature) } else { 0 }
+}
+
+fn Clues.weigh(self, thing: Thing) -> Guess {
+  announced = @announcement.map(heard => notices.suggests(heard, thing)) else 0
+  Guess {
+    thing,
+    memory: station.familiarity(@place, thing),
+    senses: @sounds().sum(sound => sound.suggests(thing)) + announced,
+    behavior: @beats.sum(beat => sign_of(beat, thing)),
+  }
+}
+
+// Everything that it might be, before she considers his record.
+fn Clues.suspects(self) -> List<Guess> {
+  has_waited = @beats.any(beat => beat.event == :waited_in_vain)
+  Thing.all
+    .filter(thing => @place.may_hold(thing) and not (has_waited and thing.nature == :traffic))
+    .map(thing => @weigh(thing))
+}
+
+fn Clues.likeliest(self, is_danger: Bool) -> Guess {
+  @suspects().filter(guess => guess.thing.is_danger() == is_danger).max_by(guess => guess.points())
+    else panic("every place may hold an obstacle, or nothing")
+}
+
+// Her guesses, with the likeliest first. Where a danger ties with something harmless, it leads.
+pub fn guesses(clues: Clues, record: Record) -> List<Guess> {
+  clues.suspects()
+    .map(guess => Guess {
+      ..guess,
+      record: if guess.thing.is_danger() { record.credit() } else { record.doubt() },
+    })
+    .sorted_by(guess => (-guess.points(), not guess.thing.is_danger()))
+}
+
+// How far her best case for a danger is ahead of her best case against one.
+pub fn alarm(clues: Clues, record: Record) -> Int {
+  clues.likeliest(true).points() - clues.likeliest(false).points() + record.standing()
+}
+
+// How seriously she takes him, from least to most.
+pub type Heed = overrules | checks | believes
+
+pub const alarm_to_believe = 4
+
+pub fn heed(clues: Clues, record: Record) -> Heed {
+  if clues.met() is some(thing) {
+    return if thing.is_danger() { :believes } else { :overrules }
+  }
+
+  level = alarm(clues, record)
+  if level < 0 { :overrules } else if level < alarm_to_believe { :checks } else { :believes }
+}
+
+// What she thinks is there.
+pub fn belief(clues: Clues, record: Record) -> Thing {
+  if clues.met() is some(thing) { return thing }
+  if not clues.was_disobeyed() { return :nothing }
+  clues.likeliest(heed(clues, record) != :overrules).thing
+}
+
+pub fn plan(clues: Clues, record: Record) -> Order {
+  if not clues.was_disobeyed() { return :forward }
+  order = remedy(belief(clues, record).nature)
+  is_guessing = clues.met() is none
+  match heed(clues, record) {
+    :overrules => :forward
+    :checks => :show_me
+    // She doesn't try the same guess twice.
+    :believes if is_guessing and clues.beats.any(beat => beat.order == order) => :show_me
+    :believes => order
+  }
+}
+
+// What she makes of his conduct, once a scene is over.
+pub type Verdict = obeyed | justified | false_alarm | unproven
+
+pub fn verdict(clues: Clues) -> Verdict {
+  if not clues.was_disobeyed() { return :obeyed }
+  if clues.met() is some(thing) {
+    return if thing.is_danger() { :justified } else { :false_alarm }
+  }
+
+  if clues.beats.any(beat => beat.event == :walked_on) { :false_alarm } else { :unproven }
+}
+
+pub fn Record.after(self, outcome: Verdict) -> Record {
+  match outcome {
+    :justified => Record { ..self, justified: @justified + 1 }
+    :false_alarm => Record { ..self, false_alarms: @false_alarms + 1 }
+    :obeyed | :unproven => self
+  }
+}
+
+// Whatever the clues, each refusal that proved justified makes the next one alarm her more, and she
+// never heeds it less.
+pub proof fn justified_refusals_count(clues: Clues, record: Record, better: Record) {
+  require better.justified > record.justified and better.false_alarms <= record.false_alarms
+  claim if alarm(clues, record) returns before and alarm(clues, better) returns after {
+    after > before and Int(heed(clues, better)) >= Int(heed(clues, record))
+  }
+}
+
+// A false alarm does the opposite.
+pub proof fn false_alarms_count(clues: Clues, record: Record, worse: Record) {
+  require worse.false_alarms > record.false_alarms and worse.justified <= record.justified
+  claim if alarm(clues, record) returns before and alarm(clues, worse) returns after {
+    after < before and Int(heed(clues, worse)) <= Int(heed(clues, record))
+  }
+}

@@ -1,0 +1,71 @@
+fn after(place: Place, background: Sound, move: Move) -> Clues {
+  Clues { place, background, beats: [Beat { order: :forward, move, event: :balked }] }
+}
+
+test "until he disobeys, she expects a clear way" {
+  clues = Clues { place: :stairs, background: :drill }
+  expect belief(clues, Record { justified: 6 }) == :nothing
+  expect plan(clues, Record { justified: 6 }) == :forward
+}
+
+test "the same refusal is overruled, checked or believed, by his record" {
+  // The case for a clear way is 5 + 3, and for a drop it's 1 + 5.
+  clues = after(:train, :engine, :refuse)
+  expect alarm(clues, Record {}) == -2
+  expect plan(clues, Record {}) == :forward
+  expect plan(clues, Record { justified: 1 }) == :show_me
+  expect plan(clues, Record { justified: 2 }) == :show_me
+  expect plan(clues, Record { justified: 3 }) == :turn_back
+  expect plan(clues, Record { justified: 3, false_alarms: 1 }) == :show_me
+}
+
+test "the same veer means a sausage or a wet floor, by what she hears" {
+  expect belief(after(:ticket_hall, :frying, :veer), Record {}) == :sausage
+  expect belief(after(:ticket_hall, :bucket, :veer), Record {}) == :wet_floor
+}
+
+test "an announcement can make sense of a refusal" {
+  clues = Clues { ..after(:train, :engine, :refuse), announcement: :short_train }
+  expect belief(clues, Record {}) == :drop
+}
+
+test "each move suggests its own kind of trouble" {
+  trusted = Record { justified: 4 }
+  expect plan(after(:platform, :wheels, :stop), trusted) == :wait
+  expect plan(after(:platform, :wheels, :veer), trusted) == :go_round
+  expect plan(after(:stairs, :wings, :refuse), trusted) == :turn_back
+}
+
+test "a guess says where its points came from" {
+  clues = Clues { ..after(:concourse, :bucket, :veer), announcement: :slippery }
+  expect guesses(clues, Record { justified: 2, false_alarms: 1 })[..2] == [
+    Guess { thing: :wet_floor, memory: 2, senses: 5, behavior: 4, record: 4 },
+    Guess { thing: :sausage, memory: 4, senses: 0, behavior: 3, record: 3 },
+  ]
+}
+
+test "when he turns down her plan, she asks to be shown" {
+  var clues = after(:stairs, :drill, :refuse)
+  clues.beats.push(Beat { order: :turn_back, move: :refuse, event: :balked })
+  expect plan(clues, Record { justified: 4 }) == :show_me
+}
+
+test "what she has touched outweighs any record" (record: Record) {
+  var clues = after(:ticket_hall, :frying, :veer)
+  clues.beats.push(Beat { order: :show_me, move: :go, event: :shown, cue: :met(:wet_floor) })
+  expect plan(clues, record) == :go_round
+  expect verdict(clues) == :justified
+}
+
+test "a refusal that she takes on trust proves nothing" {
+  var clues = after(:stairs, :drill, :refuse)
+  clues.beats.push(Beat { order: :turn_back, move: :go, event: :turned_back })
+  expect verdict(clues) == :unproven
+  expect Record { justified: 1 }.after(:unproven) == Record { justified: 1 }
+}
+
+test "her first guess is the one that she acts on" (clues: Clues, record: Record) {
+  if clues.was_disobeyed() and clues.met() is none {
+    expect guesses(clues, record)[0].thing == belief(clues, record)
+  }
+}
