@@ -23,6 +23,8 @@ pub table Event  | ends_scene: Bool {
   used_cane      | true
 }
 
+pub fn Event.is_standstill(self) -> Bool { self is :listened | :balked }
+
 // She has `met` a thing once it has touched her, or been close enough to leave no doubt.
 pub type Cue = heard(Sound) | met(Thing)
 

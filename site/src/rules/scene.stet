@@ -1,0 +1,127 @@
+// One place on the journey. This is the only rule that sees both what is really there and what she
+// thinks, so it decides what crosses from one to the other.
+import ./beats { Beat, Cue, Event, Move, Order }
+import ./mind { Clues, Record }
+import ./notices { Announcement, Sign }
+import ./station { Nature, Place, Sound, Thing }
+
+pub data Setup {
+  place: Place,
+  truth: Thing,
+  background: Sound,
+  sign: Sign,
+  announcement: Announcement? = none,
+}
+
+// She puts up with this many standstills in one scene. At the next, she gets out her cane.
+pub const patience = 3
+
+// What comes of a move. She gives him his head only when she asks to be shown, or for a way round.
+table outcome(order: Order, move: Move, nature: Nature) -> Event {
+  :forward              | :go          | :clear or :temptation => :walked_on
+  :forward              | :go          | _                     => :blundered
+  :show_me or :go_round | :go or :veer | :traffic              => :let_pass
+  :show_me              | :go          | _                     => :shown
+  :show_me or :go_round | :veer        | :temptation           => :indulged
+  :show_me or :go_round | :go or :veer | :blockage             => :dead_end
+  :show_me or :go_round | :go or :veer | _                     => :went_round
+  :wait                 | :go or :stop | :traffic              => :let_pass
+  :wait                 | :go or :stop | _                     => :waited_in_vain
+  :turn_back            | :go          | _                     => :turned_back
+  _                     | :stop        | _                     => :listened
+  _                     | _            | _                     => :balked
+}
+
+// She comes to harm only if he leads her straight into a danger. No refusal ever hurts her.
+claim every order: Order, move: Move, nature: Nature {
+  (outcome(order, move, nature) == :blundered)
+    == (order == :forward and move == :go and nature is not :clear | :temptation)
+}
+
+// What she senses of the thing that's there.
+fn cue_from(event: Event, truth: Thing) -> Cue? {
+  match event {
+    :listened => :heard(truth.tell)
+    :shown | :dead_end | :blundered | :indulged | :let_pass | :used_cane => :met(truth)
+    :balked | :waited_in_vain | :walked_on | :went_round | :turned_back => none
+  }
+}
+
+pub type Scene {
+  pub readonly setup: Setup,
+  pub readonly record: Record,
+  pub readonly beats: List<Beat>,
+}
+  // Her senses don't deceive her: what she has met is what's there.
+  claim every beat in @beats {
+    if beat.cue is some(:met(thing)) { thing == @setup.truth }
+  }
+
+pub fn Scene.new(setup: Setup, record: Record) -> Scene { Scene { setup, record, beats: [] } }
+
+// Her side of the scene, which leaves out the truth and the sign.
+pub fn Scene.clues(self) -> Clues {
+  Clues {
+    place: @setup.place,
+    background: @setup.background,
+    announcement: @setup.announcement,
+    beats: @beats,
+  }
+}
+
+pub fn Scene.order(self) -> Order { mind.plan(@clues(), @record) }
+
+pub fn Scene.is_over(self) -> Bool { @beats.any(beat => beat.event.ends_scene) }
+
+fn Scene.next_beat(self, move: Move) -> Beat {
+  order = @order()
+  usual = outcome(order, move, @setup.truth.nature)
+  standstills = @beats.count(beat => beat.event.is_standstill())
+  event = if usual.is_standstill() and standstills >= patience { Event.used_cane } else { usual }
+  Beat { order, move, event, cue: cue_from(event, @setup.truth) }
+}
+
+// A move does nothing once the scene is over.
+pub fn Scene.play(edit self, move: Move) {
+  claim @setup == old @setup and @record == old @record
+
+  if not @is_over() { @beats.push(@next_beat(move)) }
+}
+
+// Put anything at all in her way, and write anything on the sign. If she has sensed the same, and
+// he has done the same, then she believes the same and makes the same plan.
+pub proof fn she_goes_by_her_clues(one: Scene, other: Scene) {
+  require one.setup == Setup { ..other.setup, truth: one.setup.truth, sign: one.setup.sign }
+  require one.beats == other.beats and one.record == other.record
+  claim one.clues() == other.clues()
+  claim if one.order() returns order { other.order() == order }
+  claim if mind.belief(one.clues(), one.record) returns belief {
+    mind.belief(other.clues(), other.record) == belief
+  }
+}
+
+// A refusal isn't telepathy. Unless she gets out her cane, it tells her nothing of what's there.
+pub proof fn a_refusal_carries_no_cue(scene: Scene) {
+  claim if scene.next_beat(:refuse) returns beat { beat.cue is none or beat.event == :used_cane }
+}
+
+table seconds_for(event: Event) -> Int {
+  :walked_on or :turned_back       => 0
+  :balked or :went_round           => 15
+  :listened or :let_pass           => 30
+  :waited_in_vain                  => 30
+  :shown or :dead_end or :indulged => 45
+  :blundered                       => 150
+  :used_cane                       => 180
+}
+
+// The time that has been lost here, on top of the walk.
+pub fn Scene.delay(self) -> Int {
+  is_blocked = @setup.truth.nature == :blockage
+  has_detoured = @beats.any(beat => {
+    beat.event == :turned_back or (is_blocked and beat.event.ends_scene)
+  })
+
+  @beats.sum(beat => seconds_for(beat.event))
+    + (if has_detoured { @setup.place.detour_seconds } else { 0 })
+}

@@ -1,0 +1,81 @@
+const trusted = Record { justified: 4 }
+
+fn played(place: Place, truth: Thing, background: Sound, record: Record, moves: [Move]) -> Scene {
+  var scene = Scene(Setup { place, truth, background, sign: :welcome }, record)
+  for move in moves { scene.play(move) }
+  scene
+}
+
+fn events(scene: Scene) -> List<Event> { scene.beats.map(beat => beat.event) }
+
+test "a new dog has to show her, and earns her trust by it" {
+  scene = played(:forecourt, :luggage, :wheels, Record {}, [:veer, :go, :go])
+  expect events(scene) == [:balked, :shown, :went_round]
+  expect scene.delay() == 75
+  expect mind.verdict(scene.clues()) == :justified
+}
+
+test "a trusted dog is quicker, but proves nothing" {
+  scene = played(:forecourt, :luggage, :wheels, trusted, [:veer, :go])
+  expect events(scene) == [:balked, :went_round]
+  expect scene.delay() == 30
+  expect mind.verdict(scene.clues()) == :unproven
+}
+
+test "a trusted dog can talk her into a sausage, and she finds out" {
+  scene = played(:concourse, :sausage, :bucket, trusted, [:veer, :veer])
+  expect events(scene) == [:balked, :indulged]
+  expect mind.verdict(scene.clues()) == :false_alarm
+}
+
+test "a warning that she overruled is justified when she walks into it" {
+  scene = played(:ticket_hall, :wet_floor, :frying, Record {}, [:veer, :go])
+  expect events(scene) == [:balked, :blundered]
+  expect mind.verdict(scene.clues()) == :justified
+}
+
+test "she never learns of a sausage that he walks past" {
+  scene = played(:concourse, :sausage, :frying, Record {}, [:go])
+  expect scene.clues().met() is none and scene.delay() == 0
+  expect mind.verdict(scene.clues()) == :obeyed
+}
+
+test "there's no way round a barrier, and the detour is paid for once" {
+  scene = played(:stairs, :barrier, :bucket, trusted, [:veer, :go, :go])
+  expect events(scene) == [:balked, :dead_end, :turned_back]
+  expect scene.delay() == 15 + 45 + 120
+  expect played(:stairs, :barrier, :bucket, trusted, [:go]).delay() == 150 + 120
+}
+
+test "after waiting for a cart that never comes, she thinks again" {
+  scene = played(:platform, :nothing, :wheels, trusted, [:stop, :stop])
+  expect events(scene) == [:listened, :waited_in_vain]
+  expect scene.order() == :go_round
+}
+
+test "at the fourth standstill she finds out for herself" {
+  scene = played(:train, :drop, :engine, Record {}, [:refuse; 6])
+  expect events(scene) == [:balked, :balked, :balked, :used_cane]
+  expect scene.clues().met() == :drop
+}
+
+fn longest_play(scene: Scene) -> Int {
+  if scene.is_over() or scene.beats.size > 6 { return scene.beats.size }
+  var longest = 0
+  for move in Move.all {
+    var next = copy scene
+    next.play(move)
+    longest = max(longest, longest_play(next))
+  }
+
+  longest
+}
+
+test "whatever he does, a scene is over within six moves" (
+  setup: Setup,
+  justified: u8,
+  lapses: u8,
+) {
+  record = Record { justified: justified % 7, false_alarms: lapses % 7 }
+  expect longest_play(Scene(setup, record)) <= 6
+}
