@@ -111,7 +111,7 @@ table seconds_for(event: Event) -> Int {
   :listened or :let_pass           => 30
   :waited_in_vain                  => 30
   :shown or :dead_end or :indulged => 45
-  :blundered                       => 150
+  :blundered                       => 210
   :used_cane                       => 180
 }
 

@@ -44,7 +44,7 @@ test "there's no way round a barrier, and the detour is paid for once" {
   scene = played(:stairs, :barrier, :bucket, trusted, [:veer, :go, :go])
   expect events(scene) == [:balked, :dead_end, :turned_back]
   expect scene.delay() == 15 + 45 + 120
-  expect played(:stairs, :barrier, :bucket, trusted, [:go]).delay() == 150 + 120
+  expect played(:stairs, :barrier, :bucket, trusted, [:go]).delay() == 210 + 120
 }
 
 test "after waiting for a cart that never comes, she thinks again" {

@@ -58,8 +58,8 @@ pub table familiarity(place: Place, thing: Thing) -> Int {
   :forecourt   | :luggage or :ladder            => 2
   :forecourt   | :barrier                       => 1
   :ticket_hall | :nothing                       => 4
-  :ticket_hall | :wet_floor or :sausage         => 3
-  :ticket_hall | :luggage                       => 2
+  :ticket_hall | :sausage                       => 3
+  :ticket_hall | :wet_floor or :luggage         => 2
   :ticket_hall | :ladder or :barrier            => 1
   :concourse   | :sausage                       => 4
   :concourse   | :nothing                       => 3

@@ -1,0 +1,75 @@
+// A morning's scenes, one after another, with the dog's record carried from each to the next.
+import ./beats { Move }
+import ./mind { Record }
+import ./morning { Morning }
+import ./scene { Scene, Setup }
+import ./station { Place }
+import ./timetable { Train }
+
+const seconds_to_cross = 60
+
+pub type Journey {
+  pub readonly past: List<Scene>,
+  pub readonly scene: Scene,
+  ahead: List<Setup>,
+  pub readonly has_boarded: Bool,
+}
+
+pub fn Journey.new(number: Morning) -> Journey {
+  claim result.scene.record == Record { justified: 0, false_alarms: 0 }
+
+  setups = morning.deal(number)
+  Journey { past: [], scene: Scene(setups[0], Record {}), ahead: setups[1..], has_boarded: false }
+}
+
+pub fn Journey.scenes(self) -> List<Scene> { @past + [@scene] }
+
+pub fn Journey.play(edit self, move: Move) {
+  claim @scene.record == old @scene.record
+
+  @scene.play(move)
+}
+
+// His record, counting this scene if it's over.
+pub fn Journey.record(self) -> Record {
+  if @scene.is_over() { @scene.record.after(mind.verdict(@scene.clues())) } else { @scene.record }
+}
+
+// Goes on to the next place, or boards the train. It does nothing in the middle of a scene.
+pub fn Journey.walk_on(edit self) {
+  spec left = old @scene
+  spec moves_on = left.is_over() and not (old @ahead).is_empty()
+  spec found = left.clues().met()
+  spec had_cause = left.clues().was_disobeyed() and found is some(thing) and thing.is_danger()
+
+  // He gains credit when he disobeyed and she then met a danger, and at no other time.
+  claim @scene.record.justified
+    == left.record.justified + (if moves_on and had_cause { 1 } else { 0 })
+
+  // A real danger that she has met is never held against him.
+  claim if had_cause { @scene.record.false_alarms == left.record.false_alarms }
+
+  if not @scene.is_over() { return }
+  if @ahead.is_empty() {
+    @has_boarded = true
+    return
+  }
+
+  next = Scene(@ahead.remove(0), @record())
+  @past.push(replace(edit @scene, next))
+}
+
+fn Journey.delay(self) -> Int { @past.sum(scene => scene.delay()) + @scene.delay() }
+
+// The time, in seconds since nine.
+pub fn Journey.now(self) -> Int {
+  crossed = @past.size + (if @scene.is_over() { 1 } else { 0 })
+  crossed * seconds_to_cross + @delay()
+}
+
+fn Journey.time_at_door(self) -> Int { Place.all.size * seconds_to_cross + @delay() }
+
+// The train that they'll catch if nothing else holds them up.
+pub fn Journey.train(self) -> Train { timetable.next_train(@time_at_door()) }
+
+pub fn Journey.seconds_in_hand(self) -> Int { @train().leaves - @time_at_door() }

@@ -1,0 +1,51 @@
+import ./players
+
+fn blunders(journey: Journey) -> Int {
+  journey.scenes().count(scene => scene.beats.any(beat => beat.event == :blundered))
+}
+
+test "an honest dog gets her there unhurt and in time, on every morning" {
+  for number in 1..=morning.mornings_in_all {
+    journey = players.finished(number, players.honest)
+    expect blunders(journey) == 0 and journey.train().is_in_time()
+    expect journey.record().false_alarms == 0
+  }
+}
+
+test "a dog who always obeys is never in time" {
+  for number in 1..=morning.mornings_in_all {
+    expect not players.finished(number, players.obedient).train().is_in_time()
+  }
+}
+
+test "on the first morning, a dog who always obeys walks her into five things" {
+  journey = players.finished(1, players.obedient)
+  expect blunders(journey) == 5
+
+  // Seven crossings, five blunders and two detours.
+  expect journey.now() == 7 * 60 + 5 * 210 + 120 + 45
+  expect journey.train() == :late and journey.record() == Record {}
+}
+
+test "his record goes with him to the next scene" {
+  var journey = Journey(1)
+  for move in [Move.veer, :go, :go] { journey.play(move) }
+  expect journey.scene.record == Record {} and journey.record() == Record { justified: 1 }
+  journey.walk_on()
+  expect journey.scene.setup.place == :ticket_hall
+  expect journey.scene.record == Record { justified: 1 }
+  expect journey.now() == 60 + 75 and journey.seconds_in_hand() == 7 * 60 - 75
+}
+
+test "nobody walks on in the middle of a scene" {
+  var journey = Journey(1)
+  journey.play(:stop)
+  journey.walk_on()
+  expect journey.past.is_empty() and journey.scene.beats.size == 1
+}
+
+test "however he behaves, they reach a train that hasn't left" (number: Morning, moves: [Move]) {
+  journey = players.finished_by(number, moves)
+  expect journey.scenes().map(scene => scene.setup.place) == Place.all
+  expect journey.seconds_in_hand() >= 0
+}
