@@ -71,6 +71,25 @@ pub fn Scene.clues(self) -> Clues {
 
 pub fn Scene.order(self) -> Order { mind.plan(@clues(), @record) }
 
+// His side of a scene. He can tell that there's an announcement, but not what it says.
+pub data Glimpse {
+  place: Place,
+  truth: Thing,
+  has_announcement: Bool,
+  beats: List<Beat>,
+  order: Order,
+}
+
+pub fn Scene.glimpse(self) -> Glimpse {
+  Glimpse {
+    place: @setup.place,
+    truth: @setup.truth,
+    has_announcement: @setup.announcement is not none,
+    beats: @beats,
+    order: @order(),
+  }
+}
+
 pub fn Scene.is_over(self) -> Bool { @beats.any(beat => beat.event.ends_scene) }
 
 fn Scene.next_beat(self, move: Move) -> Beat {
