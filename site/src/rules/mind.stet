@@ -1,6 +1,6 @@
 // How she works out what the dog means. Nothing here is told what is really in the way: it has only
 // her Clues, and the dog's Record.
-import ./beats { Beat, Move, Order }
+import ./beats { Beat, Event, Move, Order }
 import ./notices { Announcement }
 import ./station { Nature, Place, Sound, Thing }
 
@@ -83,11 +83,18 @@ fn Clues.weigh(self, thing: Thing) -> Guess {
   }
 }
 
+// What can't be there, given that this has happened.
+table rules_out(event: Event, nature: Nature) -> Bool {
+  :waited_in_vain | :traffic              => true
+  :went_round     | :traffic or :blockage => true
+  _               | _                     => false
+}
+
 // Everything that it might be, before she considers his record.
 fn Clues.suspects(self) -> List<Guess> {
-  has_waited = @beats.any(beat => beat.event == :waited_in_vain)
   Thing.all
-    .filter(thing => @place.may_hold(thing) and not (has_waited and thing.nature == :traffic))
+    .filter(thing => @place.may_hold(thing))
+    .filter(thing => not @beats.any(beat => rules_out(beat.event, thing.nature)))
     .map(thing => @weigh(thing))
 }
 

@@ -50,6 +50,13 @@ test "when he turns down her plan, she asks to be shown" {
   expect plan(clues, Record { justified: 4 }) == :show_me
 }
 
+test "once they've walked round it, she knows that it wasn't a barrier" {
+  var clues = after(:forecourt, :drill, :refuse)
+  expect belief(clues, Record {}) == :barrier
+  clues.beats.push(Beat { order: :show_me, move: :veer, event: :went_round })
+  expect belief(clues, Record {}) == :ladder
+}
+
 test "what she has touched outweighs any record" (record: Record) {
   var clues = after(:ticket_hall, :frying, :veer)
   clues.beats.push(Beat { order: :show_me, move: :go, event: :shown, cue: :met(:wet_floor) })

@@ -1,0 +1,152 @@
+// The journey as Mira tells it. She's given her Clues and his Record, and never the truth.
+import ../rules/beats { Beat, Move }
+import ../rules/mind { Clues, Record }
+import ../rules/notices
+import ../rules/station { Thing }
+import ./her_lines
+
+// Her passages for a scene: one on arriving, and one for each beat.
+pub fn tell(clues: Clues, record: Record) -> List<Text> {
+  var passages: List<Text> = [arrival(clues)]
+  for index, beat in clues.beats {
+    so_far = Clues { ..clues, beats: clues.beats[..index + 1] }
+    news = if index == 0 { announcement(clues) } else { "" }
+    passages.push(sentences([
+      news,
+      account(so_far, record, beat),
+      reflection(so_far, record, beat),
+    ]))
+  }
+
+  passages
+}
+
+fn sentences(parts: [Str]) -> Text { parts.filter(part => not part.is_empty()).join(" ") }
+
+// She doesn't pass on an announcement until he has moved, so the player has to choose as a dog
+// would.
+fn arrival(clues: Clues) -> Text {
+  listening = if clues.announcement is none { "" } else { "The speakers chime, and I listen." }
+  sentences([her_lines.memory(clues.place), her_lines.hearing(clues.background).noticed, listening])
+}
+
+fn announcement(clues: Clues) -> Text {
+  heard = clues.announcement else return ""
+  sentences(["The speakers said, “{notices.spoken(heard)}”", her_lines.gloss(heard)])
+}
+
+fn account(clues: Clues, record: Record, beat: Beat) -> Text {
+  thing = mind.belief(clues, record)
+  match beat.event {
+    :listened | :balked => sentences([sensation(clues, beat), reasoning(clues, record)])
+    :waited_in_vain => "Nothing comes. So it isn't a cart. {reasoning(clues, record)}"
+    :shown | :let_pass => her_lines.finding(thing)
+    :dead_end => "He casts left and right, and finds no way round. {her_lines.finding(thing)}"
+    :walked_on => "He leans into the harness, and we walk. The way is clear."
+    :blundered => "He goes, so I go. {her_lines.mishap(thing)}"
+    :went_round => "He draws a neat curve, and I follow it."
+    :indulged => her_lines.betrayal(thing)
+    :turned_back => her_lines.detour(clues.place).1
+    :used_cane => "We're getting nowhere, so I get out my cane and ask the floor myself. {her_lines.finding(thing)}"
+  }
+}
+
+fn sensation(clues: Clues, beat: Beat) -> Text {
+  earlier = clues.beats[..clues.beats.size - 1]
+  felt = her_lines.feeling(beat.move, earlier.any(other => other.event.is_standstill()))
+  match beat.cue {
+    some(:heard(sound)) if not earlier.any(other => other.cue == beat.cue) =>
+      "{felt} I listen: {her_lines.hearing(sound).noticed}"
+    else => felt
+  }
+}
+
+fn reasoning(clues: Clues, record: Record) -> Text {
+  thing = mind.belief(clues, record)
+  name = her_lines.name(thing)
+  if clues.met() is not none {
+    return "But I know what this is. It's {name}, and my plan stands."
+  }
+
+  conclusion = match mind.heed(clues, record) {
+    :overrules => "{grounds(clues, thing)}, I put it down to {name}."
+    :checks =>
+      "It could be {name}. It could just as well be {her_lines.name(excuse(clues, record))}."
+    :believes => "{grounds(clues, thing)}, I think it's {name}."
+  }
+
+  sentences([conclusion, weight_of_record(clues, record)])
+}
+
+// Her best harmless explanation.
+fn excuse(clues: Clues, record: Record) -> Thing {
+  mind.guesses(clues, record).first_where(guess => not guess.thing.is_danger())?.thing else :nothing
+}
+
+// The most telling of her reasons for suspecting a thing.
+fn grounds(clues: Clues, thing: Thing) -> Text {
+  if clues.sounds().has(thing.tell) { return "Going by my ears" }
+  if clues.announcement is some(heard) and notices.suggests(heard, thing) > 0 {
+    return "After that announcement"
+  }
+
+  if clues.background.suggests(thing) > 0 {
+    return "With {her_lines.hearing(clues.background).reason}"
+  }
+
+  if station.familiarity(clues.place, thing) >= 3 {
+    "Knowing this place"
+  } else {
+    "From the way he does it"
+  }
+}
+
+// She mentions his record only where she'd have decided otherwise without it.
+fn weight_of_record(clues: Clues, record: Record) -> Text {
+  now = Int(mind.heed(clues, record))
+  at_first = Int(mind.heed(clues, Record {}))
+  if now > at_first {
+    "At nine o'clock I'd have made less of it, but he's been right {times(record.justified)} since."
+  } else if now < at_first {
+    "I'd make more of it if he hadn't cried wolf {times(record.false_alarms)} already."
+  } else {
+    ""
+  }
+}
+
+fn times(count: Int) -> Text {
+  match count {
+    1 => "once"
+    2 => "twice"
+    else => "{count} times"
+  }
+}
+
+fn reflection(clues: Clues, record: Record, beat: Beat) -> Text {
+  if not beat.event.ends_scene { return "" }
+  match mind.verdict(clues) {
+    :obeyed => if beat.event == :blundered {
+      "He's allowed to say no. I wish he knew that."
+    } else {
+      ""
+    }
+    :justified if beat.event == :blundered => "He did tell me. I didn't listen."
+    :justified => her_lines.vindication(record.justified)
+    :false_alarm => her_lines.disappointment(record.false_alarms)
+    :unproven => "I never touch it, so I'll never know. I'm calling it {her_lines.name(mind.belief(clues, record))}."
+  }
+}
+
+// What she says aloud: a remark, and then the command.
+pub fn speech(clues: Clues, record: Record) -> (Text, Text) {
+  is_tempted = mind.belief(clues, record).nature == :temptation
+  match mind.plan(clues, record) {
+    :forward if clues.beats.is_empty() => ("Dobson,", "forward.")
+    :forward if is_tempted => ("I know what you're up to.", "Forward.")
+    :forward => ("There's nothing there.", "Forward.")
+    :show_me => ("What is it, then?", "Show me.")
+    :go_round => ("Good boy.", "Find a way round.")
+    :wait => ("We'll let it pass.", "Wait.")
+    :turn_back => (her_lines.detour(clues.place).0, "Turn back.")
+  }
+}

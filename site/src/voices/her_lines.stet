@@ -1,0 +1,117 @@
+// Mira's words.
+import ../rules/beats { Move }
+import ../rules/notices { Announcement }
+import ../rules/station { Place, Sound, Thing }
+
+pub table memory(place: Place) -> Str {
+  :forecourt   => "Nine o'clock, and an interview at ten. Forty paces from the bus stop to the doors. I've known this station for twelve years, and this dog for three weeks."
+  :ticket_hall => "The echo opens out: the ticket hall. Machines on the left, and the wide gate dead ahead. My ticket's already in my glove."
+  :concourse   => "The concourse, where they sell breakfast. Sixty paces, and on every practice run his nose has had views on all of them."
+  :fork        => "Under the departure board, where the tunnels part. We've rehearsed the left one eleven times, and he's very proud of it."
+  :stairs      => "Twenty-two steps up to the platform. In practice we always took the ramp, which he prefers, but it's two minutes longer."
+  :platform    => "Open air, and the studs of the warning strip along my right. The doors stop by the third pillar. I count them by their echoes."
+  :train       => "Third pillar. The door stops exactly here. It has stopped exactly here for twelve years."
+}
+
+// `noticed` is a sentence of her story, `caption` goes in her picture, and `reason` ends "With…".
+pub data Hearing { noticed: Str, caption: Str, reason: Str = "that" }
+
+pub table hearing(sound: Sound) -> Hearing {
+  :wheels       => Hearing { noticed: "Small wheels are rumbling all round us.", caption: "small wheels", reason: "all those wheels" }
+  :frying       => Hearing { noticed: "Somewhere close, something's frying.", caption: "a sizzle, onions", reason: "that frying" }
+  :bucket       => Hearing { noticed: "A bucket clanks, not far off.", caption: "a bucket", reason: "that bucket" }
+  :drill        => Hearing { noticed: "Somebody is drilling, in short bursts.", caption: "a drill", reason: "that drill" }
+  :wings        => Hearing { noticed: "Wings clatter overhead.", caption: "wings", reason: "those wings" }
+  :engine       => Hearing { noticed: "I can hear the train, idling.", caption: "an engine, idling", reason: "the engine right there" }
+  :steady_feet  => Hearing { noticed: "other people's footsteps go straight on, without a check.", caption: "steady footsteps" }
+  :whine        => Hearing { noticed: "a very small whine, aimed over his shoulder.", caption: "a small whine" }
+  :lip_smack    => Hearing { noticed: "somebody at knee height is licking his lips.", caption: "lips, being licked" }
+  :cooing       => Hearing { noticed: "something near the floor says “croo”.", caption: "“croo”" }
+  :squeaking    => Hearing { noticed: "up ahead, shoes are squeaking and slowing down.", caption: "squeaking shoes" }
+  :tutting      => Hearing { noticed: "people ahead are tutting, and stepping aside.", caption: "tutting" }
+  :creak        => Hearing { noticed: "aluminum creaks, at about the height of my face.", caption: "a creak, high up" }
+  :motor        => Hearing { noticed: "under everything else, a thin electric hum.", caption: "an electric hum" }
+  :feet_turning => Hearing { noticed: "footsteps go ahead, stop, swear, and come back.", caption: "feet, turning back" }
+  :no_echo      => Hearing { noticed: "my own breath ought to come back off the side of a train, and it doesn't.", caption: "no echo" }
+}
+
+pub table gloss(announcement: Announcement) -> Str {
+  :moved       => "That's the other tunnel, and I can't tell him why."
+  :short_train => "I hope they're the right four."
+  _            => ""
+}
+
+pub table name(thing: Thing) -> Str {
+  :nothing   => "nothing at all"
+  :usual_way => "force of habit"
+  :sausage   => "dropped food"
+  :pigeon    => "a pigeon"
+  :wet_floor => "a wet floor"
+  :luggage   => "luggage"
+  :ladder    => "something overhead"
+  :cart      => "a service cart"
+  :barrier   => "a barrier"
+  :drop      => "a sheer drop"
+}
+
+pub table feeling(move: Move, is_again: Bool) -> Str {
+  :stop | false => "The handle goes still."
+  :stop | true  => "He won't budge."
+  :veer | false => "The handle swings off our line."
+  :veer | true  => "He pulls aside, and he means it."
+  _     | false => "Thirty kilos of Labrador sit down across my shins."
+  _     | true  => "He sits. That's a flat no."
+}
+
+pub table finding(thing: Thing) -> Str {
+  :nothing   => "I sweep a foot and then a hand through a good deal of empty air."
+  :usual_way => "The draft is from the way that we rehearsed. He isn't warning me, he's correcting me."
+  :sausage   => "My shoe meets something soft, which rolls. It's a sausage."
+  :pigeon    => "Something goes off like a shaken umbrella. A pigeon."
+  :wet_floor => "I slide one foot out, and it keeps going. Just mopped."
+  :luggage   => "My hand finds a zip, a wheel, another zip. Somebody's whole holiday."
+  :ladder    => "Nothing on the floor. Then I lift a hand, and there's a plank, level with my eyebrows."
+  :cart      => "A service cart hums across, near enough to move my hem."
+  :barrier   => "Cold plastic at hip height, and it goes on in both directions. This way's closed."
+  :drop      => "I reach for the door, and go on reaching. The train has stopped farther up. There's nothing here but air."
+}
+
+pub table mishap(thing: Thing) -> Str {
+  :wet_floor => "Then the floor leaves. I land on my hip, in my interview suit, and three strangers try to pick me up in three directions."
+  :luggage   => "Then a suitcase takes me at the shins, and I go over it. It takes a while to collect my notes."
+  :ladder    => "Then something hits me in the forehead. A plank. I stand there until the ringing stops."
+  :cart      => "Then brakes, very close, and a man shouting. It's a service cart, and he has a form for me to fill in."
+  :barrier   => "Then a barrier takes me across the hips, and we both go down. When I'm up, there's still the long way round to do."
+  _          => "Then I feel the last row of studs, and a wind from below, and I stop us both. There's no train here. It's a while before my knees will take me along to it."
+}
+
+pub table betrayal(thing: Thing) -> Str {
+  :sausage => "I follow him, trustingly. The handle dips. There's a gulp. I know that gulp."
+  :pigeon  => "I follow him, trustingly, into an explosion of pigeon."
+  _        => "I follow him, and in ten paces I know the echo. He has taken us the way that we rehearsed. I turn us round."
+}
+
+// Her other route: what she says, and then how it goes.
+pub table detour(place: Place) -> (Str, Str) {
+  :forecourt   => ("There's a side door by the taxis.", "Along the wall, past the taxis, and in at the side door.")
+  :ticket_hall => ("We'll cut through the bookshop.", "In at one end of the bookshop, and out at the other.")
+  :stairs      => ("It'll have to be the ramp.", "Back fifteen paces, right at the photo booth, and up the ramp.")
+  :train       => ("We'll try farther up.", "We walk up the platform until the engine is beside me, and a door beeps.")
+  _            => ("I know another way.", "I redraw the map, and we take the long way.")
+}
+
+// By how many times he had been right before.
+pub table vindication(earlier: Int) -> Str {
+  0 => "So that's what he meant. I'll remember how it felt."
+  1 => "That's twice. I'm beginning to hear his accent."
+  2 => "Three times. I had thought of it as him interrupting."
+  3 => "Right again. I've stopped being surprised."
+  _ => "Of course he was right."
+}
+
+// By how many false alarms there had been before.
+pub table disappointment(earlier: Int) -> Str {
+  0 => "So not every no is about me. Noted."
+  1 => "That's twice that he has cried wolf."
+  _ => "I love him, but I'm starting to round his opinions down."
+}
