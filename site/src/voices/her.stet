@@ -9,7 +9,7 @@ import ./her_lines
 pub fn tell(clues: Clues, record: Record) -> List<Text> {
   var passages: List<Text> = [arrival(clues)]
   for index, beat in clues.beats {
-    so_far = Clues { ..clues, beats: clues.beats[..index + 1] }
+    so_far = Clues { ..clues, beats: copy clues.beats[..index + 1] }
     news = if index == 0 { announcement(clues) } else { "" }
     passages.push(sentences([
       news,

@@ -1,0 +1,70 @@
+body { background: var(--paper); }
+
+.page {
+  display: flex;
+  flex-direction: column;
+  min-height: 100dvh;
+  max-width: 86rem;
+  margin-inline: auto;
+  padding-inline: clamp(0.6rem, 2vw, 1.5rem);
+  color: var(--ink);
+}
+
+.masthead {
+  display: grid;
+  grid-template-columns: 1fr auto 1fr;
+  align-items: center;
+  gap: 0.25rem 1rem;
+  padding-block: 0.6rem;
+}
+
+.masthead h1 { font-size: 1.6rem; }
+h1 em { color: #b8402a; }
+
+.route { display: grid; justify-items: center; gap: 0.3rem; }
+.route h2 { font-size: 1.05rem; line-height: 1; }
+
+.stops {
+  display: flex;
+  gap: 1.1rem;
+  background: linear-gradient(var(--rule), var(--rule)) center / 100% 2px no-repeat;
+}
+
+.stops span {
+  width: 0.7rem;
+  height: 0.7rem;
+  border: 2px solid #b9ad92;
+  border-radius: 50%;
+  background: var(--paper);
+}
+
+.stops .passed { border-color: var(--ink); background: var(--ink); }
+.stops .here { border-color: var(--ink); background: var(--gold); scale: 1.35; }
+
+.timing { display: flex; align-items: center; justify-self: end; gap: 0.6rem; }
+.timing p { display: grid; font-size: 0.82rem; line-height: 1.25; }
+.timing .margin { color: var(--faint); }
+.timing.late p, .timing.late .margin { color: #a5321d; }
+
+.clock {
+  padding: 0.15rem 0.55rem;
+  border-radius: 6px;
+  background: var(--ink);
+  color: var(--gold);
+  font: 700 1.25rem ui-monospace, "DejaVu Sans Mono", monospace;
+}
+
+@media (max-width: 760px) {
+  .masthead { grid-template-columns: auto 1fr; }
+  .masthead h1 { position: absolute; clip-path: inset(50%); }
+  .route { justify-items: start; }
+  .stops { gap: 0.4rem; }
+  .clock { font-size: 1rem; }
+  .timing p { font-size: 0.72rem; }
+}
+
+@keyframes appear { from { opacity: 0; translate: 0 4px; } }
+
+@media (prefers-reduced-motion: reduce) {
+  *, ::before, ::after { animation: none !important; transition: none !important; }
+}

@@ -1,0 +1,22 @@
+.playing { display: flex; flex: 1; flex-direction: column; }
+
+.panels { display: grid; flex: 1; grid-template-columns: 1fr 1fr; gap: 0.9rem; max-height: 44rem; }
+
+.panel { display: flex; flex-direction: column; min-width: 0; overflow: hidden; border-radius: 18px; }
+.panel.dog { background: var(--butter); color: var(--navy); box-shadow: 0 0 0 1px #e8d9a4; }
+.panel.her { background: var(--plum); color: var(--cream); }
+
+.telling { flex: 1; padding: 0.8rem 1.25rem 0.6rem; }
+.telling h3 { margin-bottom: 0.3rem; color: inherit; font-size: 1.1rem; }
+.telling h3 small { color: inherit; font-size: 0.9rem; font-style: italic; font-weight: 400; opacity: 0.75; }
+
+.passage { animation: appear 0.45s both; }
+.dog .passage { font-size: 1rem; line-height: 1.5; }
+.her .passage { font: 1.1rem / 1.38 var(--font-heading); animation-delay: 0.25s; }
+
+@media (max-width: 760px) {
+  .panels { grid-template-columns: 1fr; gap: 0.6rem; max-height: none; }
+  .telling { padding-inline: 0.9rem; }
+  .dog .passage { font-size: 0.92rem; line-height: 1.4; }
+  .her .passage { font-size: 1rem; line-height: 1.3; }
+}
