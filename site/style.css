@@ -2,6 +2,8 @@
 @import "./styles/frame.css";
 @import "./styles/panels.css";
 @import "./styles/controls.css";
+@import "./styles/seen.css";
+@import "./styles/motion.css";
 
 @palette { color: #33245a; gray: warm }
 

@@ -40,3 +40,15 @@ test "the clock counts each delay, and the train slips when they've lost too lon
   click_all(tab, "Walk on, Go")
   expect text_of(tab, ".timing strong, .margin") == "Making the 9:35 | too late for ten"
 }
+
+test "his picture shows what's really there, until it has been eaten" {
+  tab = start()
+  expect tab.count(css(".seen .thing.luggage")) == 1
+  click_all(tab, "Veer, Go, Go, Walk on")
+  expect tab.count(css(".seen .thing.wet_floor")) == 1 and tab.count(css(".seen .loudspeaker")) == 0
+  click_all(tab, "Stop, Go, Go, Walk on, Veer")
+  expect text_of(tab, ".seen text") == "BING-BONG wah wah | mm mm ROUND"
+  expect tab.count(css(".seen .sausage")) == 1 and tab.count(css(".seen .gone")) == 0
+  tab.click("Veer")
+  expect tab.count(css(".seen .sausage.gone")) == 1
+}

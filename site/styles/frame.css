@@ -1,4 +1,6 @@
-body { background: var(--paper); }
+:root, body { background: var(--paper); }
+
+h1, h2, h3 { margin: 0; font-family: var(--font-heading); }
 
 .page {
   display: flex;
@@ -7,6 +9,7 @@ body { background: var(--paper); }
   max-width: 86rem;
   margin-inline: auto;
   padding-inline: clamp(0.6rem, 2vw, 1.5rem);
+  background: var(--paper);
   color: var(--ink);
 }
 

@@ -11,8 +11,8 @@
 .telling h3 small { color: inherit; font-size: 0.9rem; font-style: italic; font-weight: 400; opacity: 0.75; }
 
 .passage { animation: appear 0.45s both; }
-.dog .passage { font-size: 1rem; line-height: 1.5; }
-.her .passage { font: 1.1rem / 1.38 var(--font-heading); animation-delay: 0.25s; }
+.dog .passage { font-size: 1.05rem; line-height: 1.5; }
+.her .passage { font: 1.15rem / 1.37 var(--font-heading); animation-delay: 0.25s; }
 
 @media (max-width: 760px) {
   .panels { grid-template-columns: 1fr; gap: 0.6rem; max-height: none; }

@@ -1,4 +1,5 @@
 // The two sides of a scene. Each is handed only what its narrator knows.
+import ../pictures/seen { Seen }
 import ../rules/mind { Clues, Record }
 import ../rules/scene { Glimpse }
 import ../voices/dog
@@ -6,6 +7,7 @@ import ../voices/her
 
 pub view DogPanel(glimpse: Glimpse) {
   <section class="panel dog" aria-label="Dobson">
+    <Seen glimpse={glimpse} key={glimpse.place}/>
     <div class="telling">
       <h3>"Dobson " <small>"is you"</small></h3>
       <Latest passages={dog.tell(glimpse)}/>
