@@ -3,7 +3,9 @@
 @import "./styles/panels.css";
 @import "./styles/controls.css";
 @import "./styles/seen.css";
+@import "./styles/imagined.css";
 @import "./styles/motion.css";
+@import "./styles/reasons.css";
 
 @palette { color: #33245a; gray: warm }
 

@@ -8,7 +8,7 @@ view Page() {
     <Masthead/>
     <main class="playing">
       <div class="panels">
-        <DogPanel glimpse={game.glimpse}/>
+        <DogPanel glimpse={game.glimpse} record={game.journey.record()}/>
         <HerPanel clues={game.clues} record={game.scene.record}/>
       </div>
       <Controls/>

@@ -52,3 +52,47 @@ test "his picture shows what's really there, until it has been eaten" {
   tab.click("Veer")
   expect tab.count(css(".seen .sausage.gone")) == 1
 }
+
+test "her picture has her guess, right or wrong, until she touches the thing" {
+  tab = start()
+  click_all(tab, "Veer, Go, Go, Walk on")
+  expect tab.count(css(".imagined .thing.nothing")) == 1
+  expect text_of(tab, ".imagined text") == "a sizzle, onions"
+  tab.click("Veer")
+  expect tab.count(css(".imagined .thing.sausage")) == 1
+  expect text_of(tab, ".imagined .label") == "dropped food?"
+  tab.click("Stop")
+  expect text_of(tab, ".imagined text") == "a sizzle, onions | squeaking shoes | a wet floor?"
+  expect tab.count(css(".imagined .certain")) == 0
+  tab.click("Go")
+  expect tab.count(css(".imagined .thing.wet_floor.certain")) == 1
+}
+
+test "the bars add up her reasons, with his record among them" {
+  tab = start()
+  expect text_of(tab, ".reasons h4") == "She suspects nothing"
+  click_all(tab, "Veer, Go, Go, Walk on, Veer")
+  expect text_of(tab, ".tally span") == "Proved right: 1 | Cried wolf: 0"
+  expect text_of(tab, ".reasons h4") == "She overrules you"
+  expect text_of(tab, ".reasons :is(.name, b)")
+    == "dropped food | 9 | a wet floor | 8 | luggage | 8"
+  wet_floor = ".reasons li:nth-child(2) .bar"
+  expect tab.attribute(css(wet_floor), "aria-label")
+    == "memory 2, senses 0, what you did 4, your record 2"
+  expect (tab.attribute(css("{wet_floor} .behavior"), "style") else "").contains("20%")
+  click_all(tab, "Stop, Go, Go, Walk on, Veer")
+  expect text_of(tab, ".reasons h4") == "She believes you"
+  tab.click("Veer")
+  expect text_of(tab, ".tally span") == "Proved right: 2 | Cried wolf: 1"
+  expect text_of(tab, ".standing .note") == "She's beginning to listen."
+}
+
+test "an announcement's words reach her side only, and only after his move" {
+  tab = start()
+  click_all(tab, "Go, Walk on, Go, Walk on, Go, Walk on")
+  expect not tab.screen().contains("platform four")
+  tab.click("Veer")
+  expect tab.has_text(css(".her .passage"), "platform four")
+  expect tab.has_text(css(".imagined .announcement"), "platform four")
+  expect not tab.has_text(css(".panel.dog"), "platform")
+}

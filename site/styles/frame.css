@@ -1,5 +1,6 @@
 :root, body { background: var(--paper); }
 
+p { margin: 0; }
 h1, h2, h3 { margin: 0; font-family: var(--font-heading); }
 
 .page {

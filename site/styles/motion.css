@@ -18,7 +18,7 @@
 .dobson.pulling { translate: 10px 8px; rotate: 4deg; }
 .dobson.at_heel { translate: -92px 10px; }
 .dobson.sitting .head { rotate: -28deg; }
-.dobson.nose_down .head { translate: 6px 26px; rotate: 55deg; }
+.dobson.nose_down .head { translate: 9px 20px; rotate: 58deg; }
 .dobson.nose_down .tail { animation-duration: 0.12s; }
 .dobson.ashamed .head { translate: 2px 12px; rotate: 26deg; }
 .dobson.ashamed .tail { animation: none; rotate: -80deg; }

@@ -14,6 +14,13 @@
 .dog .passage { font-size: 1.05rem; line-height: 1.5; }
 .her .passage { font: 1.15rem / 1.37 var(--font-heading); animation-delay: 0.25s; }
 
+.earlier { display: none; margin-bottom: 0.6rem; font-size: 0.88rem; line-height: 1.35; opacity: 0.72; }
+.her .earlier { font: 0.95rem / 1.25 var(--font-heading); }
+
+@media (min-width: 1100px) and (min-height: 790px) {
+  .earlier { display: block; }
+}
+
 @media (max-width: 760px) {
   .panels { grid-template-columns: 1fr; gap: 0.6rem; max-height: none; }
   .telling { padding-inline: 0.9rem; }

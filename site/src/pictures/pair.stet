@@ -62,7 +62,7 @@ view OnFourFeet() {
     <g class="leg"><path class="fur" d="M20 -36 h12 l-2 30 l4 2 v4 h-13 Z"/></g>
     <path
       class="fur"
-      d="M-36 -40 Q-37 -55 -20 -54 L14 -55 L24 -68 L40 -56 Q38 -22 16 -23 L-10 -28 Q-35 -24 -36 -40 Z"
+      d="M-36 -40 Q-37 -55 -20 -54 L12 -55 Q30 -70 40 -54 Q38 -22 16 -23 L-10 -28 Q-35 -24 -36 -40 Z"
     />
     <path class="harness" d="M8 -54 V-25 M8 -41 L36 -39"/>
     <g transform="translate(35 -66)"><Head/></g>

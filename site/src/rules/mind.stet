@@ -113,6 +113,13 @@ pub fn guesses(clues: Clues, record: Record) -> List<Guess> {
     .sorted_by(guess => (-guess.points(), not guess.thing.is_danger()))
 }
 
+// Her three best guesses, which always have her best case for a danger and her best case against.
+pub fn shortlist(clues: Clues, record: Record) -> List<Guess> {
+  all = guesses(clues, record)
+  rival = all.find_where(guess => guess.thing.is_danger() != all[0].thing.is_danger()) else 0
+  if rival < 3 { all[..min(3, all.size)] } else { [all[0], all[1], all[rival]] }
+}
+
 // How far her best case for a danger is ahead of her best case against one.
 pub fn alarm(clues: Clues, record: Record) -> Int {
   clues.likeliest(true).points() - clues.likeliest(false).points() + record.standing()

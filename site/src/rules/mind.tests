@@ -71,6 +71,13 @@ test "a refusal that she takes on trust proves nothing" {
   expect Record { justified: 1 }.after(:unproven) == Record { justified: 1 }
 }
 
+test "her shortlist shows both sides of the question" (clues: Clues, record: Record) {
+  list = shortlist(clues, record)
+  danger = list.first_where(guess => guess.thing.is_danger()) else panic("no danger is listed")
+  excuse = list.first_where(guess => not guess.thing.is_danger()) else panic("no excuse is listed")
+  expect list.size <= 3 and danger.points() - excuse.points() == alarm(clues, record)
+}
+
 test "her first guess is the one that she acts on" (clues: Clues, record: Record) {
   if clues.was_disobeyed() and clues.met() is none {
     expect guesses(clues, record)[0].thing == belief(clues, record)
