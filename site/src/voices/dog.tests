@@ -1,7 +1,10 @@
 import ../rules/beats { Move }
 import ../rules/mind { Record }
+import ../rules/morning { Morning }
 import ../rules/notices { Announcement, Sign }
+import ../rules/players
 import ../rules/station { Place }
+import ./ending
 
 fn words_of(text: Str) -> List<Text> {
   var plain = ""
@@ -52,6 +55,11 @@ test "nor does any scene that he tells" (setup: Setup, record: Record, moves: [M
   passages = tell(scene.glimpse())
   expect passages.size == scene.beats.size + 1
   expect_no_reading(passages.join(" "), notice_words())
+}
+
+test "nor does his ending" (number: Morning, moves: [Move]) {
+  glimpses = players.finished_by(number, moves).scenes().map(scene => scene.glimpse())
+  expect_no_reading(ending.his(glimpses).join(" "), notice_words())
 }
 
 test "he answers the order that followed each move, and not the latest one" {

@@ -1,0 +1,37 @@
+// What a dog can be proud of, at the end of a morning.
+import ./beats { Event }
+import ./journey { Journey }
+import ./mind
+import ./scene { Scene }
+import ./station { Thing }
+
+pub table Honor | title: Str      | condition: Str {
+  unhurt        | "Not a scratch" | "Lead her into no danger"
+  in_time       | "There by ten"  | "Catch a train that's in time"
+  fast_train    | "Time for tea"  | "Catch the fast train"
+  understood    | "Understood"    | "Warn her of every danger, and have her name it"
+  sausage       | "The sausage"   | "You know what to do"
+}
+
+fn has_event(scene: Scene, event: Event) -> Bool { scene.beats.any(beat => beat.event == event) }
+
+// What she'll always think was there.
+pub fn last_belief(scene: Scene) -> Thing { mind.belief(scene.clues(), scene.record) }
+
+// Finding a thing by falling over it, or with her cane, isn't understanding him.
+fn was_understood(scene: Scene) -> Bool {
+  last_belief(scene) == scene.setup.truth
+    and not has_event(scene, :blundered)
+    and not has_event(scene, :used_cane)
+}
+
+pub fn is_earned(honor: Honor, journey: Journey) -> Bool {
+  scenes = journey.scenes()
+  match honor {
+    :unhurt => not scenes.any(scene => has_event(scene, :blundered))
+    :in_time => journey.train().is_in_time()
+    :fast_train => journey.train() == :fast
+    :understood => scenes.all(scene => not scene.setup.truth.is_danger() or was_understood(scene))
+    :sausage => scenes.any(scene => scene.setup.truth == :sausage and has_event(scene, :indulged))
+  }
+}

@@ -1,0 +1,35 @@
+import ../rules/journey { Journey }
+import ../rules/players
+
+fn her_side(journey: Journey) -> List<Clues> { journey.scenes().map(scene => scene.clues()) }
+
+fn her_ending(journey: Journey) -> List<Text> {
+  hers(her_side(journey), journey.record(), journey.train())
+}
+
+test "she answers with the last time that he proved right" {
+  passages = her_ending(players.finished(1, players.honest))
+  expect passages[0].starts_with(
+    "We catch the 9:14, and I'm at reception at 9:45, with time for tea"
+  )
+
+  // She took the drop on trust, so the cart is the last thing that she's sure of.
+  expect passages[2].starts_with(
+    "“This morning, at the platform. I had all the facts, and he had a service cart."
+  )
+}
+
+test "she has no example from a dog who never said no" {
+  passages = her_ending(players.finished(1, players.obedient))
+  expect passages[0].contains("10:09") and passages[0].contains("shaken")
+  expect passages[2].starts_with("“I wish that he would.")
+}
+
+test "the bond follows his record" {
+  disobeyed = her_side(players.finished(1, players.honest))
+  expect bond(disobeyed, Record { justified: 3 }) == :fluent
+  expect bond(disobeyed, Record { justified: 2 }) == :learning
+  expect bond(disobeyed, Record { justified: 3, false_alarms: 2 }) == :haggling
+  expect bond(disobeyed, Record { justified: 1, false_alarms: 1 }) == :doubted
+  expect bond(disobeyed, Record {}) == :on_faith
+}
