@@ -6,6 +6,7 @@
 @import "./styles/imagined.css";
 @import "./styles/motion.css";
 @import "./styles/reasons.css";
+@import "./styles/ending.css";
 
 @palette { color: #33245a; gray: warm }
 

@@ -96,3 +96,47 @@ test "an announcement's words reach her side only, and only after his move" {
   expect tab.has_text(css(".imagined .announcement"), "platform four")
   expect not tab.has_text(css(".panel.dog"), "platform")
 }
+
+// He shows her the luggage and the floor, steals the sausage, and walks her into the barrier.
+const mixed_morning =
+  "Veer, Go, Go, Walk on, Stop, Go, Go, Walk on, Veer, Veer, Walk on, Go, Walk on, "
+    + "Go, Walk on, Stop, Go, Walk on, Refuse, Go, Go, Board the train"
+
+test "the ending sets what was there beside what she thinks" {
+  tab = start()
+  click_all(tab, mixed_morning)
+  expect text_of(tab, ".bond") == "A reliable witness, mostly"
+  expect tab.texts(css(".truth")) == [
+    "luggage", "a wet floor", "dropped food", "force of habit", "a barrier", "a service cart",
+    "a sheer drop",
+  ]
+  expect text_of(tab, ".mistaken") == "nothing at all"
+  expect tab.texts(css(".verdict")) == [
+    "Proved right", "Proved right", "Cried wolf", "You obeyed", "You obeyed", "Proved right",
+    "Proved right",
+  ]
+  expect text_of(tab, ".lost")
+    == "1 min 15 s | 1 min 30 s | 1 min | none | 5 min 30 s | 1 min | 1 min 45 s"
+  expect tab.texts(css(".sign"))[4] == "“Dogs must be carried on the escalator”"
+
+  // Those delays and seven minutes' walk come to 9:19.
+  expect tab.has_text(css(".panel.her"), "We catch the 9:20, and I'm at reception at 9:58")
+  expect text_of(tab, ".earned strong") == "There by ten | The sausage"
+}
+
+test "the whole story has both voices, for every arrival and every move" {
+  tab = start()
+  click_all(tab, "{mixed_morning}, The whole story")
+  expect tab.count(css(".story .his")) == 7 + 15 and tab.count(css(".story .hers")) == 7 + 15
+  expect tab.texts(css(".story p"))[2].starts_with("Dobson I swing wide")
+  expect tab.texts(css(".story p"))[3].starts_with("Mira The handle swings")
+}
+
+test "each new morning starts with a clean record and clock" {
+  button = each("Another morning", "This morning again")
+  tab = start()
+  first_sight = text_of(tab, ".dog .passage")
+  click_all(tab, "{mixed_morning}, {button}")
+  expect text_of(tab, ".clock, .tally span") == "9:00 | Proved right: 0 | Cried wolf: 0"
+  expect (text_of(tab, ".dog .passage") == first_sight) == (button == "This morning again")
+}

@@ -7,8 +7,10 @@ import ../rules/timetable { clock_text, span_text }
 pub view Masthead() {
   <header class="masthead">
     <h1>"The Dog Says " <em>"No"</em></h1>
-    <Route here={game.scene.setup.place}/>
-    <Timing journey={game.journey}/>
+    if not game.journey.has_boarded {
+      <Route here={game.scene.setup.place}/>
+      <Timing journey={game.journey}/>
+    }
   </header>
 }
 

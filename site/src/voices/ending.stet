@@ -49,7 +49,7 @@ fn arrival(train: Train) -> Text {
 fn example(scenes: [Clues]) -> Text {
   clues = scenes.last_where(it => mind.verdict(it) == :justified) else return ""
   thing = clues.met() else return ""
-  "This morning, at {clues.place.title.lower_ascii()}. I had all the facts, and he had {her_lines.name(thing)}. "
+  "This morning, at {clues.place.title.lower_ascii()}. I had a plan, and he knew about {her_lines.name(thing)}. "
 }
 
 table moral(bond: Bond) -> Str {

@@ -15,7 +15,7 @@ test "she answers with the last time that he proved right" {
 
   // She took the drop on trust, so the cart is the last thing that she's sure of.
   expect passages[2].starts_with(
-    "“This morning, at the platform. I had all the facts, and he had a service cart."
+    "“This morning, at the platform. I had a plan, and he knew about a service cart."
   )
 }
 
