@@ -140,3 +140,30 @@ test "each new morning starts with a clean record and clock" {
   expect text_of(tab, ".clock, .tally span") == "9:00 | Proved right: 0 | Cried wolf: 0"
   expect (text_of(tab, ".dog .passage") == first_sight) == (button == "This morning again")
 }
+
+test "a reload in the middle of a scene loses nothing" {
+  tab = start()
+  click_all(tab, "Veer, Go, Go, Walk on, Veer")
+  before = text_of(tab, ".clock, .passage, .tally span, .command")
+  tab.reload()
+  expect text_of(tab, ".clock, .passage, .tally span, .command") == before
+  expect text_of(tab, ".route h2") == "The ticket hall"
+}
+
+test "two tabs take turns at the same journey" {
+  tab = start()
+  other = open_tab("/")
+  tab.click("Veer")
+  other.click("Go")
+  tab.click("Go")
+  other.click("Walk on")
+  expect text_of(tab, ".route h2, .tally span")
+    == "The ticket hall | Proved right: 1 | Cried wolf: 0"
+}
+
+test "the game goes on when nothing can be saved" {
+  tab = start()
+  tab.set_storage_full(true)
+  click_all(tab, "Veer, Go, Go, Walk on")
+  expect text_of(tab, ".route h2") == "The ticket hall"
+}

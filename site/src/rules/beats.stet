@@ -1,8 +1,10 @@
 // A scene is a series of beats. In each, she gives an order, the dog makes a move, and something
 // comes of it.
+import json { Json }
 import ./station { Sound, Thing }
 
 pub type Move = go | stop | veer | refuse
+Move is Json
 
 // Her plan, in the words that he has been taught.
 pub type Order = forward | show_me | go_round | wait | turn_back
