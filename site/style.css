@@ -7,6 +7,7 @@
 @import "./styles/motion.css";
 @import "./styles/reasons.css";
 @import "./styles/ending.css";
+@import "./styles/welcome.css";
 
 @palette { color: #33245a; gray: warm }
 

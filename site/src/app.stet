@@ -1,18 +1,34 @@
+import widgets/shortcuts
 import ./game
 import ./rules/morning
 import ./views/controls { Controls }
 import ./views/ending { Ending }
 import ./views/masthead { Masthead }
 import ./views/panels { DogPanel, HerPanel }
+import ./views/welcome { Help, Welcome }
 
 view Page() {
-  <div class="page light">
-    <Masthead/>
-    if game.journey.has_boarded {
-      <Ending journey={game.journey}><Again/></Ending>
+  var listener = shortcuts.Listener()
+  var shows_help = false
+
+  fn press(event: KeyEvent) {
+    // A held key would run through scenes that nobody had read.
+    if event.repeat or not game.has_begun or game.journey.has_boarded { return }
+    if @listener.press(event, controls.commands()) is some(step) { game.take_step(step) }
+  }
+
+  <div class="page light" on.keydown={press(event)}>
+    if not game.has_begun {
+      <Welcome/>
     } else {
-      <Playing/>
+      <Masthead on.help={@shows_help = true}/>
+      if game.journey.has_boarded {
+        <Ending journey={game.journey}><Again/></Ending>
+      } else {
+        <Playing/>
+      }
     }
+    if @shows_help { <Help on.close={@shows_help = false}/> }
   </div>
 }
 

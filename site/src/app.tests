@@ -2,7 +2,11 @@ import test_tabs { BrowserTab, css, open_tab }
 
 with test_tabs
 
-fn start() -> BrowserTab { open_tab("/") }
+fn start() -> BrowserTab {
+  tab = open_tab("/")
+  tab.click("Put on the harness")
+  tab
+}
 
 fn click_all(tab: BrowserTab, labels: Str) {
   for label in labels.split(',') { tab.click(label.trim()) }
@@ -167,3 +171,62 @@ test "the game goes on when nothing can be saved" {
   click_all(tab, "Veer, Go, Go, Walk on")
   expect text_of(tab, ".route h2") == "The ticket hall"
 }
+
+test "a newcomer gets the title screen, where the keys do nothing" {
+  tab = open_tab("/")
+  tab.press("g")
+  expect text_of(tab, ".imagined .label") == "dropped food?"
+  tab.click("Put on the harness")
+  tab.reload()
+  expect text_of(tab, ".clock, .route h2") == "The forecourt | 9:00"
+}
+
+test "saved text that makes no sense leads to the title screen" {
+  tab = start()
+  tab.store(:local, "progress", each("dog", `{"morning":0,"steps":[]}`))
+  tab.reload()
+  tab.click("Put on the harness")
+  expect text_of(tab, ".route h2") == "The forecourt"
+}
+
+test "the keys play, but none of them out of turn" {
+  tab = start()
+  for key in ["w", "v", "g", "g", "r", "s"] { tab.press(key) }
+  expect text_of(tab, ".route h2, .margin") == "The forecourt | with 5 min 45 s to spare"
+  tab.press("w")
+  tab.press("w")
+  tab.press("r")
+  expect tab.has_text(css(".dog .passage"), "Not on the lemons.")
+  tab.press("s")
+  expect tab.has_text(css(".her .passage"), "shoes are squeaking")
+}
+
+test "a second Enter after walking on makes no move" {
+  tab = start()
+  tab.click("Go")
+  expect tab.is_focused("Walk on")
+  tab.press("enter")
+  tab.press("enter")
+  expect text_of(tab, ".route h2, .command q") == "The ticket hall | Dobson, forward."
+}
+
+test "the help leaves the journey alone, unless it's asked to restart it" {
+  tab = start()
+  click_all(tab, "Veer, How to play")
+  tab.press("g")
+  tab.click("Back to the station")
+  expect text_of(tab, ".command strong") == "Show me."
+  click_all(tab, "How to play, Restart morning 1")
+  expect text_of(tab, ".command q") == "Dobson, forward." and tab.count(css("dialog")) == 0
+}
+
+test "the fourth no brings out the cane, and costs three minutes, as the help says" {
+  tab = start()
+  click_all(tab, "Refuse, Refuse, Refuse")
+  expect text_of(tab, ".margin") == "with 6 min 15 s to spare"
+  tab.click("Refuse")
+  expect tab.has_text(css(".her .passage"), "I get out my cane")
+  expect text_of(tab, ".margin") == "with 3 min 15 s to spare"
+}
+
+test "no run of clicks and reloads breaks the page" { start().run_random_steps(120) }

@@ -9,7 +9,7 @@
   background: var(--paper);
 }
 
-.cue { display: grid; align-items: center; min-height: 3.4rem; }
+.cue { display: grid; align-items: center; min-height: 3.4rem; outline: none; }
 
 .command { display: grid; padding-left: 0.9rem; border-left: 4px solid var(--behavior); animation: appear 0.4s both; }
 .command small { color: var(--faint); font-size: 0.78rem; }
@@ -38,9 +38,13 @@
 .move svg { grid-row: span 2; width: 1.5rem; height: 1.5rem; }
 .move strong { font-size: 1.15rem; line-height: 1.2; }
 .move small { color: inherit; font-size: 0.78rem; font-weight: 400; line-height: 1.15; }
-.move:enabled:hover { background: var(--gold); }
+.move kbd { float: right; margin-left: 0.4rem; color: var(--faint); font-size: 0.65rem; text-transform: uppercase; }
 .move:enabled:active { translate: 0 3px; box-shadow: none; }
 .move:disabled { opacity: 0.3; box-shadow: none; }
+
+@media (hover: hover) {
+  .move:enabled:hover { background: var(--gold); }
+}
 
 @media (max-width: 1000px) {
   .controls { grid-template-columns: 1fr; padding-block: 0.4rem 0.7rem; }
@@ -53,7 +57,7 @@
   .onward { height: 2.7rem; }
   .moves { gap: 0.35rem; }
   .move { grid-template-columns: 1fr; height: 3.7rem; padding: 0 0.2rem; text-align: center; }
-  .move svg { display: none; }
+  .move :is(svg, kbd) { display: none; }
   .move strong { font-size: 1.05rem; }
   .move small { font-size: 0.68rem; }
 }

@@ -16,7 +16,7 @@ h1, h2, h3 { margin: 0; font-family: var(--font-heading); }
 
 .masthead {
   display: grid;
-  grid-template-columns: 1fr auto 1fr;
+  grid-template-columns: 1fr auto 1fr auto;
   align-items: center;
   gap: 0.25rem 1rem;
   padding-block: 0.6rem;
@@ -50,6 +50,8 @@ h1 em { color: #b8402a; }
 .timing .margin { color: var(--faint); }
 .timing.late p, .timing.late .margin { color: #a5321d; }
 
+.tools { display: flex; grid-column: -2; }
+
 .clock {
   padding: 0.15rem 0.55rem;
   border-radius: 6px;
@@ -59,7 +61,7 @@ h1 em { color: #b8402a; }
 }
 
 @media (max-width: 760px) {
-  .masthead { grid-template-columns: auto 1fr; }
+  .masthead { grid-template-columns: auto 1fr auto; column-gap: 0.2rem; }
   .masthead h1 { position: absolute; clip-path: inset(50%); }
   .route { justify-items: start; }
   .stops { gap: 0.4rem; }

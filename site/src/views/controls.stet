@@ -1,7 +1,9 @@
 // Her order, and the four things that a dog can do about it.
 import icons { Icon }
+import widgets/shortcuts { Command }
 import ../game
 import ../rules/beats { Move, Order }
+import ../rules/progress { Step }
 import ../voices/her
 
 pub table label(move: Move) -> Str {
@@ -16,6 +18,18 @@ pub table icon(move: Move) -> icons.Drawing {
   :stop   => icons.pause
   :veer   => icons.corner_right_down
   :refuse => icons.ban
+}
+
+table shortcut(move: Move) -> shortcuts.Keys {
+  :go     => "g"
+  :stop   => "s"
+  :veer   => "v"
+  :refuse => "r"
+}
+
+pub fn commands() -> List<Command<Step>> {
+  Move.all.map(move => Command { id: Step.move(move), label: label(move), keys: shortcut(move) })
+    + [Command { id: Step.walk_on, label: "Walk on", keys: "w" }]
 }
 
 table hint(move: Move, order: Order) -> Str {
@@ -34,21 +48,21 @@ pub view Controls() {
   live is_over = game.scene.is_over()
 
   <section class="controls" aria-label="Your move">
-    <div class="cue" aria-live="polite">
-      if @is_over { <Onward/> } else { <Command/> }
+    // The focus rests here when "Walk on" goes, so that a second Enter makes no move.
+    <div class="cue" tabindex="-1" aria-live="polite">
+      if @is_over { <Onward/> } else { <Speech/> }
     </div>
     <div class="moves">
       for move in Move.all {
         <button
-          id="move-{move.name}"
           class="move"
           aria-label={label(move)}
           aria-describedby="hint-{move.name}"
           disabled={@is_over}
-          on.click={game.play(move)}
+          on.click={game.take_step(:move(move))}
         >
           <Icon name={icon(move)}/>
-          <strong>{label(move)}</strong>
+          <strong>{label(move)} <kbd>{shortcut(move)}</kbd></strong>
           <small id="hint-{move.name}">{hint(move, game.scene.order())}</small>
         </button>
       }
@@ -56,7 +70,7 @@ pub view Controls() {
   </section>
 }
 
-view Command() {
+view Speech() {
   live speech = her.speech(game.clues, game.scene.record)
 
   <p class="command" key={game.scene.beats.size}>
@@ -66,7 +80,7 @@ view Command() {
 }
 
 view Onward() {
-  <button class="primary onward" autofocus on.click={game.walk_on()}>
+  <button class="primary onward" autofocus on.click={game.take_step(:walk_on)}>
     if game.scene.setup.place == :train { "Board the train" } else { "Walk on" }
     <Icon name={icons.paw_print}/>
   </button>

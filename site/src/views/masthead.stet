@@ -1,16 +1,22 @@
 // The bar along the top: where they are, and how they stand with the timetable.
+import icons { Icon }
 import ../game
 import ../rules/journey { Journey }
 import ../rules/station { Place }
 import ../rules/timetable { clock_text, span_text }
 
-pub view Masthead() {
+pub view Masthead(on.help) {
   <header class="masthead">
     <h1>"The Dog Says " <em>"No"</em></h1>
     if not game.journey.has_boarded {
       <Route here={game.scene.setup.place}/>
       <Timing journey={game.journey}/>
     }
+    <div class="tools">
+      <button class="ghost icon" aria-label="How to play" on.click={on.help()}>
+        <Icon name={icons.circle_question_mark}/>
+      </button>
+    </div>
   </header>
 }
 

@@ -1,0 +1,88 @@
+// The title screen, and the instructions that it shares with the help dialog.
+import icons { Icon }
+import widgets/dialog
+import ../game
+import ../pictures/imagined { Imagined }
+import ../pictures/seen { Seen }
+import ../rules/beats { Move }
+import ../rules/mind { Record }
+import ../rules/scene { Scene, Setup }
+import ./controls
+
+// He has refused a wet floor, and she thinks that it's about a sausage.
+fn cover_scene() -> Scene {
+  setup = Setup { place: :ticket_hall, truth: :wet_floor, background: :frying, sign: :welcome }
+  var scene = Scene(setup, Record {})
+  scene.play(:refuse)
+  scene
+}
+
+pub view Welcome() {
+  live cover = cover_scene()
+
+  <main class="welcome">
+    <h1>"The Dog Says " <em>"No"</em></h1>
+    <p class="premise">
+      "Mira knows the timetable, understands the announcements, and has an interview at ten. "
+      "You can see the floor. You are her guide dog, and sometimes you'll have to disobey."
+    </p>
+    <div class="cover">
+      <figure><Seen glimpse={@cover.glimpse()}/><figcaption>"What you see"</figcaption></figure>
+      <figure>
+        <Imagined clues={@cover.clues()} record={@cover.record}/>
+        <figcaption>"What she thinks you mean"</figcaption>
+      </figure>
+    </div>
+    <button class="primary onward" on.click={game.begin(1)}>
+      "Put on the harness" <Icon name={icons.paw_print}/>
+    </button>
+    <Vocabulary/>
+  </main>
+}
+
+table meaning(move: Move) -> Str {
+  :go     => "Do as she says."
+  :stop   => "“Something's coming.” It's slower, but she gets to listen."
+  :veer   => "“Let's go round this.” Or, possibly, “sausage.”"
+  :refuse => "“Not this way at all.”"
+}
+
+view Vocabulary() {
+  <dl class="vocabulary">
+    for move in Move.all {
+      <div>
+        <dt><Icon name={controls.icon(move)}/>{controls.label(move)}</dt>
+        <dd>{meaning(move)}</dd>
+      </div>
+    }
+  </dl>
+}
+
+pub view Help(on.close) {
+  <dialog.Dialog class="help" aria-label="How to play" on.close={on.close()}>
+    <h2>"How to play"</h2>
+    <p>"Mira gives an order, and you have four ways to answer."</p>
+    <Vocabulary/>
+    <p>
+      "When you disobey, she guesses why, from what she hears, what she remembers and your record. "
+      "She may overrule you, ask to be shown, or believe you. You can always say no again, but at "
+      "the fourth time she gets out her cane, which takes three minutes."
+    </p>
+    <p>
+      "Showing her a danger takes time, and earns trust that saves time later. Veering instead is "
+      "quicker, but may prove nothing. A false alarm costs trust, if she finds out."
+    </p>
+    <p>"The keys are G, S, V and R, and W to walk on."</p>
+    <footer class="again">
+      <button class="primary" on.click={on.close()}>"Back to the station"</button>
+      <button
+        on.click={
+          game.begin(game.number)
+          on.close()
+        }
+      >
+        "Restart morning {game.number}"
+      </button>
+    </footer>
+  </dialog.Dialog>
+}

@@ -1,0 +1,26 @@
+.welcome { display: grid; flex: 1; place-content: center; justify-items: center; grid-template-columns: minmax(0, 68rem); gap: 1.1rem; padding-block: 1.2rem; }
+.welcome h1 { font-size: clamp(2.3rem, 6vw, 4rem); line-height: 1; }
+.welcome .onward { padding-inline: 2rem; }
+
+.premise { max-width: 44rem; font: clamp(1.05rem, 2vw, 1.3rem) / 1.35 var(--font-heading); text-align: center; }
+
+.cover { display: grid; grid-template-columns: 1fr 1fr; gap: 0.6rem; width: 100%; }
+.cover figure { margin: 0; }
+.cover svg { border-radius: 16px; }
+.cover figcaption { margin-top: 0.3rem; color: var(--faint); font: italic 1rem var(--font-heading); text-align: center; }
+
+.vocabulary { display: grid; grid-template-columns: repeat(4, 1fr); gap: 0.6rem; width: 100%; margin: 0; }
+.vocabulary div { display: block; padding: 0.6rem 0.9rem; border-radius: 12px; background: var(--butter); box-shadow: 0 0 0 1px #e8d9a4; color: var(--navy); }
+.vocabulary dt { display: flex; align-items: center; gap: 0.4rem; margin: 0; color: inherit; font-size: 1.05rem; font-weight: 700; }
+.vocabulary dd { margin: 0; font-size: 0.88rem; line-height: 1.3; }
+
+.help { width: min(36rem, 94vw); }
+.help h2 { font-size: 1.5rem; }
+.help > * + * { margin-top: 0.8rem; }
+.help .vocabulary { grid-template-columns: 1fr 1fr; margin-top: 0.8rem; }
+
+@media (max-width: 760px) {
+  .cover { grid-template-columns: 1fr; }
+  .vocabulary { grid-template-columns: 1fr 1fr; }
+  .welcome .onward { width: 100%; height: 3rem; }
+}
