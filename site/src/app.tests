@@ -1,4 +1,4 @@
-import test_tabs { BrowserTab, css, open_tab }
+import test_tabs { BrowserTab, css, open_tab, wait }
 
 with test_tabs
 
@@ -230,3 +230,16 @@ test "the fourth no brings out the cane, and costs three minutes, as the help sa
 }
 
 test "no run of clicks and reloads breaks the page" { start().run_random_steps(120) }
+
+test "on a phone, both voices and the moves are on the first screen" {
+  tab = start()
+  tab.resize(390, 760)
+  wait(2s)
+  expect not tab.overflows_horizontally(css("html"))
+  hers = tab.bounding_box(css(".her .passage"))
+  controls = tab.bounding_box(css(".controls"))
+  expect tab.bounding_box(css(".dog .passage")).y < hers.y and hers.y + hers.height <= controls.y
+  expect controls.y + controls.height <= 761.0
+  click_all(tab, mixed_morning)
+  expect not tab.overflows_horizontally(css("html"))
+}

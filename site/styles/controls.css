@@ -51,6 +51,7 @@
 }
 
 @media (max-width: 760px) {
+  .controls { margin-top: auto; }
   .cue { min-height: 2.7rem; }
   .command small { display: none; }
   .command q { font-size: 1.1rem; }

@@ -7,7 +7,8 @@ h1, h2, h3 { margin: 0; font-family: var(--font-heading); }
   display: flex;
   flex-direction: column;
   min-height: 100dvh;
-  max-width: 86rem;
+  /* A short window gets narrower pictures, which leaves room for the words. */
+  max-width: clamp(64rem, 175dvh, 96rem);
   margin-inline: auto;
   padding-inline: clamp(0.6rem, 2vw, 1.5rem);
   background: var(--paper);

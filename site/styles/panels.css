@@ -1,6 +1,6 @@
 .playing { display: flex; flex: 1; flex-direction: column; }
 
-.panels { display: grid; flex: 1; grid-template-columns: 1fr 1fr; gap: 0.9rem; max-height: 44rem; }
+.panels { display: grid; flex: 1; grid-template-columns: 1fr 1fr; gap: 0.9rem; max-height: 47rem; }
 
 .panel { display: flex; flex-direction: column; min-width: 0; overflow: hidden; border-radius: 18px; }
 .panel.dog { background: var(--butter); color: var(--navy); box-shadow: 0 0 0 1px #e8d9a4; }
@@ -21,9 +21,20 @@
   .earlier { display: block; }
 }
 
+/* On a phone the two voices meet in the middle, so that both can be read without scrolling. */
 @media (max-width: 760px) {
   .panels { grid-template-columns: 1fr; gap: 0.6rem; max-height: none; }
-  .telling { padding-inline: 0.9rem; }
-  .dog .passage { font-size: 0.92rem; line-height: 1.4; }
-  .her .passage { font-size: 1rem; line-height: 1.3; }
+
+  .playing .panels { display: flex; flex: none; flex-direction: column; gap: 0; overflow: hidden; border-radius: 16px; }
+  .playing .panel { display: contents; }
+  .playing .dog .telling { background: var(--butter); }
+  .playing .her .telling { background: var(--plum); }
+  .playing :is(.imagined, .reasons) { order: 1; }
+  .playing .standing { order: 2; }
+
+  .telling { padding: 0.55rem 0.8rem; }
+  .telling h3 { float: left; margin: 0 0.5rem 0 0; font-size: 1rem; line-height: 1.25rem; }
+  .telling h3 small { display: none; }
+  .dog .passage { font-size: 0.9rem; line-height: 1.25rem; }
+  .her .passage { font-size: 0.98rem; line-height: 1.25rem; }
 }

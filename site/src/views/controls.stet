@@ -39,7 +39,7 @@ table hint(move: Move, order: Order) -> Str {
   :go          | :turn_back            => "Take her route"
   :go or :stop | :wait                 => "Wait with her"
   :stop        | _                     => "Let her listen"
-  :veer        | :show_me or :go_round => "Take your own line"
+  :veer        | :show_me or :go_round => "Go your way"
   :veer        | _                     => "Pull to one side"
   :refuse      | _                     => "Sit down. No."
 }

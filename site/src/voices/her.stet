@@ -70,8 +70,7 @@ fn reasoning(clues: Clues, record: Record) -> Text {
 
   conclusion = match mind.heed(clues, record) {
     :overrules => "{grounds(clues, thing)}, I put it down to {name}."
-    :checks =>
-      "It could be {name}. It could just as well be {her_lines.name(excuse(clues, record))}."
+    :checks => "It could be {name}. Or it could be {her_lines.name(excuse(clues, record))}."
     :believes => "{grounds(clues, thing)}, I think it's {name}."
   }
 
