@@ -229,7 +229,10 @@ test "the fourth no brings out the cane, and costs three minutes, as the help sa
   expect text_of(tab, ".margin") == "with 3 min 15 s to spare"
 }
 
-test "no run of clicks and reloads breaks the page" { start().run_random_steps(120) }
+test "no run of clicks and reloads breaks the page" {
+  set_time_limit(120s)
+  start().run_random_steps(120)
+}
 
 test "on a phone, both voices and the moves are on the first screen" {
   tab = start()

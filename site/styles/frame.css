@@ -61,6 +61,10 @@ h1 em { color: #b8402a; }
   font: 700 1.25rem ui-monospace, "DejaVu Sans Mono", monospace;
 }
 
+@media (min-width: 1600px) and (min-height: 900px) {
+  :root { font-size: 115%; }
+}
+
 @media (max-width: 760px) {
   .masthead { grid-template-columns: auto 1fr auto; column-gap: 0.2rem; }
   .masthead h1 { position: absolute; clip-path: inset(50%); }

@@ -19,7 +19,7 @@ pub view Backdrop(place: Place) {
 }
 
 view Floor() {
-  <rect class="floor" y="190" width="640" height="110"/>
+  <rect class="floor" x="-5" y="190" width="650" height="115"/>
   <path class="joint" d="M0 216 H640 M0 256 H640"/>
   for tile in -2..=10 {
     <path class="joint" d="M{tile * 80} 190 L{tile * 116 - 144} 300"/>

@@ -19,9 +19,9 @@ pub view Drawing(thing: Thing) {
 view PawPrints() {
   for step in 0..6 {
     <g transform="translate({step * 22 - 190} {step % 2 * 7 - step * 9 - 6}) rotate(-25) scale(1 0.7)">
-      <ellipse class="gold" rx="6" ry="5.5"/>
+      <ellipse class="shaded-fur" rx="6" ry="5.5"/>
       for toe in -1..=1 {
-        <circle class="gold" cx={10 - toe.abs() * 2} cy={toe * 6} r="2.6"/>
+        <circle class="shaded-fur" cx={10 - toe.abs() * 2} cy={toe * 6} r="2.6"/>
       }
     </g>
   }
