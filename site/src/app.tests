@@ -33,14 +33,14 @@ test "a scene is told in both voices, and ends with a way on" {
 test "the clock counts each delay, and the train slips when they've lost too long" {
   tab = start()
   expect text_of(tab, ".clock, .timing strong, .margin")
-    == "9:00 | Making the 9:14 | with 7 min to spare"
+    == "9:00 | Making the 9:15 | with 8 min to spare"
   click_all(tab, "Veer, Go, Go")
-  expect text_of(tab, ".clock, .margin") == "9:02 | with 5 min 45 s to spare"
+  expect text_of(tab, ".clock, .margin") == "9:02 | with 7 min to spare"
 
   // Two blunders cost seven minutes, and the barrier needs a two-minute detour as well.
   click_all(tab, "Walk on, Go, Walk on, Go, Walk on, Go, Walk on, Go")
   expect text_of(tab, ".clock, .timing strong, .margin")
-    == "9:15 | Making the 9:20 | with 2 min 45 s to spare"
+    == "9:15 | Making the 9:20 | with 3 min to spare"
   click_all(tab, "Walk on, Go")
   expect text_of(tab, ".timing strong, .margin") == "Making the 9:35 | too late for ten"
 }
@@ -120,10 +120,10 @@ test "the ending sets what was there beside what she thinks" {
     "Proved right",
   ]
   expect text_of(tab, ".lost")
-    == "1 min 15 s | 1 min 30 s | 1 min | none | 5 min 30 s | 1 min | 1 min 45 s"
+    == "1 min | 1 min 15 s | 45 s | none | 5 min 30 s | 1 min | 1 min 30 s"
   expect tab.texts(css(".sign"))[4] == "“Dogs must be carried on the escalator”"
 
-  // Those delays and seven minutes' walk come to 9:19.
+  // Those delays and seven minutes' walk come to 9:18.
   expect tab.has_text(css(".panel.her"), "We catch the 9:20, and I'm at reception at 9:58")
   expect text_of(tab, ".earned strong") == "There by ten | The sausage"
 }
@@ -192,7 +192,7 @@ test "saved text that makes no sense leads to the title screen" {
 test "the keys play, but none of them out of turn" {
   tab = start()
   for key in ["w", "v", "g", "g", "r", "s"] { tab.press(key) }
-  expect text_of(tab, ".route h2, .margin") == "The forecourt | with 5 min 45 s to spare"
+  expect text_of(tab, ".route h2, .margin") == "The forecourt | with 7 min to spare"
   tab.press("w")
   tab.press("w")
   tab.press("r")

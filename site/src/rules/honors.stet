@@ -8,7 +8,7 @@ import ./station { Thing }
 pub table Honor | title: Str      | condition: Str {
   unhurt        | "Not a scratch" | "Lead her into no danger"
   in_time       | "There by ten"  | "Catch the 9:20, or better"
-  fast_train    | "Time for tea"  | "Catch the 9:14"
+  fast_train    | "Time for tea"  | "Catch the 9:15"
   understood    | "Understood"    | "Warn her of every danger, and have her name it"
   sausage       | "The sausage"   | "You know what to do"
 }

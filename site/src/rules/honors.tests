@@ -1,4 +1,8 @@
+import ./beats { Move }
+import ./mind { Record }
+import ./morning { Morning }
 import ./players
+import ./station { Place }
 
 fn earned(journey: Journey) -> List<Honor> { Honor.all.filter(honor => is_earned(honor, journey)) }
 
@@ -10,4 +14,49 @@ test "an honest dog earns all but the sausage, and an obedient one earns nothing
 
 test "a dog who only ever refuses keeps her safe, and no more" {
   expect earned(players.finished_by(1, [:refuse])) == [:unhurt]
+}
+
+// Every way to finish this scene that leaves her unhurt and understanding, and takes any sausage.
+fn flawless_plays(journey: Journey) -> List<Journey> {
+  scene = journey.scene
+  if scene.is_over() {
+    truth = scene.setup.truth
+    is_flawless = if truth.is_danger() {
+      was_understood(scene)
+    } else {
+      truth != :sausage or has_event(scene, :indulged)
+    }
+
+    return if is_flawless { [journey] } else { [] }
+  }
+
+  var plays = List<Journey>()
+  for move in Move.all {
+    var next = copy journey
+    next.play(move)
+    if next.train() == :fast { plays.append(flawless_plays(next)) }
+  }
+
+  plays
+}
+
+// Of the journeys that leave him with the same record, only the quickest is worth going on with.
+fn perfect_journey(number: Morning) -> Journey? {
+  var journeys: List<Journey> = [Journey(number)]
+  for _ in Place.all {
+    var quickest = Map<Record, Journey>()
+    for play in journeys.flat_map(journey => flawless_plays(journey)).sorted_by(it => -it.now()) {
+      quickest[play.record()] = play
+    }
+
+    journeys = quickest.values()
+    for edit journey in journeys { journey.walk_on() }
+  }
+
+  journeys.first()
+}
+
+test "all five honors can be had at once, on the first morning" {
+  journey = perfect_journey(1) else panic("no way was found")
+  expect earned(journey) == Honor.all
 }

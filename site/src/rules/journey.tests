@@ -34,7 +34,7 @@ test "his record goes with him to the next scene" {
   journey.walk_on()
   expect journey.scene.setup.place == :ticket_hall
   expect journey.scene.record == Record { justified: 1 }
-  expect journey.now() == 60 + 75 and journey.seconds_in_hand() == 7 * 60 - 75
+  expect journey.now() == 60 + 60 and journey.seconds_in_hand() == 8 * 60 - 60
 }
 
 test "nobody walks on in the middle of a scene" {

@@ -92,11 +92,12 @@ pub fn Scene.glimpse(self) -> Glimpse {
 
 pub fn Scene.is_over(self) -> Bool { @beats.any(beat => beat.event.ends_scene) }
 
+fn Scene.standstills(self) -> Int { @beats.count(beat => beat.event.is_standstill()) }
+
 fn Scene.next_beat(self, move: Move) -> Beat {
   order = @order()
   usual = outcome(order, move, @setup.truth.nature)
-  standstills = @beats.count(beat => beat.event.is_standstill())
-  event = if usual.is_standstill() and standstills >= patience { Event.used_cane } else { usual }
+  event = if usual.is_standstill() and @standstills() >= patience { Event.used_cane } else { usual }
   Beat { order, move, event, cue: cue_from(event, @setup.truth) }
 }
 
@@ -127,20 +128,26 @@ pub proof fn a_refusal_carries_no_cue(scene: Scene) {
 table seconds_for(event: Event) -> Int {
   :walked_on or :turned_back       => 0
   :balked or :went_round           => 15
-  :listened or :let_pass           => 30
-  :waited_in_vain                  => 30
-  :shown or :dead_end or :indulged => 45
-  :blundered                       => 210
+  :listened or :shown or :indulged => 30
+  :let_pass or :waited_in_vain     => 30
+  :dead_end                        => 45
   :used_cane                       => 180
+  :blundered                       => 210
 }
+
+// Each standstill after the first is an argument, and takes this much longer. Without that, it
+// would be quicker to nag her than to earn her trust.
+const seconds_to_argue = 30
 
 // The time that has been lost here, on top of the walk.
 pub fn Scene.delay(self) -> Int {
-  is_blocked = @setup.truth.nature == :blockage
-  has_detoured = @beats.any(beat => {
-    beat.event == :turned_back or (is_blocked and beat.event.ends_scene)
-  })
+  arguments = max(0, @standstills() - 1)
+  detour = if @has_detoured() { @setup.place.detour_seconds } else { 0 }
+  @beats.sum(beat => seconds_for(beat.event)) + arguments * seconds_to_argue + detour
+}
 
-  @beats.sum(beat => seconds_for(beat.event))
-    + (if has_detoured { @setup.place.detour_seconds } else { 0 })
+// However a scene with a blockage ends, they have to go another way.
+fn Scene.has_detoured(self) -> Bool {
+  @beats.any(beat => beat.event == :turned_back)
+    or (@setup.truth.nature == :blockage and @is_over())
 }

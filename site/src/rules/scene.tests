@@ -11,7 +11,7 @@ fn events(scene: Scene) -> List<Event> { scene.beats.map(beat => beat.event) }
 test "a new dog has to show her, and earns her trust by it" {
   scene = played(:forecourt, :luggage, :wheels, Record {}, [:veer, :go, :go])
   expect events(scene) == [:balked, :shown, :went_round]
-  expect scene.delay() == 75
+  expect scene.delay() == 60
   expect mind.verdict(scene.clues()) == :justified
 }
 
@@ -57,6 +57,9 @@ test "at the fourth standstill she finds out for herself" {
   scene = played(:train, :drop, :engine, Record {}, [:refuse; 6])
   expect events(scene) == [:balked, :balked, :balked, :used_cane]
   expect scene.clues().met() == :drop
+
+  // Two of the refusals were arguments, and there's still the walk up the platform.
+  expect scene.delay() == 3 * 15 + 2 * 30 + 180 + 45
 }
 
 fn longest_play(scene: Scene) -> Int {

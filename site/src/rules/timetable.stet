@@ -4,7 +4,7 @@ pub const interview_time = 60 * 60
 
 // `arrives` is when a train gets her to the interview, with the walk at the far end.
 pub table Train | leaves: Int | arrives: Int {
-  fast          | 14 * 60     | 45 * 60
+  fast          | 15 * 60     | 45 * 60
   stopping      | 20 * 60     | 58 * 60
   late          | 35 * 60     | 69 * 60
   very_late     | 65 * 60     | 99 * 60
@@ -33,4 +33,4 @@ pub fn span_text(seconds: Int) -> Text {
 
 expect clock_text(0) == "9:00" and clock_text(15 * 60 - 1) == "9:14" and clock_text(4440) == "10:14"
 expect span_text(45) == "45 s" and span_text(120) == "2 min" and span_text(135) == "2 min 15 s"
-expect next_train(14 * 60) == :fast and next_train(14 * 60 + 1) == :stopping
+expect next_train(15 * 60) == :fast and next_train(15 * 60 + 1) == :stopping

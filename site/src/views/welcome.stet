@@ -65,8 +65,8 @@ pub view Help(on.close) {
     <Vocabulary/>
     <p>
       "When you disobey, she guesses why, from what she hears, what she remembers and your record. "
-      "She may overrule you, ask to be shown, or believe you. You can always say no again, but at "
-      "the fourth time she gets out her cane, which takes three minutes."
+      "She may overrule you, ask to be shown, or believe you. You can say no again, but arguing is "
+      "slow, and at the fourth no she gets out her cane, which takes three minutes."
     </p>
     <p>
       "Showing her a danger takes time, and earns trust that saves time later. Veering instead is "

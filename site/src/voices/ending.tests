@@ -10,7 +10,7 @@ fn her_ending(journey: Journey) -> List<Text> {
 test "she answers with the last time that he proved right" {
   passages = her_ending(players.finished(1, players.honest))
   expect passages[0].starts_with(
-    "We catch the 9:14, and I'm at reception at 9:45, with time for tea"
+    "We catch the 9:15, and I'm at reception at 9:45, with time for tea"
   )
 
   // She took the drop on trust, so the cart is the last thing that she's sure of.
