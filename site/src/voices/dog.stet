@@ -33,7 +33,10 @@ fn account(glimpse: Glimpse, index: Size) -> Text {
   beat = glimpse.beats[index]
   truth = glimpse.truth
   next_order = glimpse.beats.get(index + 1)?.order else glimpse.order
+  has_shown_her = glimpse.beats[..index].any(it => it.event is :shown | :dead_end)
   match beat.event {
+    :listened | :balked if has_shown_her =>
+      "{protest(glimpse, index)} She knows as much as I do, so I'm not sure why."
     :listened | :balked => "{protest(glimpse, index)} {reaction(truth, next_order)}"
     :shown => dog_lines.showing(truth)
     :dead_end =>

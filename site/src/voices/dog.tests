@@ -62,6 +62,15 @@ test "nor does his ending" (number: Morning, moves: [Move]) {
   expect_no_reading(ending.his(glimpses).join(" "), notice_words())
 }
 
+test "he doesn't marvel at her for knowing what he has shown her" {
+  var scene = Scene(
+    Setup { place: :forecourt, truth: :luggage, background: :wheels, sign: :welcome },
+    Record {},
+  )
+  for move in [Move.veer, :go, :refuse] { scene.play(move) }
+  expect tell(scene.glimpse())[3].ends_with("She knows as much as I do, so I'm not sure why.")
+}
+
 test "he answers the order that followed each move, and not the latest one" {
   setup = Setup { place: :ticket_hall, truth: :wet_floor, background: :frying, sign: :welcome }
   var scene = Scene(setup, Record { justified: 1 })

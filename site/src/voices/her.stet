@@ -2,7 +2,7 @@
 import ../rules/beats { Beat, Move }
 import ../rules/mind { Clues, Record }
 import ../rules/notices
-import ../rules/station { Thing }
+import ../rules/station { Sound, Thing }
 import ./her_lines
 
 // Her passages for a scene: one on arriving, and one for each beat.
@@ -38,7 +38,7 @@ fn announcement(clues: Clues) -> Text {
 fn account(clues: Clues, record: Record, beat: Beat) -> Text {
   thing = mind.belief(clues, record)
   match beat.event {
-    :listened | :balked => sentences([sensation(clues, beat), reasoning(clues, record)])
+    :listened | :balked => sentences([sensation(clues, beat, thing), reasoning(clues, record)])
     :waited_in_vain => "Nothing comes. So it isn't a cart. {reasoning(clues, record)}"
     :shown | :let_pass => her_lines.finding(thing)
     :dead_end => "He casts left and right, and finds no way round. {her_lines.finding(thing)}"
@@ -51,14 +51,20 @@ fn account(clues: Clues, record: Record, beat: Beat) -> Text {
   }
 }
 
-fn sensation(clues: Clues, beat: Beat) -> Text {
+fn sensation(clues: Clues, beat: Beat, belief: Thing) -> Text {
   earlier = clues.beats[..clues.beats.size - 1]
   felt = her_lines.feeling(beat.move, earlier.any(other => other.event.is_standstill()))
   match beat.cue {
     some(:heard(sound)) if not earlier.any(other => other.cue == beat.cue) =>
-      "{felt} I listen: {her_lines.hearing(sound).noticed}"
+      sentences([felt, "I listen: {her_lines.hearing(sound).noticed}", misgiving(sound, belief)])
     else => felt
   }
+}
+
+// She knows what a sound means, even when her other reasons outweigh it.
+fn misgiving(sound: Sound, belief: Thing) -> Text {
+  meant = Thing.all.first_where(thing => thing.tell == sound and thing != belief) else return ""
+  "That would fit {her_lines.name(meant)}, but it isn't all I have to go on."
 }
 
 fn reasoning(clues: Clues, record: Record) -> Text {
@@ -124,11 +130,8 @@ fn times(count: Int) -> Text {
 fn reflection(clues: Clues, record: Record, beat: Beat) -> Text {
   if not beat.event.ends_scene { return "" }
   match mind.verdict(clues) {
-    :obeyed => if beat.event == :blundered {
-      "He's allowed to say no. I wish he knew that."
-    } else {
-      ""
-    }
+    :obeyed if beat.event == :blundered => her_lines.regret(clues.place)
+    :obeyed => ""
     :justified if beat.event == :blundered => "He did tell me. I didn't listen."
     :justified => her_lines.vindication(record.justified)
     :false_alarm => her_lines.disappointment(record.false_alarms)
@@ -143,6 +146,8 @@ pub fn speech(clues: Clues, record: Record) -> (Text, Text) {
     :forward if clues.beats.is_empty() => ("Dobson,", "forward.")
     :forward if is_tempted => ("I know what you're up to.", "Forward.")
     :forward => ("There's nothing there.", "Forward.")
+    :show_me if clues.beats.any(beat => beat.order is not :forward) =>
+      ("No? Then I need you to", "show me.")
     :show_me => ("What is it, then?", "Show me.")
     :go_round => ("Good boy.", "Find a way round.")
     :wait => ("We'll let it pass.", "Wait.")

@@ -20,6 +20,12 @@ test "she says so when his record changes her mind, and only then" {
   expect told(mopped, Record { false_alarms: 1 }, [:veer])[1].ends_with("dropped food.")
 }
 
+test "she owns up to a sound that she isn't going by" {
+  overhead = Setup { ..mopped, place: :platform, truth: :ladder, background: :wheels }
+  expect told(overhead, Record {}, [:stop])[1].contains("That would fit something overhead, but")
+  expect not told(mopped, Record {}, [:stop])[1].contains("would fit")
+}
+
 test "an announcement is passed on once, after his first move" {
   passages = told(Setup { ..edge, announcement: :short_train }, Record {}, [:refuse, :go])
   expect passages.map(passage => passage.contains("four coaches")) == [false, true, false]

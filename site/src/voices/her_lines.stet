@@ -100,6 +100,14 @@ pub table detour(place: Place) -> (Str, Str) {
   _            => ("I know another way.", "I redraw the map, and we take the long way.")
 }
 
+// He has led her into something without a murmur.
+pub table regret(place: Place) -> Str {
+  :forecourt or :stairs     => "He's allowed to say no. I wish he knew that."
+  :ticket_hall or :platform => "I asked for that, and he gave me exactly what I asked for."
+  :concourse or :fork       => "He must have seen it. I can't do this part without him."
+  :train                    => "Of all the times to be a good dog."
+}
+
 // By how many times he had been right before.
 pub table vindication(earlier: Int) -> Str {
   0 => "So that's what he meant. I'll remember how it felt."
