@@ -99,6 +99,8 @@ fn Clues.suspects(self) -> List<Guess> {
 }
 
 fn Clues.likeliest(self, is_danger: Bool) -> Guess {
+  claim result.thing.is_danger() == is_danger
+
   @suspects().filter(guess => guess.thing.is_danger() == is_danger).max_by(guess => guess.points())
     else panic("every place may hold an obstacle, or nothing")
 }
@@ -147,6 +149,14 @@ pub fn belief(clues: Clues, record: Record) -> Thing {
 }
 
 pub fn plan(clues: Clues, record: Record) -> Order {
+  // She presses on against his advice only when she overrules him.
+  claim if clues.was_disobeyed() { (result == :forward) == (heed(clues, record) == :overrules) }
+
+  // She never sends him on into a danger that he has shown her.
+  claim if clues.was_disobeyed() and clues.met() is some(thing) and thing.is_danger() {
+    result != :forward
+  }
+
   if not clues.was_disobeyed() { return :forward }
   order = remedy(belief(clues, record).nature)
   is_guessing = clues.met() is none
