@@ -52,6 +52,10 @@ pub type Scene {
   pub readonly record: Record,
   pub readonly beats: List<Beat>,
 }
+  // Saying no never gets her hurt.
+  claim every beat in @beats {
+    if beat.event == :blundered { beat.move == :go }
+  }
   // Her senses don't deceive her: what she has met is what's there.
   claim every beat in @beats {
     if beat.cue is some(:met(thing)) { thing == @setup.truth }
@@ -104,6 +108,13 @@ fn Scene.next_beat(self, move: Move) -> Beat {
 // A move does nothing once the scene is over.
 pub fn Scene.play(edit self, move: Move) {
   claim @setup == old @setup and @record == old @record
+
+  // The order that he's answering is the one that she worked out from her clues.
+  claim if not (old self).is_over() {
+    @beats.last() is some(beat)
+      and beat.move == move
+      and beat.order == mind.plan((old self).clues(), @record)
+  }
 
   if not @is_over() { @beats.push(@next_beat(move)) }
 }
