@@ -246,3 +246,42 @@ test "on a phone, both voices and the moves are on the first screen" {
   click_all(tab, mixed_morning)
   expect not tab.overflows_horizontally(css("html"))
 }
+
+test "a key that's held down makes one move" {
+  tab = start()
+  tab.key_down("r")
+  for _ in 0..3 { tab.key_repeat("r") }
+  tab.key_up("r")
+  expect text_of(tab, ".margin") == "with 7 min 45 s to spare"
+}
+
+test "the buttons' hints follow her order" {
+  tab = start()
+  expect text_of(tab, ".move small")
+    == "Walk straight on | Let her listen | Pull to one side | Sit down. No."
+  tab.click("Veer")
+  expect text_of(tab, ".move small")
+    == "Take her up to it | Let her listen | Go your way | Sit down. No."
+}
+
+test "she closes a scene by the record that he brought to it" {
+  tab = start()
+  click_all(tab, "Veer, Go, Go")
+  expect text_of(tab, ".her .passage").ends_with("I'll remember how it felt.")
+  expect text_of(tab, ".tally span") == "Proved right: 1 | Cried wolf: 0"
+}
+
+test "at the edge, a dog who has earned it is believed at once, and her train vanishes" {
+  tab = start()
+  click_all(tab, "Veer, Go, Go, Walk on, Stop, Go, Go, Walk on, Go, Walk on, Go, Walk on")
+  expect tab.count(css(".stops .passed")) == 4
+  click_all(tab, "Refuse, Go, Walk on, Stop, Go, Walk on")
+  expect tab.count(css(".imagined .remembered")) == 1 and tab.count(css(".seen .drop")) == 1
+  tab.click("Refuse")
+  expect tab.has_text(css(".her .passage"), "he's been right 3 times since")
+  expect tab.count(css(".imagined .remembered")) == 0 and tab.count(css(".imagined .drop")) == 1
+  tab.click("Go")
+  expect tab.count(css(".pair.back")) == 2
+  tab.click("Board the train")
+  expect text_of(tab, ".bond") == "Two of you, one opinion"
+}

@@ -2,6 +2,7 @@ import ./beats { Move }
 import ./mind { Record }
 import ./morning { Morning }
 import ./players
+import ./scene { Setup }
 import ./station { Place }
 
 fn earned(journey: Journey) -> List<Honor> { Honor.all.filter(honor => is_earned(honor, journey)) }
@@ -59,4 +60,13 @@ fn perfect_journey(number: Morning) -> Journey? {
 test "all five honors can be had at once, on the first morning" {
   journey = perfect_journey(1) else panic("no way was found")
   expect earned(journey) == Honor.all
+}
+
+test "she hasn't understood a danger that she got round by the wrong name" {
+  var scene = Scene(
+    Setup { place: :ticket_hall, truth: :wet_floor, background: :wheels, sign: :welcome },
+    Record { justified: 3 },
+  )
+  for move in [Move.veer, :go] { scene.play(move) }
+  expect last_belief(scene) == :luggage and not was_understood(scene)
 }
