@@ -43,9 +43,9 @@ pub view Imagined(clues: Clues, record: Record) {
 table source(sound: Sound) -> (Int, Int) {
   :wings or :drill              => (250, 62)
   :wheels or :frying or :bucket => (250, 72)
-  :engine                       => (570, 70)
+  :engine                       => (575, 50)
   :whine or :lip_smack          => (305, 160)
-  _                             => (570, 132)
+  _                             => (575, 138)
 }
 
 view Ripple(sound: Sound) {

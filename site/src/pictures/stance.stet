@@ -30,12 +30,12 @@ fn next(x: Int, beat: Beat) -> Stance {
     :shown | :dead_end => Stance { x: within_reach, dog: :at_heel, her: :reaching }
     :used_cane => Stance { x: within_reach, dog: :at_heel, her: :with_cane }
     :blundered => Stance { x: 296, dog: :ashamed, her: mishap(beat) }
-    :let_pass => Stance { x: 250, dog: :alert }
+    :let_pass => Stance { x: 170, dog: :alert }
     :walked_on => Stance { x: 490 }
     :went_round => Stance { x: 500, y: 34 }
     :indulged if has_met(beat, :usual_way) => Stance { x: 300, y: -44, dog: :ashamed }
     :indulged => Stance { x: 330, y: 26, dog: :nose_down }
-    :turned_back => Stance { x: 130, faces_back: true }
+    :turned_back => Stance { x: 138, faces_back: true }
   }
 }
 
