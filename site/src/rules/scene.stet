@@ -133,7 +133,9 @@ pub proof fn she_goes_by_her_clues(one: Scene, other: Scene) {
 
 // A refusal isn't telepathy. Unless she gets out her cane, it tells her nothing of what's there.
 pub proof fn a_refusal_carries_no_cue(scene: Scene) {
-  claim if scene.next_beat(:refuse) returns beat { beat.cue is none or beat.event == :used_cane }
+  claim if scene.next_beat(:refuse) returns beat {
+    (beat.event == :balked and beat.cue is none) or beat.event == :used_cane
+  }
 }
 
 table seconds_for(event: Event) -> Int {
