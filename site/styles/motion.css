@@ -1,6 +1,8 @@
 /* How the pair and the things move. It's the same in both pictures. */
 .across { transition: translate 1.5s ease-in-out; animation: enter 1.3s ease-out; }
 .aside { transition: translate 0.7s ease-in-out; }
+/* He's already sitting in these pictures, so the pair doesn't walk in. */
+:is(.cover, .ending) :is(.across, .leg) { animation: none; }
 @keyframes enter { from { translate: -130px 0; } }
 
 .pair.back { scale: -1 1; }
