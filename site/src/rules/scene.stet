@@ -47,6 +47,30 @@ fn cue_from(event: Event, truth: Thing) -> Cue? {
   }
 }
 
+// When a move brings her up against the thing itself. This is written apart from `outcome` and
+// `cue_from`, so that a slip in either of them can't hide.
+spec fn is_within_reach(order: Order, move: Move, truth: Thing) -> Bool {
+  is_crossing = truth.nature == :traffic
+  is_in_the_way = is_crossing or truth.nature == :blockage
+  takes_his_own_way = move == :veer and (is_in_the_way or truth.nature == :temptation)
+  match order {
+    :forward => move == :go and truth.is_danger()
+    :show_me => move == :go or takes_his_own_way
+    :go_round => (move == :go and is_in_the_way) or takes_his_own_way
+    :wait => move is :go | :stop and is_crossing
+    :turn_back => false
+  }
+}
+
+// All that she can sense in a beat. A Stop lets her listen, unless she has told him to wait.
+spec fn can_sense(beat: Beat, truth: Thing) -> Cue? {
+  if beat.event == :used_cane or is_within_reach(beat.order, beat.move, truth) {
+    return :met(truth)
+  }
+
+  if beat.move == :stop and beat.order != :wait { :heard(truth.tell) } else { none }
+}
+
 pub type Scene {
   pub readonly setup: Setup,
   pub readonly record: Record,
@@ -60,6 +84,8 @@ pub type Scene {
   claim every beat in @beats {
     if beat.cue is some(:met(thing)) { thing == @setup.truth }
   }
+  // She senses all that she can, and nothing else.
+  claim every beat in @beats { beat.cue == can_sense(beat, @setup.truth) }
 
 pub fn Scene.new(setup: Setup, record: Record) -> Scene { Scene { setup, record, beats: [] } }
 
@@ -99,6 +125,10 @@ pub fn Scene.is_over(self) -> Bool { @beats.any(beat => beat.event.ends_scene) }
 fn Scene.standstills(self) -> Int { @beats.count(beat => beat.event.is_standstill()) }
 
 fn Scene.next_beat(self, move: Move) -> Beat {
+  // She gets out her cane at the fourth standstill, and never before.
+  claim if result.event == :used_cane { @standstills() >= 3 and move != :go }
+  claim if result.event.is_standstill() { @standstills() < 3 }
+
   order = @order()
   usual = outcome(order, move, @setup.truth.nature)
   event = if usual.is_standstill() and @standstills() >= patience { Event.used_cane } else { usual }
@@ -108,6 +138,13 @@ fn Scene.next_beat(self, move: Move) -> Beat {
 // A move does nothing once the scene is over.
 pub fn Scene.play(edit self, move: Move) {
   claim @setup == old @setup and @record == old @record
+
+  // A move adds one beat, and rewrites none.
+  claim if (old self).is_over() {
+    @beats == old @beats
+  } else {
+    @beats == old @beats + [(old self).next_beat(move)]
+  }
 
   // The order that he's answering is the one that she worked out from her clues.
   claim if not (old self).is_over() {
@@ -128,6 +165,16 @@ pub proof fn she_goes_by_her_clues(one: Scene, other: Scene) {
   claim if one.order() returns order { other.order() == order }
   claim if mind.belief(one.clues(), one.record) returns belief {
     mind.belief(other.clues(), other.record) == belief
+  }
+}
+
+// Nor does the truth get to her by any way but a cue. If a move lets her sense the same in both
+// scenes, then the whole beat is the same, so they go on being alike to her.
+pub proof fn only_a_cue_tells_her(one: Scene, other: Scene, move: Move) {
+  require one.setup == Setup { ..other.setup, truth: one.setup.truth, sign: one.setup.sign }
+  require one.beats == other.beats and one.record == other.record
+  claim if one.next_beat(move) returns first and other.next_beat(move) returns second {
+    if first.cue == second.cue { first == second }
   }
 }
 

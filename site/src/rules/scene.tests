@@ -53,6 +53,22 @@ test "after waiting for a cart that never comes, she thinks again" {
   expect scene.order() == :go_round
 }
 
+fn cues(scene: Scene) -> List<Cue?> { scene.beats.map(beat => beat.cue) }
+
+test "waiting in vain doesn't tell her what's there instead" {
+  scene = played(:platform, :ladder, :wheels, trusted, [:stop, :stop])
+  expect events(scene) == [:listened, :waited_in_vain]
+  expect cues(scene) == [some(:heard(:creak)), none]
+}
+
+test "she hears a thing only when he stops, however long he argues" {
+  move = each(Move.veer, :refuse)
+  doubted = Record { false_alarms: 4 }
+  expect cues(played(:train, :drop, :engine, doubted, [move; 3])) == [none, none, none]
+  expect cues(played(:train, :drop, :engine, doubted, [move, move, :stop]))
+    == [none, none, some(:heard(:no_echo))]
+}
+
 test "at the fourth standstill she finds out for herself" {
   scene = played(:train, :drop, :engine, Record {}, [:refuse; 6])
   expect events(scene) == [:balked, :balked, :balked, :used_cane]
