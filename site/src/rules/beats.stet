@@ -41,4 +41,12 @@ pub table is_obedient(order: Order, move: Move) -> Bool {
   _         | _     => false
 }
 
-pub fn Beat.is_disobedient(self) -> Bool { not is_obedient(@order, @move) }
+pub fn Beat.is_disobedient(self) -> Bool {
+  // A Refuse is always a no, and so is a Stop or a Veer that she didn't ask for. Nothing else is.
+  claim result
+    == (@move == :refuse
+      or (@move == :stop and @order != :wait)
+      or (@move == :veer and @order != :go_round))
+
+  not is_obedient(@order, @move)
+}

@@ -37,7 +37,12 @@ pub fn Clues.sounds(self) -> List<Sound> {
   sounds
 }
 
-pub fn Clues.was_disobeyed(self) -> Bool { @beats.any(beat => beat.is_disobedient()) }
+pub fn Clues.was_disobeyed(self) -> Bool {
+  // One no is enough, whatever he does before or after it.
+  claim result == any beat in @beats { beat.is_disobedient() }
+
+  @beats.any(beat => beat.is_disobedient())
+}
 
 // The case for one explanation, in points, by where they came from.
 pub data Guess { key thing: Thing, memory: Int, senses: Int, behavior: Int, record: Int = 0 }
@@ -69,6 +74,9 @@ pub table remedy(nature: Nature) -> Order {
 
 // If he turns down the remedy for a danger, that's no sign of that danger.
 fn sign_of(beat: Beat, thing: Thing) -> Int {
+  // Doing as he's told is no sign of anything.
+  claim if not beat.is_disobedient() { result == 0 }
+
   turned_down = thing.is_danger() and beat.order == remedy(thing.nature)
   if beat.is_disobedient() and not turned_down { manner(beat.move, thing.nature) } else { 0 }
 }

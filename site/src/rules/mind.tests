@@ -50,6 +50,23 @@ test "when he turns down her plan, she asks to be shown" {
   expect plan(clues, Record { justified: 4 }) == :show_me
 }
 
+test "doing as she says adds nothing to the case for any guess" {
+  (order, move) =
+    each((Order.wait, Move.stop), (Order.go_round, Move.veer), (Order.show_me, Move.go))
+  before = after(:platform, :wheels, :refuse)
+  var clues = copy before
+  clues.beats.push(Beat { order, move, event: :balked })
+  expect guesses(clues, Record {}) == guesses(before, Record {})
+}
+
+test "the same moves count when she didn't ask for them" {
+  move = each(Move.stop, :veer)
+  before = after(:platform, :wheels, :refuse)
+  var clues = copy before
+  clues.beats.push(Beat { order: :show_me, move, event: :balked })
+  expect guesses(clues, Record {})[0].behavior == 3 + 4
+}
+
 test "once they've walked round it, she knows that it wasn't a barrier" {
   var clues = after(:forecourt, :drill, :refuse)
   expect belief(clues, Record {}) == :barrier
