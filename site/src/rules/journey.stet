@@ -14,6 +14,14 @@ pub type Journey {
   ahead: List<Setup>,
   pub readonly has_boarded: Bool,
 }
+  // The record that he brings to a scene is the tally of her verdicts on the earlier ones.
+  claim is_tally(@scene.record, @past)
+  claim every scene in @past { scene.is_over() }
+
+spec fn is_tally(record: Record, scenes: [Scene]) -> Bool {
+  record.justified == scenes.count(scene => scene.verdict() == :justified)
+    and record.false_alarms == scenes.count(scene => scene.verdict() == :false_alarm)
+}
 
 pub fn Journey.new(number: Morning) -> Journey {
   claim result.scene.record == Record { justified: 0, false_alarms: 0 }
@@ -32,7 +40,9 @@ pub fn Journey.play(edit self, move: Move) {
 
 // His record, counting this scene if it's over.
 pub fn Journey.record(self) -> Record {
-  if @scene.is_over() { @scene.record.after(mind.verdict(@scene.clues())) } else { @scene.record }
+  claim is_tally(result, if @scene.is_over() { @past + [@scene] } else { @past })
+
+  if @scene.is_over() { @scene.record.after(@scene.verdict()) } else { @scene.record }
 }
 
 // Goes on to the next place, or boards the train. It does nothing in the middle of a scene.

@@ -1,3 +1,4 @@
+import ./beats { Order }
 import ./players
 
 fn blunders(journey: Journey) -> Int {
@@ -35,6 +36,19 @@ test "his record goes with him to the next scene" {
   expect journey.scene.setup.place == :ticket_hall
   expect journey.scene.record == Record { justified: 1 }
   expect journey.now() == 60 + 60 and journey.seconds_in_hand() == 8 * 60 - 60
+}
+
+test "crying wolf costs him her ear at the next real danger" {
+  (at_the_fork, order) = each((Move.go, Order.turn_back), (Move.refuse, Order.show_me))
+  var journey = Journey(1)
+  for moves in [[Move.veer, :go, :go], [:stop, :go, :go], [:go; 3], [at_the_fork, :go, :go]] {
+    for move in moves { journey.play(move) }
+    journey.walk_on()
+  }
+
+  // The barrier ties with force of habit, so his record decides it: 2 * 2, or 2 * 2 - 3.
+  journey.play(:refuse)
+  expect journey.scene.order() == order
 }
 
 test "nobody walks on in the middle of a scene" {

@@ -21,6 +21,11 @@ pub fn Record.doubt(self) -> Int { 3 * Int(@false_alarms) }
 pub fn Record.standing(self) -> Int { @credit() - @doubt() }
 
 pub fn Clues.met(self) -> Thing? {
+  claim (result is none) == every beat in @beats { beat.cue is not some(:met(_)) }
+  claim if result is some(thing) {
+    any beat in @beats { beat.cue == some(:met(thing)) }
+  }
+
   for beat in @beats {
     if beat.cue is some(:met(thing)) { return thing }
   }
@@ -29,6 +34,11 @@ pub fn Clues.met(self) -> Thing? {
 }
 
 pub fn Clues.sounds(self) -> List<Sound> {
+  claim every sound: Sound {
+    result.has(sound)
+      == (sound == @background or @beats.any(beat => beat.cue == some(:heard(sound))))
+  }
+
   var sounds: List<Sound> = [@background]
   for beat in @beats {
     if beat.cue is some(:heard(sound)) and not sounds.has(sound) { sounds.push(sound) }

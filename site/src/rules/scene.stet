@@ -1,7 +1,7 @@
 // One place on the journey. This is the only rule that sees both what is really there and what she
 // thinks, so it decides what crosses from one to the other.
 import ./beats { Beat, Cue, Event, Move, Order }
-import ./mind { Clues, Record }
+import ./mind { Clues, Record, Verdict }
 import ./notices { Announcement, Sign }
 import ./station { Nature, Place, Sound, Thing }
 
@@ -86,6 +86,10 @@ pub type Scene {
   }
   // She senses all that she can, and nothing else.
   claim every beat in @beats { beat.cue == can_sense(beat, @setup.truth) }
+  // They never walk straight through a danger as if it weren't there.
+  claim every beat in @beats {
+    if beat.event == :walked_on { not @setup.truth.is_danger() }
+  }
 
 pub fn Scene.new(setup: Setup, record: Record) -> Scene { Scene { setup, record, beats: [] } }
 
@@ -121,6 +125,17 @@ pub fn Scene.glimpse(self) -> Glimpse {
 }
 
 pub fn Scene.is_over(self) -> Bool { @beats.any(beat => beat.event.ends_scene) }
+
+// What she makes of his conduct. She judges by her clues alone, and yet she's never unfair.
+pub fn Scene.verdict(self) -> Verdict {
+  spec said_no = @beats.any(beat => beat.is_disobedient())
+  spec found_out = @beats.any(beat => beat.cue is some(:met(_)) or beat.event == :walked_on)
+  claim (result == :obeyed) == not said_no
+  claim (result == :justified) == (said_no and found_out and @setup.truth.is_danger())
+  claim (result == :false_alarm) == (said_no and found_out and not @setup.truth.is_danger())
+
+  mind.verdict(@clues())
+}
 
 fn Scene.standstills(self) -> Int { @beats.count(beat => beat.event.is_standstill()) }
 

@@ -34,6 +34,13 @@ test "a warning that she overruled is justified when she walks into it" {
   expect mind.verdict(scene.clues()) == :justified
 }
 
+test "a warning that she overruled is a false alarm when the way turns out to be clear" {
+  truth = each(Thing.nothing, :sausage)
+  scene = played(:concourse, truth, :frying, Record {}, [:refuse, :go])
+  expect events(scene) == [:balked, :walked_on]
+  expect scene.verdict() == :false_alarm
+}
+
 test "she never learns of a sausage that he walks past" {
   scene = played(:concourse, :sausage, :frying, Record {}, [:go])
   expect scene.clues().met() is none and scene.delay() == 0

@@ -24,7 +24,7 @@ pub view Findings(scenes: List<Scene>) {
 
 view Finding(scene: Scene) {
   live belief = honors.last_belief(scene)
-  live verdict = mind.verdict(scene.clues())
+  live verdict = scene.verdict()
 
   <li>
     <Seen glimpse={Glimpse { ..scene.glimpse(), beats: [], order: :forward }}/>
