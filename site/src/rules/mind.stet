@@ -170,6 +170,18 @@ pub fn plan(clues: Clues, record: Record) -> Order {
   // She presses on against his advice only when she overrules him.
   claim if clues.was_disobeyed() { (result == :forward) == (heed(clues, record) == :overrules) }
 
+  // If she isn't sure she asks to be shown, and she acts on a danger only if she believes him.
+  claim if clues.was_disobeyed() and heed(clues, record) == :checks { result == :show_me }
+  claim if result is :go_round | :wait | :turn_back {
+    heed(clues, record) == :believes and result == remedy(belief(clues, record).nature)
+  }
+
+  // If she believes him, she acts on it, unless she has tried that already.
+  claim if clues.was_disobeyed() and heed(clues, record) == :believes and result == :show_me {
+    clues.met() is none
+      and clues.beats.any(beat => beat.order == remedy(belief(clues, record).nature))
+  }
+
   // She never sends him on into a danger that he has shown her.
   claim if clues.was_disobeyed() and clues.met() is some(thing) and thing.is_danger() {
     result != :forward
@@ -221,5 +233,31 @@ pub proof fn false_alarms_count(clues: Clues, record: Record, worse: Record) {
   require worse.false_alarms > record.false_alarms and worse.justified <= record.justified
   claim if alarm(clues, record) returns before and alarm(clues, worse) returns after {
     after < before and Int(heed(clues, worse)) <= Int(heed(clues, record))
+  }
+}
+
+// "Never less" would be true if she ignored his record. But until she has met the thing, a bad
+// enough record gets him overruled, and a good enough one gets him believed.
+pub proof fn his_record_can_decide_it(clues: Clues, record: Record) {
+  require clues.met() is none
+  claim if alarm(clues, Record {}) returns at_first and heed(clues, record) returns now {
+    spec level = at_first + 2 * record.justified - 3 * record.false_alarms
+    (now == :overrules) == (level < 0) and (now == :believes) == (level >= 4)
+  }
+}
+
+// She never goes from overruling him to believing him on one justified refusal.
+pub proof fn trust_comes_by_degrees(clues: Clues, record: Record, better: Record) {
+  require better.justified == record.justified + 1 and better.false_alarms == record.false_alarms
+  claim if heed(clues, record) returns before and heed(clues, better) returns after {
+    Int(after) <= Int(before) + 1
+  }
+}
+
+// A better record never turns a pause into "Forward".
+pub proof fn her_orders_follow_suit(clues: Clues, record: Record, better: Record) {
+  require better.justified >= record.justified and better.false_alarms <= record.false_alarms
+  claim if plan(clues, record) returns before and plan(clues, better) returns after {
+    if after == :forward { before == :forward }
   }
 }
