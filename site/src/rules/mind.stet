@@ -182,6 +182,11 @@ pub fn plan(clues: Clues, record: Record) -> Order {
       and clues.beats.any(beat => beat.order == remedy(belief(clues, record).nature))
   }
 
+  // She never tries the same guess twice.
+  claim if clues.met() is none and result is :go_round | :wait | :turn_back {
+    every beat in clues.beats { beat.order != result }
+  }
+
   // She never sends him on into a danger that he has shown her.
   claim if clues.was_disobeyed() and clues.met() is some(thing) and thing.is_danger() {
     result != :forward

@@ -90,6 +90,25 @@ pub type Scene {
   claim every beat in @beats {
     if beat.event == :walked_on { not @setup.truth.is_danger() }
   }
+  // It can't drag on, since she remembers having looked and having waited.
+  claim every beat in @beats {
+    (if beat.event is :shown | :dead_end { beat.cue == some(:met(@setup.truth)) })
+      and (if beat.event == :waited_in_vain { beat.order == :wait })
+  }
+  claim has_few_of_each(@beats)
+
+// There's at most one ending, three standstills, one look at the thing and one wait in vain.
+spec fn has_few_of_each(beats: [Beat]) -> Bool {
+  endings = beats.count(beat => beat.event.ends_scene)
+  standstills = beats.count(beat => beat.event.is_standstill())
+  looks = beats.count(beat => beat.event is :shown | :dead_end)
+  waits = beats.count(beat => beat.event == :waited_in_vain)
+  endings <= 1
+    and standstills <= 3
+    and looks <= 1
+    and waits <= 1
+    and beats.size == endings + standstills + looks + waits
+}
 
 pub fn Scene.new(setup: Setup, record: Record) -> Scene { Scene { setup, record, beats: [] } }
 
@@ -143,6 +162,11 @@ fn Scene.next_beat(self, move: Move) -> Beat {
   // She gets out her cane at the fourth standstill, and never before.
   claim if result.event == :used_cane { @standstills() >= 3 and move != :go }
   claim if result.event.is_standstill() { @standstills() < 3 }
+
+  // She waits in vain at most once.
+  claim if result.event == :waited_in_vain {
+    @beats.count(beat => beat.event == :waited_in_vain) == 0
+  }
 
   order = @order()
   usual = outcome(order, move, @setup.truth.nature)
@@ -198,6 +222,10 @@ pub proof fn a_refusal_carries_no_cue(scene: Scene) {
   claim if scene.next_beat(:refuse) returns beat {
     (beat.event == :balked and beat.cue is none) or beat.event == :used_cane
   }
+}
+
+pub proof fn is_over_within_six_moves(scene: Scene) {
+  claim scene.beats.size <= 5 or (scene.beats.size == 6 and scene.is_over())
 }
 
 table seconds_for(event: Event) -> Int {
