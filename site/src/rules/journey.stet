@@ -17,6 +17,7 @@ pub type Journey {
   // The record that he brings to a scene is the tally of her verdicts on the earlier ones.
   claim is_tally(@scene.record, @past)
   claim every scene in @past { scene.is_over() }
+  claim @past.size + 1 + @ahead.size == Place.all.size
 
 spec fn is_tally(record: Record, scenes: [Scene]) -> Bool {
   record.justified == scenes.count(scene => scene.verdict() == :justified)
@@ -65,7 +66,8 @@ pub fn Journey.walk_on(edit self) {
     return
   }
 
-  next = Scene(@ahead.remove(0), @record())
+  record = @record()
+  next = Scene(@ahead.remove(0), record)
   @past.push(replace(edit @scene, next))
 }
 

@@ -91,7 +91,18 @@ fn sign_of(beat: Beat, thing: Thing) -> Int {
   if beat.is_disobedient() and not turned_down { manner(beat.move, thing.nature) } else { 0 }
 }
 
+// No part of a guess is negative, or large enough for their sum to overflow.
+spec fn is_modest(guess: Guess) -> Bool {
+  0 <= guess.memory <= 5
+    and 0 <= guess.senses <= 1 << 60
+    and 0 <= guess.behavior <= 1 << 60
+    and guess.record == 0
+}
+
 fn Clues.weigh(self, thing: Thing) -> Guess {
+  claim never panics
+  claim result.thing == thing and is_modest(result)
+
   announced = @announcement.map(heard => notices.suggests(heard, thing)) else 0
   Guess {
     thing,
@@ -110,6 +121,13 @@ table rules_out(event: Event, nature: Nature) -> Bool {
 
 // Everything that it might be, before she considers his record.
 fn Clues.suspects(self) -> List<Guess> {
+  claim never panics
+  claim every guess in result { is_modest(guess) }
+
+  // She can always think of a good reason for a refusal, and of a bad one.
+  claim any guess in result { guess.thing == :nothing }
+  claim any guess in result { guess.thing.is_danger() }
+
   Thing.all
     .filter(thing => @place.may_hold(thing))
     .filter(thing => not @beats.any(beat => rules_out(beat.event, thing.nature)))
@@ -117,7 +135,8 @@ fn Clues.suspects(self) -> List<Guess> {
 }
 
 fn Clues.likeliest(self, is_danger: Bool) -> Guess {
-  claim result.thing.is_danger() == is_danger
+  claim never panics
+  claim result.thing.is_danger() == is_danger and is_modest(result)
 
   @suspects().filter(guess => guess.thing.is_danger() == is_danger).max_by(guess => guess.points())
     else panic("every place may hold an obstacle, or nothing")
@@ -167,6 +186,8 @@ pub fn belief(clues: Clues, record: Record) -> Thing {
 }
 
 pub fn plan(clues: Clues, record: Record) -> Order {
+  claim never panics
+
   // She presses on against his advice only when she overrules him.
   claim if clues.was_disobeyed() { (result == :forward) == (heed(clues, record) == :overrules) }
 

@@ -101,6 +101,8 @@ fn is_good(setups: [Setup]) -> Bool {
 }
 
 pub fn deal(morning: Morning) -> List<Setup> {
+  claim result.size == Place.all.size
+
   if morning == 1 { return first_morning }
   var rng = random.new(morning)
   loop {

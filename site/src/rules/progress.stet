@@ -12,6 +12,8 @@ pub data Progress { morning: Morning, steps: List<Step> = [] }
 Progress is Json
 
 pub fn Progress.replay(self) -> Journey {
+  claim never panics
+
   var journey = Journey(@morning)
   for step in @steps {
     match step {

@@ -7,6 +7,8 @@ import ./dog_lines
 
 // His passages for a scene: one on arriving, and one for each beat.
 pub fn tell(glimpse: Glimpse) -> List<Text> {
+  claim never panics
+
   var passages: List<Text> = [arrival(glimpse)]
   for index in 0..glimpse.beats.size { passages.push(account(glimpse, index)) }
   passages

@@ -7,6 +7,8 @@ import ./her_lines
 
 // Her passages for a scene: one on arriving, and one for each beat.
 pub fn tell(clues: Clues, record: Record) -> List<Text> {
+  claim never panics
+
   var passages: List<Text> = [arrival(clues)]
   for index, beat in clues.beats {
     so_far = Clues { ..clues, beats: copy clues.beats[..index + 1] }
@@ -141,6 +143,8 @@ fn reflection(clues: Clues, record: Record, beat: Beat) -> Text {
 
 // What she says aloud: a remark, and then the command.
 pub fn speech(clues: Clues, record: Record) -> (Text, Text) {
+  claim never panics
+
   is_tempted = mind.belief(clues, record).nature == :temptation
   match mind.plan(clues, record) {
     :forward if clues.beats.is_empty() => ("Dobson,", "forward.")
