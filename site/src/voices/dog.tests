@@ -1,4 +1,4 @@
-import ../rules/beats { Move }
+import ../rules/beats { Event, Move }
 import ../rules/mind { Record }
 import ../rules/morning { Morning }
 import ../rules/notices { Announcement, Sign }
@@ -15,38 +15,146 @@ fn words_of(text: Str) -> List<Text> {
   plain.split(' ').list().filter(word => not word.is_empty()).map(word => "{word}")
 }
 
-// These words of the notices are harmless: he uses them of what he sees for himself.
-const everyday =
-  "the to be is of in for at on we a are not all will from may do this before behind "
-    + "no leave stand line must four trains sausage second"
-
-fn notice_words() -> List<Text> {
-  texts =
-    Announcement.all.map(it => "{notices.spoken(it)}") + Sign.all.map(it => "{notices.written(it)}")
-  texts.flat_map(text => words_of(text)).filter(word => not words_of(everyday).has(word))
+// Each place has its own notices, so what he says on arriving is where their meaning could most
+// easily slip in, and in words that no test would know. So these lines have been read against
+// notices.stet one by one. If you change one, read it against them again.
+table vetted_setting(place: Place) -> Str {
+  :forecourt   => "Wind, damp stone, and a great many ankles. I am wearing the harness, so I am a professional."
+  :ticket_hall => "The big room where people stand in rows and nobody gets a biscuit."
+  :concourse   => "The Hall of Smells. It has been explained to me that none of it is mine."
+  :fork        => "Here the floor goes two ways, and people stare up at a wall of little lights. I have never seen it do anything."
+  :stairs      => "Stairs next. I am well known for my stairs."
+  :platform    => "The long thin place with the bumpy edge. Iron, oil, old rain."
+  :train       => "Nearly done. Soon there will be the floor that hums, and I can lie on her feet."
 }
 
-fn every_line_about(thing: Thing) -> List<Str> {
-  [
-    dog_lines.sight(thing), dog_lines.straight_on(thing), dog_lines.showing(thing),
-    dog_lines.indulgence(thing), dog_lines.way_round(thing), dog_lines.retreat(thing),
-  ] + Move.all.map(move => dog_lines.objection(thing, move))
+table vetted_noise(place: Place) -> Str {
+  :forecourt or :stairs     => "A pole goes bing-bong and mumbles."
+  :ticket_hall or :platform => "The ceiling is barking again."
+  :concourse or :train      => "Bing-bong, says the ceiling, and then a lot more."
+  :fork                     => "The ceiling barks, and she goes very still."
 }
 
-fn expect_no_reading(line: Str, forbidden: [Text]) {
-  expect words_of(line).filter(word => forbidden.has(word)) == []
+// These words of the notices are harmless: they're grammar, or things that he sees for himself.
+const everyday = "the to be is of in for at on we a are not all will from do this no "
+  + "floor dog pigeon sausage sausages"
+
+// Words for a notice, or for what it does.
+const reporting =
+  "ceiling pole speaker loudspeaker board sign notice poster screen lights letters writing "
+    + "announce announcement bark barking bing says said tells reads word"
+
+// The only ways in which he may use any other word of a notice, or a reporting one.
+const own_phrases: List<Text> = [
+  "real floor behind it",
+  "I stand still",
+  "We both stand there",
+  "off our line",
+  "stands a pigeon",
+  "so we must go round",
+  "four feet",
+  "It leaves, loudly",
+  "one who leaves first",
+  "it smells of trains",
+  "doesn't smell of trains",
+  "reaches out for the train",
+  "whole second station",
+  "It says something.",
+  "to notice her mistake",
+  "never said a word",
+  "what she can tell through",
+  "how to tell her.",
+  "people stand in rows",
+  "a wall of little lights. I have never seen it do anything.",
+]
+
+fn notice_texts() -> List<Text> {
+  Announcement.all.map(it => "{notices.spoken(it)}") + Sign.all.map(it => "{notices.written(it)}")
+}
+
+// This is the same for "coach" and "coaches", and for "leave" and "leaves".
+fn stem(word: Str) -> Text {
+  if word.size <= 3 { return word }
+  word.strip_suffix(if word.ends_with("ches") { "es" } else { "s" }) else word
+}
+
+fn runs_of_three(text: Str) -> List<Text> {
+  words = words_of(text)
+  var runs = List<Text>()
+  for end in 3..=words.size { runs.push(words[end - 3..end].join(" ")) }
+  runs
+}
+
+// The words and phrases of his that may have come from a notice.
+fn borrowings(line: Str) -> List<Text> {
+  quotations = notice_texts().flat_map(text => runs_of_three(text))
+  telling = words_of("{notice_texts().join(" ")} {reporting}").map(word => stem(word))
+  harmless = words_of(everyday)
+  var rest = "{line}"
+  for phrase in own_phrases + Place.all.map(place => "{vetted_noise(place)}") {
+    rest = rest.replace(phrase, "")
+  }
+
+  words_of(rest).filter(word => telling.has(stem(word)) and not harmless.has(word))
+    + runs_of_three(line).filter(run => quotations.has(run))
+}
+
+test borrowings {
+  "The ceiling barks that all trains will leave from four." => [
+    "ceiling", "barks", "trains", "leave", "four", "will leave from",
+  ]
+  "The board tells her to stand behind the line."           => [
+    "board", "tells", "stand", "behind", "line", "stand behind the",
+  ]
+  "Platform 4: slippery coaches"                            => ["platform", "4", "slippery", "coaches"]
+  "It's one coach short."                                   => ["coach"]
+  "I stop dead, all four feet at once."                     => []
+}
+
+test "no notice, told in his voice, would get past these tests" {
+  for text in notice_texts() { expect not borrowings(text).is_empty() }
+}
+
+test "on arriving, he says only what has been vetted, and what he sees" {
+  telling = words_of(notice_texts().join(" ")).filter(word => not words_of(everyday).has(word))
+  for place in Place.all {
+    expect borrowings(vetted_setting(place)) == []
+    expect words_of(vetted_noise(place)).filter(word => telling.has(word)) == []
+    for truth in Thing.all {
+      quiet = Glimpse { place, truth, has_announcement: false, beats: [], order: :forward }
+      sight = dog_lines.sight(truth)
+      expect tell(quiet) == ["{vetted_setting(place)} {sight}"]
+      expect tell(Glimpse { ..quiet, has_announcement: true })
+        == ["{vetted_setting(place)} {vetted_noise(place)} {sight}"]
+    }
+  }
+}
+
+// Every beat, after each kind of history that he tells differently. Many of these can't happen.
+fn all_histories() -> List<List<Beat>> {
+  balk = Beat { order: :forward, move: :refuse, event: :balked }
+  look = Beat { order: :show_me, move: :go, event: :shown }
+  starts: List<List<Beat>> = [[], [balk], [balk, balk], [balk, look]]
+  lasts = Event.all.flat_map(event => Move.all.map(move => Beat { ..balk, move, event }))
+  starts.flat_map(start => lasts.map(last => start + [last]))
+}
+
+fn all_his_passages() -> Set<Text> {
+  var passages = Set.of(Order.all.map(order => "{as_he_hears(order)}"))
+  for beats in all_histories() {
+    for truth in Thing.all {
+      for order in Order.all {
+        glimpse = Glimpse { place: :fork, truth, has_announcement: true, beats, order }
+        for passage in tell(glimpse) + ending.his([glimpse]) { passages.add(passage) }
+      }
+    }
+  }
+
+  passages
 }
 
 test "none of his lines borrows a telling word from a sign or an announcement" {
-  forbidden = notice_words()
-  expect ["platform", "slippery", "coaches", "4"].all(word => forbidden.has(word))
-  for thing in Thing.all {
-    for line in every_line_about(thing) { expect_no_reading(line, forbidden) }
-  }
-
-  for place in Place.all {
-    expect_no_reading("{dog_lines.setting(place)} {dog_lines.announcement(place)}", forbidden)
-  }
+  for passage in all_his_passages() { expect borrowings(passage) == [] }
 }
 
 test "nor does any scene that he tells" (setup: Setup, record: Record, moves: [Move]) {
@@ -54,12 +162,12 @@ test "nor does any scene that he tells" (setup: Setup, record: Record, moves: [M
   for move in moves { scene.play(move) }
   passages = tell(scene.glimpse())
   expect passages.size == scene.beats.size + 1
-  expect_no_reading(passages.join(" "), notice_words())
+  expect borrowings(passages.join(" ")) == []
 }
 
 test "nor does his ending" (number: Morning, moves: [Move]) {
   glimpses = players.finished_by(number, moves).scenes().map(scene => scene.glimpse())
-  expect_no_reading(ending.his(glimpses).join(" "), notice_words())
+  expect borrowings(ending.his(glimpses).join(" ")) == []
 }
 
 test "he doesn't marvel at her for knowing what he has shown her" {
