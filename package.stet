@@ -8,4 +8,13 @@ limits site
   only site/src/voices/her, site/src/pictures/imagined may use site/src/rules/notices.spoken
   only site/src/views/review may use site/src/rules/notices.written
 
+  // Nor can his side get at them through her words, which quote and explain them.
+  only site/src/views/panels, site/src/views/controls, site/src/views/review may use site/src/voices/her.stet
+  only site/src/voices/her, site/src/voices/ending, site/src/pictures/imagined, site/src/views/reasons, site/src/views/review may use site/src/voices/her_lines.stet
+
+  // The narrators, their pictures and their panels have only what they're handed. They can't fetch
+  // the journey, or deal the morning again to see what's there.
+  only site/src/app, site/src/views/controls, site/src/views/masthead, site/src/views/welcome may use site/src/game.stet
+  only site/src/rules/journey may use site/src/rules/morning.deal
+
 ui site/

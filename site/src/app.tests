@@ -1,4 +1,9 @@
+import json
 import test_tabs { BrowserTab, css, open_tab, wait }
+import ./rules/beats { Move }
+import ./rules/progress { Progress }
+import ./rules/scene { Setup }
+import ./rules/station { Place }
 
 with test_tabs
 
@@ -99,6 +104,52 @@ test "an announcement's words reach her side only, and only after his move" {
   expect tab.has_text(css(".her .passage"), "platform four")
   expect tab.has_text(css(".imagined .announcement"), "platform four")
   expect not tab.has_text(css(".panel.dog"), "platform")
+}
+
+// Puts the page at a place that he has come to by obeying, and returns what's there.
+fn jump_to(tab: BrowserTab, number: Int, place: Place, moves: [Move]) -> Setup {
+  var saved = Progress { morning: number }
+  for _ in 0..Int(place) { saved.steps.extend([:move(:go), :walk_on]) }
+  for move in moves { saved.steps.push(:move(move)) }
+  tab.store(:local, "progress", json.encode(saved))
+  saved.replay().scene.setup
+}
+
+// A panel's words, and how much of what is drawn in it.
+fn panel_of(tab: BrowserTab, panel: Str) -> Text {
+  thing = tab.attribute(css("{panel} .thing"), "class") else "no thing"
+  "{text_of(tab, panel)} | {thing} | {tab.count(css("{panel} *"))}"
+}
+
+test "her side of the page is the same whatever is there, until she senses it" {
+  (place, move) = (each(Place.all), each(Move.veer, :refuse))
+  tab = start()
+  var shown = Map<Setup, Text>(), truths = Map<Setup, Set<Text>>()
+  for number in 1..=20 {
+    setup = jump_to(tab, number, place, [move])
+    her_part = Setup { ..setup, truth: :nothing, sign: :welcome }
+    page = "{panel_of(tab, ".panel.her")} | {text_of(tab, ".controls")}"
+    expect shown.get_or_insert(her_part, page) == page
+    truths.get_or_insert(her_part, Set()).add(setup.truth.name)
+  }
+
+  expect truths.any((_, names) => names.size > 1)
+}
+
+test "his side of the page is the same whatever the notices say" {
+  // These are the places where the notices differ from one morning to another.
+  place = each(Place.forecourt, :ticket_hall, :concourse, :platform)
+  tab = start()
+  var shown = Map<Setup, Text>(), setups = Set<Setup>()
+  for number in 1..=30 {
+    setup = Setup { ..jump_to(tab, number, place, []), background: :wheels }
+    his_part = Setup { ..setup, sign: :welcome, announcement: setup.announcement.map(_ => :works) }
+    page = panel_of(tab, ".panel.dog")
+    expect shown.get_or_insert(his_part, page) == page
+    setups.add(setup)
+  }
+
+  expect setups.size > shown.size
 }
 
 // He shows her the luggage and the floor, steals the sausage, and walks her into the barrier.
