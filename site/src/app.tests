@@ -205,6 +205,38 @@ test "a reload in the middle of a scene loses nothing" {
   expect text_of(tab, ".route h2") == "The ticket hall"
 }
 
+// This is the text that the page has always saved. It's three scenes and two moves into morning 2.
+const old_save = `{"morning":2,"steps":[{"move":"go"},"walk_on",{"move":"go"},"walk_on",`
+  + `{"move":"stop"},{"move":"go"},"walk_on",{"move":"veer"},{"move":"refuse"}]}`
+
+test "a journey that was saved on a dealt morning comes back as itself" {
+  tab = start()
+  tab.store(:local, "progress", old_save)
+  tab.reload()
+  expect text_of(tab, ".route h2, .clock, .margin, .tally span, .command strong")
+    == "The fork | 9:05 | with 6 min to spare | Proved right: 1 | Cried wolf: 0 | show me."
+  click_all(tab, "Go, Go, Walk on, Go, Walk on, Go, Walk on, Go, Board the train")
+  expect text_of(tab, ".truth")
+    == "nothing at all | dropped food | a service cart | force of habit | "
+      + "a wet floor | something overhead | a sheer drop"
+}
+
+test "the next morning is saved just as it always was" {
+  tab = start()
+  click_all(tab, "{mixed_morning}, Another morning")
+  click_all(tab, "Go, Walk on, Go, Walk on, Stop, Go, Walk on, Veer, Refuse")
+  expect tab.stored(:local, "progress") == old_save
+}
+
+test "steps that were saved out of turn change nothing" {
+  tab = start()
+  steps = `"walk_on",{"move":"go"},{"move":"refuse"},"walk_on","walk_on"`
+  tab.store(:local, "progress", `{"morning":1,"steps":[` + steps + "]}")
+  tab.reload()
+  expect text_of(tab, ".route h2, .margin, .tally span")
+    == "The ticket hall | with 4 min 30 s to spare | Proved right: 0 | Cried wolf: 0"
+}
+
 test "two tabs take turns at the same journey" {
   tab = start()
   other = open_tab("/")

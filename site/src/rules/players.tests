@@ -1,9 +1,10 @@
 // Dogs of different characters, for tests that play whole mornings.
 import ./beats { Move }
 import ./journey { Journey }
-import ./mind
+import ./mind { Record }
 import ./morning { Morning }
-import ./scene { Scene }
+import ./scene { Scene, Setup }
+import ./station { Place }
 
 // He says what he sees, in the way that she was taught, and obeys any order that's safe.
 pub fn honest(scene: Scene) -> Move {
@@ -39,4 +40,29 @@ pub fn finished_by(morning: Morning, moves: [Move]) -> Journey {
   }
 
   journey
+}
+
+// Every way to finish this scene.
+fn every_play(scene: Scene) -> List<Scene> {
+  if scene.is_over() { return [scene] }
+  Move.all.flat_map(move => {
+    var next = copy scene
+    next.play(move)
+    every_play(next)
+  })
+}
+
+// Every way to play a place, on any morning, with any record that he could have by then.
+pub fn every_play_at(place: Place) -> List<Scene> {
+  var setups = Set<Setup>(), plays = List<Scene>()
+  for number in 1..=morning.mornings_in_all { setups.add(morning.deal(number)[Int(place)]) }
+  for setup in setups {
+    for justified in 0..=Int(place) {
+      for false_alarms in 0..=Int(place) - justified {
+        plays.append(every_play(Scene(setup, Record { justified, false_alarms })))
+      }
+    }
+  }
+
+  plays
 }

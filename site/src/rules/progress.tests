@@ -1,0 +1,64 @@
+// A save has only a morning's number and the steps taken. So if the dealing or the rules change,
+// people's saved journeys come back as other ones, and these tests fail. If you do mean to change
+// them, retire the old saves first, by giving the slot in game.stet a new key.
+import codec
+import sha256
+import ./players
+import ./scene { Scene, Setup }
+import ./station { Place }
+
+fn setup_text(setup: Setup) -> Text {
+  notices = "{setup.sign.name} {setup.announcement?.name else "quiet"}"
+  "{setup.place.name} {setup.truth.name} {setup.background.name} {notices}"
+}
+
+fn beats_text(scene: Scene) -> Text {
+  scene.beats.map(beat => "{beat.order.name} {beat.move.name} {beat.event.name}").join(", ")
+}
+
+fn fingerprint(lines: [Text]) -> Text { codec.hex(sha256.sha256(lines.join("\n"))[..8]) }
+
+// What's in each place, as a saved journey finds it.
+fn setups_on(number: Morning) -> List<Setup> {
+  steps = Place.all.flat_map(_ => [Step.move(:go), :walk_on])
+  Progress { morning: number, steps }.replay().scenes().map(scene => scene.setup)
+}
+
+test "a dealt morning is the same as ever" {
+  expect setups_on(2).map(setup => setup_text(setup)) == [
+    "forecourt nothing wings welcome quiet",
+    "ticket_hall sausage bucket look_out quiet",
+    "concourse cart wings offer slippery",
+    "fork usual_way wheels departures moved",
+    "stairs wet_floor bucket carry_dogs quiet",
+    "platform ladder wheels no_dogs unattended",
+    "train drop engine stand_back short_train",
+  ]
+}
+
+test "so are all the others" {
+  var lines = List<Text>()
+  for number in 1..=morning.mornings_in_all {
+    for setup in setups_on(number) { lines.push(setup_text(setup)) }
+  }
+
+  expect fingerprint(lines) == "f519c2841f5d1766"
+}
+
+fn outcomes_at(place: Place) -> Text {
+  fingerprint(
+    players.every_play_at(place)
+      .map(scene => "{beats_text(scene)}: {scene.verdict().name} {scene.delay()}")
+  )
+}
+
+// The same moves still have the same outcome, in every scene that can come up.
+test outcomes_at {
+  :forecourt   => "419a0feefc3af42f"
+  :ticket_hall => "e459c3ca456121dc"
+  :concourse   => "6b6acefcaa52e9a3"
+  :fork        => "e7282692d41f9d62"
+  :stairs      => "71b0a912e5d27db5"
+  :platform    => "a9c58419a4898166"
+  :train       => "a819214f104c6d81"
+}
