@@ -1,4 +1,6 @@
+import ../rules/beats { Order }
 import ../rules/scene { Scene, Setup }
+import ./dog
 
 const mopped = Setup { place: :ticket_hall, truth: :wet_floor, background: :frying, sign: :welcome }
 const edge = Setup { place: :train, truth: :drop, background: :engine, sign: :stand_back }
@@ -50,4 +52,88 @@ test "a later move never rewrites an earlier passage" (
 ) {
   before = told(setup, Record {}, moves)
   expect told(setup, Record {}, moves + [last])[..before.size] == before
+}
+
+// The proofs stop at what she concludes. These tests hold her words to it.
+type Count = Size where it <= 4
+
+fn played(setup: Setup, justified: Count, false_alarms: Count, moves: [Move]) -> Scene {
+  var scene = Scene(setup, Record { justified, false_alarms })
+  for move in moves { scene.play(move) }
+  scene
+}
+
+table command(order: Order) -> (Str, Str) {
+  :forward   => ("forward.", "FORWARD")
+  :show_me   => ("show me.", "SHOW ME")
+  :go_round  => ("find a way round.", "ROUND")
+  :wait      => ("wait.", "WAIT")
+  :turn_back => ("turn back.", "BACK")
+}
+
+test "the order that she gives, and that he hears, is the one that his move will answer" (
+  setup: Setup,
+  justified: Count,
+  false_alarms: Count,
+  moves: List<Move>,
+) {
+  var scene = played(setup, justified, false_alarms, [])
+  for move in moves {
+    if scene.is_over() { break }
+    said = speech(scene.clues(), scene.record).1.lower_ascii()
+    heard = "{dog.as_he_hears(scene.glimpse().order)}"
+    scene.play(move)
+    (words, word) = command(scene.beats[scene.beats.size - 1].order)
+    expect said == words and heard == "mm mm {word}"
+  }
+}
+
+test "she says what she has concluded, as surely as she has concluded it" (
+  setup: Setup,
+  justified: Count,
+  false_alarms: Count,
+  moves: List<Move>,
+) {
+  var scene = played(setup, justified, false_alarms, [])
+  for move in moves {
+    scene.play(move)
+    clues = scene.clues()
+    if scene.is_over() or clues.met() is not none { break }
+    passage = tell(clues, scene.record)[clues.beats.size]
+    name = her_lines.name(mind.belief(clues, scene.record))
+    heed = mind.heed(clues, scene.record)
+    expect passage.contains("I put it down to {name}.") == (heed == :overrules)
+    expect passage.contains("It could be {name}.") == (heed == :checks)
+    expect passage.contains("I think it's {name}.") == (heed == :believes)
+  }
+}
+
+test "she tells of just the sounds, the things and the mishaps that she has come upon" (
+  setup: Setup,
+  justified: Count,
+  false_alarms: Count,
+  moves: List<Move>,
+) {
+  scene = played(setup, justified, false_alarms, moves)
+  story = tell(scene.clues(), scene.record).join(" ")
+  for sound in Sound.all {
+    expect story.contains(her_lines.hearing(sound).noticed) == scene.clues().sounds().has(sound)
+  }
+
+  has_found = scene.beats.any(beat => beat.event is :shown | :dead_end | :let_pass | :used_cane)
+  for thing in Thing.all {
+    expect story.contains(her_lines.finding(thing)) == (has_found and thing == setup.truth)
+  }
+
+  expect story.contains(her_lines.mishap(setup.truth))
+    == scene.beats.any(beat => beat.event == :blundered)
+}
+
+test "she closes a scene with her verdict on it" {
+  record = Record { justified: 2, false_alarms: 1 }
+  expect told(mopped, record, [:stop, :go, :go])[3]
+    .ends_with("Three times. I had thought of it as him interrupting.")
+  expect told(mopped, record, [:veer, :go])[2].ends_with("He did tell me. I didn't listen.")
+  expect told(Setup { ..mopped, truth: :sausage }, record, [:veer, :go])[2]
+    .ends_with("twice that he has cried wolf.")
 }
