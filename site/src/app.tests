@@ -1,9 +1,15 @@
 import json
 import test_tabs { BrowserTab, css, open_tab, wait }
 import ./rules/beats { Move }
+import ./rules/journey { Journey }
+import ./rules/mind { Heed }
 import ./rules/progress { Progress }
-import ./rules/scene { Setup }
+import ./rules/scene { Scene, Setup }
 import ./rules/station { Place }
+import ./voices/dog
+import ./voices/ending as last_words
+import ./voices/her
+import ./voices/her_lines
 
 with test_tabs
 
@@ -152,6 +158,77 @@ test "his side of the page is the same whatever the notices say" {
   expect setups.size > shown.size
 }
 
+table heading_for(heed: Heed) -> Str {
+  :overrules => "She overrules you"
+  :checks    => "She isn't sure"
+  :believes  => "She believes you"
+}
+
+fn expect_her_side(tab: BrowserTab, scene: Scene) {
+  (clues, record) = (scene.clues(), scene.record)
+  belief = mind.belief(clues, record)
+  expect text_of(tab, ".her .passage") == her.tell(clues, record).last()
+  expect tab.count(css(".imagined .thing.{belief.name}")) == 1
+  if clues.met() is not none {
+    expect text_of(tab, ".imagined .label, .reasons h4") == "{her_lines.name(belief)}! | She knows"
+  } else if clues.was_disobeyed() {
+    expect text_of(tab, ".imagined .label") == "{her_lines.name(belief)}?"
+    expect text_of(tab, ".reasons h4") == heading_for(mind.heed(clues, record))
+    expect tab.texts(css(".reasons b"))
+      == mind.shortlist(clues, record).map(guess => "{guess.points()}")
+  }
+
+  if not scene.is_over() {
+    expect text_of(tab, ".command strong") == her.speech(clues, record).1
+  }
+}
+
+fn expect_his_side(tab: BrowserTab, scene: Scene) {
+  expect text_of(tab, ".dog .passage") == dog.tell(scene.glimpse()).last()
+  expect tab.count(css(".seen .thing.{scene.setup.truth.name}")) == 1
+
+  // This leaves out his tallies, where a 4 isn't a platform.
+  expect dog.borrowings(text_of(tab, ".seen, .dog .telling, .dog .note")) == []
+  expect tab.attribute(css(".seen"), "aria-label") == "What Dobson sees"
+  expect tab.count(css(".seen :is(title, desc, [aria-label])")) == 0
+}
+
+fn expect_ending(tab: BrowserTab, journey: Journey) {
+  scenes = journey.scenes()
+  her_side = scenes.map(scene => scene.clues())
+  expect text_of(tab, ".bond") == last_words.bond(her_side, journey.record()).title
+  expect tab.texts(css(".her .passage"))
+    == last_words.hers(her_side, journey.record(), journey.train())
+  expect dog.borrowings(text_of(tab, ".panel.dog")) == []
+  tab.click("The whole story")
+  expect tab.texts(css(".story .hers"))
+    == scenes.flat_map(scene => her.tell(scene.clues(), scene.record)).map(it => "Mira {it}")
+}
+
+// The dog presses these keys over and over, and so is sometimes right and sometimes cries wolf.
+test "all the way through a morning, the page shows what the rules have worked out" {
+  (number, keys) = each((1, "vgg"), (2, "rg"), (3, "sgv"), (4, "vv"), (5, "rsgg"), (365, "vg"))
+  tab = start()
+  _ = jump_to(tab, number, :forecourt, [])
+  var journey = Journey(number), turn = 0
+  while not journey.has_boarded {
+    expect_her_side(tab, journey.scene)
+    expect_his_side(tab, journey.scene)
+    if journey.scene.is_over() {
+      tab.press("w")
+      journey.walk_on()
+      turn = 0
+    } else {
+      key = "{Char(keys[turn % keys.size])}"
+      tab.press(key)
+      journey.play(Move.all.first_where(move => move.name.starts_with(key)) else panic("no move"))
+      turn += 1
+    }
+  }
+
+  expect_ending(tab, journey)
+}
+
 // He shows her the luggage and the floor, steals the sausage, and walks her into the barrier.
 const mixed_morning =
   "Veer, Go, Go, Walk on, Stop, Go, Go, Walk on, Veer, Veer, Walk on, Go, Walk on, "
@@ -194,6 +271,13 @@ test "each new morning starts with a clean record and clock" {
   click_all(tab, "{mixed_morning}, {button}")
   expect text_of(tab, ".clock, .tally span") == "9:00 | Proved right: 0 | Cried wolf: 0"
   expect (text_of(tab, ".dog .passage") == first_sight) == (button == "This morning again")
+}
+
+test "starting again keeps to the same morning, when that isn't the first" {
+  tab = start()
+  _ = jump_to(tab, 7, :train, [:go])
+  click_all(tab, each("Board the train, This morning again", "How to play, Restart morning 7"))
+  expect tab.stored(:local, "progress") == `{"morning":7,"steps":[]}`
 }
 
 test "a reload in the middle of a scene loses nothing" {

@@ -70,3 +70,14 @@ test "she hasn't understood a danger that she got round by the wrong name" {
   for move in [Move.veer, :go] { scene.play(move) }
   expect last_belief(scene) == :luggage and not was_understood(scene)
 }
+
+test "having his way over something else isn't getting the sausage" {
+  // At the fork he takes her down the wrong tunnel.
+  var journey = Journey(1)
+  for moves in [[Move.veer, :go, :go], [:stop, :go, :go], [:go; 3], [:veer; 3]] {
+    for move in moves { journey.play(move) }
+    journey.walk_on()
+  }
+
+  expect has_event(journey.past[3], :indulged) and not is_earned(:sausage, journey)
+}

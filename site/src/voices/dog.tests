@@ -65,6 +65,7 @@ const own_phrases: List<Text> = [
   "what she can tell through",
   "how to tell her.",
   "people stand in rows",
+  "BING-BONG wah wah",
   "a wall of little lights. I have never seen it do anything.",
 ]
 
@@ -86,7 +87,7 @@ fn runs_of_three(text: Str) -> List<Text> {
 }
 
 // The words and phrases of his that may have come from a notice.
-fn borrowings(line: Str) -> List<Text> {
+pub fn borrowings(line: Str) -> List<Text> {
   quotations = notice_texts().flat_map(text => runs_of_three(text))
   telling = words_of("{notice_texts().join(" ")} {reporting}").map(word => stem(word))
   harmless = words_of(everyday)
