@@ -16,5 +16,7 @@ limits site
   // the journey, or deal the morning again to see what's there.
   only site/src/app, site/src/views/controls, site/src/views/masthead, site/src/views/welcome may use site/src/game.stet
   only site/src/rules/journey may use site/src/rules/morning.deal
+  only site/src/rules/progress may use site/src/rules/journey.Journey.new
+  only site/src/game may use site/src/rules/progress.Progress.replay
 
 ui site/

@@ -103,6 +103,10 @@ fn Clues.weigh(self, thing: Thing) -> Guess {
   claim never panics
   claim result.thing == thing and is_modest(result)
 
+  // Of what he did, only his noes count.
+  claim result.behavior
+    == @beats.sum(beat => if beat.is_disobedient() { sign_of(beat, thing) } else { 0 })
+
   announced = @announcement.map(heard => notices.suggests(heard, thing)) else 0
   Guess {
     thing,
