@@ -105,3 +105,23 @@ test "whatever he does, a scene is over within six moves" (
   record = Record { justified: justified % 7, false_alarms: lapses % 7 }
   expect longest_play(Scene(setup, record)) <= 6
 }
+
+test "two refusals at the barrier are believed from a dog who was right once, or twice" {
+  record = Record { justified: each(1, 2) }
+  scene = played(:stairs, :barrier, :wings, record, [:refuse, :refuse])
+  expect mind.heed(scene.clues(), record) == :believes
+}
+
+test "a dog who was right twice isn't overruled where one who was right once is listened to" {
+  setup = Setup {
+    place: :concourse,
+    truth: :sausage,
+    background: :wings,
+    sign: :offer,
+    announcement: :slippery,
+  }
+
+  var scene = Scene(setup, Record { justified: each(1, 2) })
+  for move in [Move.veer, :refuse, :stop] { scene.play(move) }
+  expect scene.order() == :show_me
+}
