@@ -266,6 +266,31 @@ pub proof fn false_alarms_count(clues: Clues, record: Record, worse: Record) {
   }
 }
 
+// Two dogs with different records soon get different orders, so their clues differ in that way even
+// if they do just the same.
+spec fn differ_only_in_her_orders(one: Clues, other: Clues) -> Bool {
+  one == Clues { ..other, beats: one.beats }
+    and one.beats.size == other.beats.size
+    and every i in 0..one.beats.size {
+      one.beats[i] == Beat { ..other.beats[i], order: one.beats[i].order }
+        and one.beats[i].is_disobedient() == other.beats[i].is_disobedient()
+    }
+}
+
+// Whatever she has told each of them, the same noes are never heeded less from the better dog.
+pub proof fn the_same_noes_count_for_more(
+  one: Clues,
+  other: Clues,
+  record: Record,
+  better: Record,
+) {
+  require differ_only_in_her_orders(one, other)
+  require better.justified >= record.justified and better.false_alarms <= record.false_alarms
+  claim if heed(one, record) returns before and heed(other, better) returns after {
+    Int(after) >= Int(before)
+  }
+}
+
 // "Never less" would be true if she ignored his record. But until she has met the thing, a bad
 // enough record gets him overruled, and a good enough one gets him believed.
 pub proof fn his_record_can_decide_it(clues: Clues, record: Record) {

@@ -52,17 +52,21 @@ fn every_play(scene: Scene) -> List<Scene> {
   })
 }
 
-// Every way to play a place, on any morning, with any record that he could have by then.
-pub fn every_play_at(place: Place) -> List<Scene> {
-  var setups = Set<Setup>(), plays = List<Scene>()
+// Every way to arrive at a place, on any morning, with any record that he could have by then.
+pub fn every_start_at(place: Place) -> List<Scene> {
+  var setups = Set<Setup>(), starts = List<Scene>()
   for number in 1..=morning.mornings_in_all { setups.add(morning.deal(number)[Int(place)]) }
   for setup in setups {
     for justified in 0..=Int(place) {
       for false_alarms in 0..=Int(place) - justified {
-        plays.append(every_play(Scene(setup, Record { justified, false_alarms })))
+        starts.push(Scene(setup, Record { justified, false_alarms }))
       }
     }
   }
 
-  plays
+  starts
+}
+
+pub fn every_play_at(place: Place) -> List<Scene> {
+  every_start_at(place).flat_map(scene => every_play(scene))
 }

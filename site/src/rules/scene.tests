@@ -1,3 +1,5 @@
+import ./players
+
 const trusted = Record { justified: 4 }
 
 fn played(place: Place, truth: Thing, background: Sound, record: Record, moves: [Move]) -> Scene {
@@ -124,4 +126,28 @@ test "a dog who was right twice isn't overruled where one who was right once is 
   var scene = Scene(setup, Record { justified: each(1, 2) })
   for move in [Move.veer, :refuse, :stop] { scene.play(move) }
   expect scene.order() == :show_me
+}
+
+// Has two dogs say no in every way that they can, each just as the other does, until she finds out.
+fn expect_no_less_heed(scene: Scene, better: Scene) {
+  for move in Move.all {
+    var next = copy scene, next_better = copy better
+    next.play(move)
+    next_better.play(move)
+    if [next, next_better].all(it => it.beats[it.beats.size - 1].event.is_standstill()) {
+      expect Int(mind.heed(next_better.clues(), better.record))
+        >= Int(mind.heed(next.clues(), scene.record))
+      expect next_better.order() != :forward or next.order() == :forward
+      expect_no_less_heed(next, next_better)
+    }
+  }
+}
+
+test "in every scene that can come up, the same noes count for no less with a better record" {
+  starts = players.every_start_at(each(Place.all))
+  for scene in starts {
+    for better in starts.filter(it => it.setup == scene.setup) {
+      if better.record.standing() > scene.record.standing() { expect_no_less_heed(scene, better) }
+    }
+  }
 }
