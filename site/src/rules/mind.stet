@@ -39,6 +39,9 @@ pub fn Clues.sounds(self) -> List<Sound> {
       == (sound == @background or @beats.any(beat => beat.cue == some(:heard(sound))))
   }
 
+  // Hearing a sound again adds nothing.
+  claim every sound: Sound { result.count_of(sound) <= 1 }
+
   var sounds: List<Sound> = [@background]
   for beat in @beats {
     if beat.cue is some(:heard(sound)) and not sounds.has(sound) { sounds.push(sound) }
@@ -82,13 +85,13 @@ pub table remedy(nature: Nature) -> Order {
   :blockage             => :turn_back
 }
 
-// If he turns down the remedy for a danger, that's no sign of that danger.
+// A no counts the same whichever order it answers. She offers a remedy only to a dog that she
+// believes, so if turning one down counted for less, a good record would tell against him.
 fn sign_of(beat: Beat, thing: Thing) -> Int {
   // Doing as he's told is no sign of anything.
   claim if not beat.is_disobedient() { result == 0 }
 
-  turned_down = thing.is_danger() and beat.order == remedy(thing.nature)
-  if beat.is_disobedient() and not turned_down { manner(beat.move, thing.nature) } else { 0 }
+  if beat.is_disobedient() { manner(beat.move, thing.nature) } else { 0 }
 }
 
 // No part of a guess is negative, or large enough for their sum to overflow.
@@ -123,24 +126,39 @@ table rules_out(event: Event, nature: Nature) -> Bool {
   _               | _                     => false
 }
 
+fn Clues.might_be(self, thing: Thing) -> Bool {
+  @place.may_hold(thing) and not @beats.any(beat => rules_out(beat.event, thing.nature))
+}
+
 // Everything that it might be, before she considers his record.
 fn Clues.suspects(self) -> List<Guess> {
   claim never panics
   claim every guess in result { is_modest(guess) }
+  claim every guess in result { @might_be(guess.thing) and guess == @weigh(guess.thing) }
+  claim every thing: Thing {
+    if @might_be(thing) {
+      any guess in result { guess.thing == thing }
+    }
+  }
 
   // She can always think of a good reason for a refusal, and of a bad one.
   claim any guess in result { guess.thing == :nothing }
   claim any guess in result { guess.thing.is_danger() }
 
-  Thing.all
-    .filter(thing => @place.may_hold(thing))
-    .filter(thing => not @beats.any(beat => rules_out(beat.event, thing.nature)))
-    .map(thing => @weigh(thing))
+  Thing.all.filter(thing => @might_be(thing)).map(thing => @weigh(thing))
 }
 
 fn Clues.likeliest(self, is_danger: Bool) -> Guess {
   claim never panics
   claim result.thing.is_danger() == is_danger and is_modest(result)
+
+  // Of all that it might be, nothing on that side has a better case.
+  claim @might_be(result.thing) and result == @weigh(result.thing)
+  claim every thing: Thing {
+    if @might_be(thing) and thing.is_danger() == is_danger {
+      @weigh(thing).points() <= result.points()
+    }
+  }
 
   @suspects().filter(guess => guess.thing.is_danger() == is_danger).max_by(guess => guess.points())
     else panic("every place may hold an obstacle, or nothing")
@@ -277,18 +295,44 @@ spec fn differ_only_in_her_orders(one: Clues, other: Clues) -> Bool {
     }
 }
 
-// Whatever she has told each of them, the same noes are never heeded less from the better dog.
+// So long as she's guessing, the same noes are never heeded less from the dog with the better
+// record, whatever she has told each of them.
 pub proof fn the_same_noes_count_for_more(
   one: Clues,
   other: Clues,
   record: Record,
   better: Record,
 ) {
-  require differ_only_in_her_orders(one, other)
+  require differ_only_in_her_orders(one, other) and one.met() is none
   require better.justified >= record.justified and better.false_alarms <= record.false_alarms
   claim if heed(one, record) returns before and heed(other, better) returns after {
     Int(after) >= Int(before)
   }
+
+  her_best_case_is_as_good(one, other, true)
+  her_best_case_is_as_good(one, other, false)
+  prove other.met() is none
+}
+
+proof fn her_best_case_is_as_good(one: Clues, other: Clues, is_danger: Bool) {
+  require differ_only_in_her_orders(one, other)
+  claim one.likeliest(is_danger).points() == other.likeliest(is_danger).points()
+
+  her_orders_add_no_points(one, other, one.likeliest(is_danger).thing)
+  her_orders_add_no_points(one, other, other.likeliest(is_danger).thing)
+}
+
+proof fn her_orders_add_no_points(one: Clues, other: Clues, thing: Thing) {
+  require differ_only_in_her_orders(one, other)
+  claim one.might_be(thing) == other.might_be(thing) and one.weigh(thing) == other.weigh(thing)
+
+  prove one.beats.map(beat => sign_of(beat, thing)) == other.beats.map(beat => sign_of(beat, thing))
+  prove every sound: Sound { one.sounds().has(sound) == other.sounds().has(sound) }
+  prove every sound: Sound {
+    one.sounds().count_of(sound) == other.sounds().count_of(sound)
+  }
+
+  prove is_permutation(one.sounds(), other.sounds())
 }
 
 // "Never less" would be true if she ignored his record. But until she has met the thing, a bad

@@ -54,11 +54,11 @@ fn outcomes_at(place: Place) -> Text {
 
 // The same moves still have the same outcome, in every scene that can come up.
 test outcomes_at {
-  :forecourt   => "419a0feefc3af42f"
-  :ticket_hall => "e459c3ca456121dc"
-  :concourse   => "6b6acefcaa52e9a3"
-  :fork        => "e7282692d41f9d62"
-  :stairs      => "71b0a912e5d27db5"
-  :platform    => "a9c58419a4898166"
-  :train       => "a819214f104c6d81"
+  :forecourt   => "c9911f061dd66149"
+  :ticket_hall => "458542bdeff9af37"
+  :concourse   => "934505d84a8256c2"
+  :fork        => "3f0180f49f6fa045"
+  :stairs      => "21dc91827e79cfc5"
+  :platform    => "bd750c8a5635a643"
+  :train       => "98255458b94f1948"
 }

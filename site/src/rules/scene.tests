@@ -128,26 +128,27 @@ test "a dog who was right twice isn't overruled where one who was right once is 
   expect scene.order() == :show_me
 }
 
-// Has two dogs say no in every way that they can, each just as the other does, until she finds out.
-fn expect_no_less_heed(scene: Scene, better: Scene) {
+// These dogs are in the same scene, with the worst record first. They all say no in the same way,
+// and those who are still at a standstill go on to say it again.
+fn expect_no_less_heed(dogs: [Scene]) {
+  heeds = dogs.map(scene => Int(mind.heed(scene.clues(), scene.record)))
+  is_listened_to = dogs.map(scene => scene.order() != :forward)
+  expect heeds == heeds.sorted() and is_listened_to == is_listened_to.sorted()
   for move in Move.all {
-    var next = copy scene, next_better = copy better
-    next.play(move)
-    next_better.play(move)
-    if [next, next_better].all(it => it.beats[it.beats.size - 1].event.is_standstill()) {
-      expect Int(mind.heed(next_better.clues(), better.record))
-        >= Int(mind.heed(next.clues(), scene.record))
-      expect next_better.order() != :forward or next.order() == :forward
-      expect_no_less_heed(next, next_better)
+    var next = List<Scene>()
+    for scene in dogs {
+      var after = copy scene
+      after.play(move)
+      if after.standstills() == after.beats.size { next.push(after) }
     }
+
+    if next.size > 1 { expect_no_less_heed(next) }
   }
 }
 
 test "in every scene that can come up, the same noes count for no less with a better record" {
-  starts = players.every_start_at(each(Place.all))
-  for scene in starts {
-    for better in starts.filter(it => it.setup == scene.setup) {
-      if better.record.standing() > scene.record.standing() { expect_no_less_heed(scene, better) }
-    }
+  starts = players.every_start_at(each(Place.all)).sorted_by(scene => scene.record.standing())
+  for setup in Set.of(starts.map(scene => scene.setup)) {
+    expect_no_less_heed(starts.filter(scene => scene.setup == setup))
   }
 }
