@@ -277,7 +277,7 @@ test "starting again keeps to the same morning, when that isn't the first" {
   tab = start()
   _ = jump_to(tab, 7, :train, [:go])
   click_all(tab, each("Board the train, This morning again", "How to play, Restart morning 7"))
-  expect tab.stored(:local, "progress") == `{"morning":7,"steps":[]}`
+  expect tab.stored(:local, "progress") == `{"stet_version":2,"morning":7,"steps":[]}`
 }
 
 test "a reload in the middle of a scene loses nothing" {
@@ -289,13 +289,16 @@ test "a reload in the middle of a scene loses nothing" {
   expect text_of(tab, ".route h2") == "The ticket hall"
 }
 
-// This is the text that the page has always saved. It's three scenes and two moves into morning 2.
-const old_save = `{"morning":2,"steps":[{"move":"go"},"walk_on",{"move":"go"},"walk_on",`
-  + `{"move":"stop"},{"move":"go"},"walk_on",{"move":"veer"},{"move":"refuse"}]}`
+// These are three scenes and two moves into morning 2, as each version of the page has saved them.
+const saved_fields = `"morning":2,"steps":[{"move":"go"},"walk_on",{"move":"go"},"walk_on",`
+  + `{"move":"stop"},{"move":"go"},"walk_on",{"move":"veer"},{"move":"refuse"}]`
+
+const old_save = `{` + saved_fields + `}`
+const new_save = `{"stet_version":2,` + saved_fields + `}`
 
 test "a journey that was saved on a dealt morning comes back as itself" {
   tab = start()
-  tab.store(:local, "progress", old_save)
+  tab.store(:local, "progress", each(old_save, new_save))
   tab.reload()
   expect text_of(tab, ".route h2, .clock, .margin, .tally span, .command strong")
     == "The fork | 9:05 | with 6 min to spare | Proved right: 1 | Cried wolf: 0 | show me."
@@ -305,11 +308,29 @@ test "a journey that was saved on a dealt morning comes back as itself" {
       + "a wet floor | something overhead | a sheer drop"
 }
 
-test "the next morning is saved just as it always was" {
+test "the next morning is saved as its number and its steps" {
   tab = start()
   click_all(tab, "{mixed_morning}, Another morning")
   click_all(tab, "Go, Walk on, Go, Walk on, Stop, Go, Walk on, Veer, Refuse")
-  expect tab.stored(:local, "progress") == old_save
+  expect tab.stored(:local, "progress") == new_save
+}
+
+test "an old save goes on from the first no to her remedy, and a new one is kept whole" {
+  // At the concourse he refuses to go round the sausage.
+  steps = `"morning":1,"steps":[{"move":"veer"},{"move":"go"},{"move":"go"},"walk_on",`
+    + `{"move":"stop"},{"move":"go"},{"move":"go"},"walk_on",`
+    + `{"move":"veer"},{"move":"refuse"},{"move":"veer"},"walk_on"]}`
+  (start_of_save, place) = each((`{`, "The concourse"), (`{"stet_version":2,`, "The fork"))
+  tab = start()
+  tab.store(:local, "progress", start_of_save + steps)
+  tab.reload()
+  expect text_of(tab, ".route h2") == place
+
+  // Once it has been played on, it's a new save.
+  if place == "The concourse" { click_all(tab, "Veer, Walk on") }
+  tab.reload()
+  expect tab.stored(:local, "progress") == `{"stet_version":2,` + steps
+  expect text_of(tab, ".route h2, .tally span") == "The fork | Proved right: 2 | Cried wolf: 1"
 }
 
 test "steps that were saved out of turn change nothing" {

@@ -1,6 +1,6 @@
 // A save has only a morning's number and the steps taken. So if the dealing or the rules change,
 // people's saved journeys come back as other ones, and these tests fail. If you do mean to change
-// them, retire the old saves first, by giving the slot in game.stet a new key.
+// them, give Progress a new version, whose upgrade keeps only the steps that still mean the same.
 import codec
 import sha256
 import ./players
@@ -61,4 +61,31 @@ test outcomes_at {
   :stairs      => "21dc91827e79cfc5"
   :platform    => "bd750c8a5635a643"
   :train       => "98255458b94f1948"
+}
+
+fn upgraded(number: Morning, steps: [Step]) -> Progress {
+  json.decode_saved<Progress>(json.encode(ProgressV1 { morning: number, steps: copy steps }))
+}
+
+// He has been proved right twice, and has come to the stairs.
+const to_the_stairs: List<Step> = [
+  :move(:veer), :move(:go), :move(:go), :walk_on, :move(:stop), :move(:go), :move(:go), :walk_on,
+  :move(:go), :walk_on, :move(:go), :walk_on,
+]
+
+fn moves_kept_at_the_stairs(moves: [Move]) -> Int {
+  steps = to_the_stairs + moves.map(move => Step.move(move))
+  kept = upgraded(1, steps).steps
+  expect kept == steps[..kept.size]
+  kept.size - to_the_stairs.size
+}
+
+// An old save is cut short only after a no to a remedy that she was guessing at.
+test moves_kept_at_the_stairs {
+  [:refuse, :go]                    => 2
+  [:refuse, :refuse, :go, :go]      => 2
+  [:refuse, :stop, :go, :go]        => 2
+  [:refuse, :veer, :go, :go]        => 2
+  [:veer, :refuse, :go, :go]        => 4
+  [:veer, :veer, :refuse, :go, :go] => 5
 }
