@@ -473,3 +473,19 @@ test "at the edge, a dog who has earned it is believed at once, and her train va
   tab.click("Board the train")
   expect text_of(tab, ".bond") == "Two of you, one opinion"
 }
+
+test "a pigeon that she can still hear hasn't flown off" {
+  tab = start()
+  _ = jump_to(tab, 21, :forecourt, [:veer, :go])
+  has_left = tab.has_text(css(".dog .passage"), "It leaves")
+  tab.click("Stop")
+  expect tab.has_text(css(".her .passage"), "croo")
+  expect tab.count(css(".thing.pigeon")) == 2 and tab.count(css(".gone")) == 0 and not has_left
+}
+
+test "a cart that hums past her cane drives out of both pictures" {
+  tab = start()
+  _ = jump_to(tab, 1, :platform, [:refuse; 4])
+  expect tab.has_text(css(".her .passage"), "A service cart hums across")
+  expect tab.count(css(".thing.cart.gone")) == 2
+}
