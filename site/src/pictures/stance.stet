@@ -48,6 +48,11 @@ fn mishap(beat: Beat) -> HerPose {
 
 // Whether the thing has been eaten, has flown, or has driven off.
 pub fn has_gone(thing: Thing, beats: [Beat]) -> Bool {
+  // Until a scene is over, she may yet hear the thing or meet it.
+  claim if result {
+    any beat in beats { beat.event.ends_scene }
+  }
+
   match thing {
     :sausage => beats.any(beat => beat.event == :indulged)
     :pigeon => beats.any(beat => has_met(beat, :pigeon))

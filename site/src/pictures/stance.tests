@@ -1,0 +1,13 @@
+import ../rules/players
+import ../rules/station { Place }
+import ../voices/her
+
+// These are her words for the sausage, the pigeon and the cart taking their leave.
+const departures = ["There's a gulp", "explosion of pigeon", "hums across"]
+
+test "a thing leaves the picture just when she tells of its going" {
+  for scene in players.every_play_at(each(Place.all)) {
+    story = her.tell(scene.clues(), scene.record).join(" ")
+    expect has_gone(scene.setup.truth, scene.beats) == departures.any(it => story.contains(it))
+  }
+}
