@@ -54,9 +54,8 @@ pub fn has_gone(thing: Thing, beats: [Beat]) -> Bool {
   }
 
   match thing {
-    :sausage => beats.any(beat => beat.event == :indulged)
-    :pigeon => beats.any(beat => has_met(beat, :pigeon))
-    :cart => beats.any(beat => beat.event == :let_pass)
+    :sausage | :pigeon => beats.any(beat => beat.event == :indulged)
+    :cart => beats.any(beat => beat.event is :let_pass | :used_cane)
     else => false
   }
 }

@@ -53,7 +53,6 @@ const own_phrases: List<Text> = [
   "stands a pigeon",
   "so we must go round",
   "four feet",
-  "It leaves, loudly",
   "one who leaves first",
   "it smells of trains",
   "doesn't smell of trains",

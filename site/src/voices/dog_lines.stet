@@ -93,7 +93,7 @@ pub table showing(thing: Thing) -> Str {
   :nothing   => "I lead her up to the nothing, and show it to her."
   :usual_way => "I point my nose down the proper tunnel. She laughs, and rubs my ears, and doesn't move."
   :sausage   => "I lead her to the sausage, and I do not eat it. Her shoe finds it. We both stand there, knowing."
-  :pigeon    => "I show her the pigeon. It leaves, loudly, and makes me look a fool."
+  :pigeon    => "I show her the pigeon. It flaps, loudly, stays where it is, and makes me look a fool."
   :wet_floor => "I take her up to the very rim of the shine. She puts out one toe."
   :luggage   => "I walk her slowly up to the heap, and rest my chin on it."
   :ladder    => "I take her up close. She tries the floor first. Higher, Mira. Higher. There!"

@@ -67,7 +67,7 @@ pub table finding(thing: Thing) -> Str {
   :nothing   => "I sweep a foot and then a hand through a good deal of empty air."
   :usual_way => "The draft is from the way that we rehearsed. He isn't warning me, he's correcting me."
   :sausage   => "My shoe meets something soft, which rolls. It's a sausage."
-  :pigeon    => "Something goes off like a shaken umbrella. A pigeon."
+  :pigeon    => "Something goes off like a shaken umbrella, and settles again. A pigeon."
   :wet_floor => "I slide one foot out, and it keeps going. Just mopped."
   :luggage   => "My hand finds a zip, a wheel, another zip. Somebody's whole holiday."
   :ladder    => "Nothing on the floor. Then I lift a hand, and there's a plank, level with my eyebrows."
