@@ -489,3 +489,12 @@ test "a cart that hums past her cane drives out of both pictures" {
   expect tab.has_text(css(".her .passage"), "A service cart hums across")
   expect tab.count(css(".thing.cart.gone")) == 2
 }
+
+test "a dog who says no again at the edge stays on the platform" {
+  tab = start()
+  _ = jump_to(tab, 1, :train, [:refuse, :refuse, :go, each(Move.stop, :veer, :refuse)])
+  wait(3s)
+  expect text_of(tab, ".imagined .label") == "a sheer drop!"
+  dog = tab.bounding_box(css(".seen .dobson"))
+  expect dog.x + dog.width <= tab.bounding_box(css(".seen .pit")).x
+}
