@@ -17,6 +17,10 @@ pub data Stance {
 
 const within_reach = 340
 
+// The widest things begin here, and when he's in front of her, his nose is this far from her feet.
+const near_side_of_things = 374
+const length_in_harness = 138
+
 pub fn after(beats: [Beat]) -> Stance {
   var stance = Stance {}
   for beat in beats { stance = next(stance.x, beat) }
@@ -24,6 +28,11 @@ pub fn after(beats: [Beat]) -> Stance {
 }
 
 fn next(x: Int, beat: Beat) -> Stance {
+  // Until the scene is over, he keeps clear of whatever is there.
+  claim if not beat.event.ends_scene and result.dog != :at_heel {
+    result.x + length_in_harness <= near_side_of_things
+  }
+
   match beat.event {
     :listened | :waited_in_vain => Stance { x: x + 8, dog: :alert }
     :balked => Stance { x: x + 8, dog: if beat.move == :veer { :pulling } else { :sitting } }
