@@ -33,9 +33,11 @@ fn next(x: Int, beat: Beat) -> Stance {
     result.x + length_in_harness <= near_side_of_things
   }
 
+  // They edge forward, unless she has been up to the thing. Then they step back, to give him room.
+  halt = min(x + 8, near_side_of_things - length_in_harness)
   match beat.event {
-    :listened | :waited_in_vain => Stance { x: x + 8, dog: :alert }
-    :balked => Stance { x: x + 8, dog: if beat.move == :veer { :pulling } else { :sitting } }
+    :listened | :waited_in_vain => Stance { x: halt, dog: :alert }
+    :balked => Stance { x: halt, dog: if beat.move == :veer { :pulling } else { :sitting } }
     :shown | :dead_end => Stance { x: within_reach, dog: :at_heel, her: :reaching }
     :used_cane => Stance { x: within_reach, dog: :at_heel, her: :with_cane }
     :blundered => Stance { x: 296, dog: :ashamed, her: mishap(beat) }
