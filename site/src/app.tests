@@ -498,3 +498,11 @@ test "a dog who says no again at the edge stays on the platform" {
   dog = tab.bounding_box(css(".seen .dobson"))
   expect dog.x + dog.width <= tab.bounding_box(css(".seen .pit")).x
 }
+
+test "the help doesn't promise the cane at a fourth no that gets them somewhere" {
+  tab = start()
+  click_all(tab, "Refuse, Refuse, Refuse, Veer")
+  expect tab.has_text(css(".her .passage"), "He draws a neat curve")
+  tab.click("How to play")
+  expect tab.has_text(css(".help"), "cane") and not tab.has_text(css(".help"), "fourth no")
+}
