@@ -408,7 +408,7 @@ test "the help leaves the journey alone, unless it's asked to restart it" {
   expect text_of(tab, ".command q") == "Dobson, forward." and tab.count(css("dialog")) == 0
 }
 
-test "the fourth no brings out the cane, and costs three minutes, as the help says" {
+test "the fourth standstill brings out the cane, and costs three minutes, as the help says" {
   tab = start()
   click_all(tab, "Refuse, Refuse, Refuse")
   expect text_of(tab, ".margin") == "with 6 min 15 s to spare"

@@ -66,7 +66,7 @@ pub view Help(on.close) {
     <p>
       "When you disobey, she guesses why, from what she hears, what she remembers and your record. "
       "She may overrule you, ask to be shown, or believe you. You can say no again, but arguing is "
-      "slow, and at the fourth no she gets out her cane, which takes three minutes."
+      "slow, and at the fourth standstill she gets out her cane, which takes three minutes."
     </p>
     <p>
       "Showing her a danger takes time, and earns trust that saves time later. Veering instead is "
