@@ -7,8 +7,8 @@ import ./rules/progress { Progress }
 import ./rules/scene { Scene, Setup }
 import ./rules/station { Place }
 import ./voices/dog
-import ./voices/ending as last_words
 import ./voices/her
+import ./voices/her_ending
 import ./voices/her_lines
 
 with test_tabs
@@ -196,9 +196,9 @@ fn expect_his_side(tab: BrowserTab, scene: Scene) {
 fn expect_ending(tab: BrowserTab, journey: Journey) {
   scenes = journey.scenes()
   her_side = scenes.map(scene => scene.clues())
-  expect text_of(tab, ".bond") == last_words.bond(her_side, journey.record()).title
+  expect text_of(tab, ".bond") == her_ending.bond(her_side, journey.record()).title
   expect tab.texts(css(".her .passage"))
-    == last_words.hers(her_side, journey.record(), journey.train())
+    == her_ending.tell(her_side, journey.record(), journey.train())
   expect dog.borrowings(text_of(tab, ".panel.dog")) == []
   tab.click("The whole story")
   expect tab.texts(css(".story .hers"))

@@ -4,7 +4,8 @@ import widgets/tabs
 import ../pictures/interview { InterviewImagined, InterviewSeen }
 import ../rules/honors { Honor }
 import ../rules/journey { Journey }
-import ../voices/ending
+import ../voices/dog_ending
+import ../voices/her_ending
 import ./review { Findings, Story }
 
 table Look | label: Str {
@@ -18,15 +19,17 @@ pub view Ending(journey: Journey, children: view()) {
   live his_side = journey.scenes().map(scene => scene.glimpse())
 
   <main class="ending">
-    <h2 class="bond" tabindex="-1" autofocus>{ending.bond(@her_side, journey.record()).title}</h2>
+    <h2 class="bond" tabindex="-1" autofocus>
+      {her_ending.bond(@her_side, journey.record()).title}
+    </h2>
     <div class="panels">
       <section class="panel dog" aria-label="Dobson">
         <InterviewSeen/>
-        <Paragraphs passages={ending.his(@his_side)}/>
+        <Paragraphs passages={dog_ending.tell(@his_side)}/>
       </section>
       <section class="panel her" aria-label="Mira">
         <InterviewImagined/>
-        <Paragraphs passages={ending.hers(@her_side, journey.record(), journey.train())}/>
+        <Paragraphs passages={her_ending.tell(@her_side, journey.record(), journey.train())}/>
       </section>
     </div>
     <Honors journey={journey}/>

@@ -4,7 +4,7 @@ import ../rules/morning { Morning }
 import ../rules/notices { Announcement, Sign }
 import ../rules/players
 import ../rules/station { Place }
-import ./ending
+import ./dog_ending
 
 fn words_of(text: Str) -> List<Text> {
   var plain = ""
@@ -145,7 +145,7 @@ fn all_his_passages() -> Set<Text> {
     for truth in Thing.all {
       for order in Order.all {
         glimpse = Glimpse { place: :fork, truth, has_announcement: true, beats, order }
-        for passage in tell(glimpse) + ending.his([glimpse]) { passages.add(passage) }
+        for passage in tell(glimpse) + dog_ending.tell([glimpse]) { passages.add(passage) }
       }
     }
   }
@@ -167,7 +167,7 @@ test "nor does any scene that he tells" (setup: Setup, record: Record, moves: [M
 
 test "nor does his ending" (number: Morning, moves: [Move]) {
   glimpses = players.finished_by(number, moves).scenes().map(scene => scene.glimpse())
-  expect borrowings(ending.his(glimpses).join(" ")) == []
+  expect borrowings(dog_ending.tell(glimpses).join(" ")) == []
 }
 
 test "he doesn't marvel at her for knowing what he has shown her" {

@@ -1,11 +1,10 @@
 import ../rules/journey { Journey }
 import ../rules/players
-import ../rules/station { Thing }
 
 fn her_side(journey: Journey) -> List<Clues> { journey.scenes().map(scene => scene.clues()) }
 
 fn her_ending(journey: Journey) -> List<Text> {
-  hers(her_side(journey), journey.record(), journey.train())
+  tell(her_side(journey), journey.record(), journey.train())
 }
 
 test "she answers with the last time that he proved right" {
@@ -33,18 +32,4 @@ test "the bond follows his record" {
   expect bond(disobeyed, Record { justified: 3, false_alarms: 2 }) == :haggling
   expect bond(disobeyed, Record { justified: 1, false_alarms: 1 }) == :doubted
   expect bond(disobeyed, Record {}) == :on_faith
-}
-
-test "he smells of sausage only if it was the sausage that he went for" {
-  (truth, has_eaten) = each((Thing.sausage, true), (Thing.pigeon, false))
-  beat = Beat { order: :show_me, move: :veer, event: :indulged, cue: :met(truth) }
-  glimpse = Glimpse {
-    place: :concourse,
-    truth,
-    has_announcement: false,
-    beats: [beat],
-    order: :forward,
-  }
-
-  expect his([glimpse])[2].contains("I smell of sausage") == has_eaten
 }

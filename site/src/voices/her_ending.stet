@@ -1,7 +1,5 @@
-// The interview, in both voices. As ever, each narrator has only their own side of the morning.
-import ../rules/beats { Beat, Event }
+// The interview, as Mira tells it. As ever, she has only her own side of the morning.
 import ../rules/mind { Clues, Record }
-import ../rules/scene { Glimpse }
 import ../rules/timetable { Train, clock_text }
 import ./her_lines
 
@@ -23,10 +21,8 @@ pub fn bond(scenes: [Clues], record: Record) -> Bond {
   if scenes.any(clues => clues.was_disobeyed()) { :on_faith } else { :silent }
 }
 
-fn has_event(beats: [Beat], event: Event) -> Bool { beats.any(beat => beat.event == event) }
-
-pub fn hers(scenes: [Clues], record: Record, train: Train) -> List<Text> {
-  falls = scenes.count(clues => has_event(clues.beats, :blundered))
+pub fn tell(scenes: [Clues], record: Record, train: Train) -> List<Text> {
+  falls = scenes.count(clues => clues.beats.any(beat => beat.event == :blundered))
   state = if falls == 0 { "" } else { " I'm still rather shaken, and I hope that it doesn't show." }
   [
     "{arrival(train)}{state}",
@@ -59,22 +55,4 @@ table moral(bond: Bond) -> Str {
   :on_faith => "This morning. I never did find out what about. I followed him anyway, and here I am."
   :doubted  => "He disagrees with me a good deal, and too often it's over nothing. The hard part is to go on listening."
   :silent   => "I wish that he would. He did everything I asked this morning, and I have never felt so much on my own."
-}
-
-pub fn his(scenes: [Glimpse]) -> List<Text> {
-  has_eaten = scenes.any(it => it.truth == :sausage and has_event(it.beats, :indulged))
-  has_failed = scenes.any(it => has_event(it.beats, :blundered))
-  [
-    "The floor that hums, then more outside, then a room with a carpet. Three people have put on their best shoes to smell us.",
-    if has_failed {
-      "I keep thinking about the part where I did as I was told. Next time I'll be a worse dog, and a better one."
-    } else {
-      "I have brought her all this way, and she has the same number of everything that she started with."
-    },
-    if has_eaten {
-      "She is talking, and her hand has come down to find my ears. I smell of sausage. She knows, and it comes down anyway."
-    } else {
-      "She is talking, and her hand has come down to find my ears. Somewhere, a sausage is still lying on a floor. I chose this."
-    },
-  ]
 }

@@ -1,0 +1,16 @@
+import ../rules/beats { Beat }
+import ../rules/station { Thing }
+
+test "he smells of sausage only if it was the sausage that he went for" {
+  (truth, has_eaten) = each((Thing.sausage, true), (Thing.pigeon, false))
+  beat = Beat { order: :show_me, move: :veer, event: :indulged, cue: :met(truth) }
+  glimpse = Glimpse {
+    place: :concourse,
+    truth,
+    has_announcement: false,
+    beats: [beat],
+    order: :forward,
+  }
+
+  expect tell([glimpse])[2].contains("I smell of sausage") == has_eaten
+}
