@@ -1,3 +1,5 @@
+import codec
+import sha256
 import ../rules/beats { Event, Move }
 import ../rules/mind { Record }
 import ../rules/morning { Morning }
@@ -168,6 +170,14 @@ test "nor does any scene that he tells" (setup: Setup, record: Record, moves: [M
 test "nor does his ending" (number: Morning, moves: [Move]) {
   glimpses = players.finished_by(number, moves).scenes().map(scene => scene.glimpse())
   expect borrowings(dog_ending.tell(glimpses).join(" ")) == []
+}
+
+// A line could still give a notice away in other words, which only a reader would see. So if you
+// change one, read it against notices.stet before you bring this fingerprint up to date.
+test "every line of his has been read against the notices" {
+  var passages = List<Text>()
+  for passage in all_his_passages() { passages.push(passage) }
+  expect codec.hex(sha256.sha256(passages.sorted().join("\n"))[..8]) == "e710de9a6edb8a9d"
 }
 
 test "he doesn't marvel at her for knowing what he has shown her" {
