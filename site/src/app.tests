@@ -114,7 +114,7 @@ test "an announcement's words reach her side only, and only after his move" {
 
 // Puts the page at a place that he has come to by obeying, and returns what's there.
 fn jump_to(tab: BrowserTab, number: Int, place: Place, moves: [Move]) -> Setup {
-  var saved = Progress { morning: number }
+  var saved = Progress(number)
   for _ in 0..Int(place) { saved.steps.extend([:move(:go), :walk_on]) }
   for move in moves { saved.steps.push(:move(move)) }
   tab.store(:local, "progress", json.encode(saved))
@@ -277,7 +277,7 @@ test "starting again keeps to the same morning, when that isn't the first" {
   tab = start()
   _ = jump_to(tab, 7, :train, [:go])
   click_all(tab, each("Board the train, This morning again", "How to play, Restart morning 7"))
-  expect tab.stored(:local, "progress") == `{"stet_version":2,"morning":7,"steps":[]}`
+  expect tab.stored(:local, "progress") == `{"morning":7,"steps":[],"rules":2}`
 }
 
 test "a reload in the middle of a scene loses nothing" {
@@ -294,7 +294,7 @@ const saved_fields = `"morning":2,"steps":[{"move":"go"},"walk_on",{"move":"go"}
   + `{"move":"stop"},{"move":"go"},"walk_on",{"move":"veer"},{"move":"refuse"}]`
 
 const old_save = `{` + saved_fields + `}`
-const new_save = `{"stet_version":2,` + saved_fields + `}`
+const new_save = `{` + saved_fields + `,"rules":2}`
 
 test "a journey that was saved on a dealt morning comes back as itself" {
   tab = start()
@@ -317,19 +317,19 @@ test "the next morning is saved as its number and its steps" {
 
 test "an old save goes on from the first no to her remedy, and a new one is kept whole" {
   // At the concourse he refuses to go round the sausage.
-  steps = `"morning":1,"steps":[{"move":"veer"},{"move":"go"},{"move":"go"},"walk_on",`
+  steps = `{"morning":1,"steps":[{"move":"veer"},{"move":"go"},{"move":"go"},"walk_on",`
     + `{"move":"stop"},{"move":"go"},{"move":"go"},"walk_on",`
-    + `{"move":"veer"},{"move":"refuse"},{"move":"veer"},"walk_on"]}`
-  (start_of_save, place) = each((`{`, "The concourse"), (`{"stet_version":2,`, "The fork"))
+    + `{"move":"veer"},{"move":"refuse"},{"move":"veer"},"walk_on"]`
+  (end_of_save, place) = each((`}`, "The concourse"), (`,"rules":2}`, "The fork"))
   tab = start()
-  tab.store(:local, "progress", start_of_save + steps)
+  tab.store(:local, "progress", steps + end_of_save)
   tab.reload()
   expect text_of(tab, ".route h2") == place
 
   // Once it has been played on, it's a new save.
   if place == "The concourse" { click_all(tab, "Veer, Walk on") }
   tab.reload()
-  expect tab.stored(:local, "progress") == `{"stet_version":2,` + steps
+  expect tab.stored(:local, "progress") == steps + `,"rules":2}`
   expect text_of(tab, ".route h2, .tally span") == "The fork | Proved right: 2 | Cried wolf: 1"
 }
 

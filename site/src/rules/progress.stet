@@ -8,28 +8,27 @@ import ./morning { Morning }
 pub type Step = move(Move) | walk_on
 Step is Json
 
-pub data Progress { morning: Morning, steps: List<Step> = [] }
+// `rules` is the edition of the rules that the steps were taken under. The first saved no number.
+pub data Progress { morning: Morning, steps: List<Step> = [], rules: Int = 1 }
+Progress is Json
 
-pub Progress is Json {
-  is_saved = true
-  version = 2
+const current_rules = 2
 
-  // Version 1 weighed a no to her remedy differently, so the steps after one answered orders that
-  // she may no longer give. The journey goes on from that no.
-  fn upgrade(take old: ProgressV1) -> Progress {
-    var journey = Journey(old.morning), steps = List<Step>()
-    for step in old.steps {
-      if has_turned_down_a_guess(journey) { break }
-      take_step(edit journey, step)
-      steps.push(step)
-    }
+pub fn Progress.new(morning: Morning) -> Progress { Progress { morning, rules: current_rules } }
 
-    Progress { morning: old.morning, steps }
+// The first rules weighed a no to her remedy differently, so the steps after one answered orders
+// that she may no longer give. Such a journey goes on from that no.
+fn Progress.up_to_date(self) -> Progress {
+  if @rules >= current_rules { return self }
+  var journey = Journey(@morning), kept = Progress(@morning)
+  for step in @steps {
+    if has_turned_down_a_guess(journey) { break }
+    take_step(edit journey, step)
+    kept.steps.push(step)
   }
-}
 
-data ProgressV1 { morning: Morning, steps: List<Step> = [] }
-pub ProgressV1 is Json
+  kept
+}
 
 fn has_turned_down_a_guess(journey: Journey) -> Bool {
   journey.scene.clues().met() is none
@@ -45,10 +44,15 @@ fn take_step(edit journey: Journey, step: Step) {
   }
 }
 
+pub fn Progress.add(edit self, step: Step) {
+  self = @up_to_date()
+  @steps.push(step)
+}
+
 pub fn Progress.replay(self) -> Journey {
   claim never panics
 
   var journey = Journey(@morning)
-  for step in @steps { take_step(edit journey, step) }
+  for step in @up_to_date().steps { take_step(edit journey, step) }
   journey
 }

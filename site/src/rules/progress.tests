@@ -1,6 +1,6 @@
 // A save has only a morning's number and the steps taken. So if the dealing or the rules change,
 // people's saved journeys come back as other ones, and these tests fail. If you do mean to change
-// them, give Progress a new version, whose upgrade keeps only the steps that still mean the same.
+// them, raise current_rules, and have up_to_date keep only the steps that still mean the same.
 import codec
 import sha256
 import ./players
@@ -21,7 +21,7 @@ fn fingerprint(lines: [Text]) -> Text { codec.hex(sha256.sha256(lines.join("\n")
 // What's in each place, as a saved journey finds it.
 fn setups_on(number: Morning) -> List<Setup> {
   steps = Place.all.flat_map(_ => [Step.move(:go), :walk_on])
-  Progress { morning: number, steps }.replay().scenes().map(scene => scene.setup)
+  Progress { ..Progress(number), steps }.replay().scenes().map(scene => scene.setup)
 }
 
 test "a dealt morning is the same as ever" {
@@ -63,10 +63,6 @@ test outcomes_at {
   :train       => "98255458b94f1948"
 }
 
-fn upgraded(number: Morning, steps: [Step]) -> Progress {
-  json.decode_saved<Progress>(json.encode(ProgressV1 { morning: number, steps: copy steps }))
-}
-
 // He has been proved right twice, and has come to the stairs.
 const to_the_stairs: List<Step> = [
   :move(:veer), :move(:go), :move(:go), :walk_on, :move(:stop), :move(:go), :move(:go), :walk_on,
@@ -75,7 +71,7 @@ const to_the_stairs: List<Step> = [
 
 fn moves_kept_at_the_stairs(moves: [Move]) -> Int {
   steps = to_the_stairs + moves.map(move => Step.move(move))
-  kept = upgraded(1, steps).steps
+  kept = Progress { morning: 1, steps, rules: 1 }.up_to_date().steps
   expect kept == steps[..kept.size]
   kept.size - to_the_stairs.size
 }
