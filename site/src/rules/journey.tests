@@ -63,3 +63,9 @@ test "however he behaves, they reach a train that hasn't left" (number: Morning,
   expect journey.scenes().map(scene => scene.setup.place) == Place.all
   expect journey.seconds_in_hand() >= 0
 }
+
+test "even the slowest way to play each place gets them to the last train" {
+  delays = Place.all.map(place => players.every_play_at(place).map(scene => scene.delay()))
+  longest = delays.sum(each_play => each_play.max() else panic("every place can be played"))
+  expect Place.all.size * seconds_to_cross + longest <= Train.very_late.leaves
+}

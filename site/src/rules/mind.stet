@@ -148,7 +148,7 @@ fn Clues.suspects(self) -> List<Guess> {
   Thing.all.filter(thing => @might_be(thing)).map(thing => @weigh(thing))
 }
 
-fn Clues.likeliest(self, is_danger: Bool) -> Guess {
+pub fn Clues.likeliest(self, is_danger: Bool) -> Guess {
   claim never panics
   claim result.thing.is_danger() == is_danger and is_modest(result)
 
@@ -177,7 +177,8 @@ pub fn guesses(clues: Clues, record: Record) -> List<Guess> {
 // Her three best guesses, which always have her best case for a danger and her best case against.
 pub fn shortlist(clues: Clues, record: Record) -> List<Guess> {
   all = guesses(clues, record)
-  rival = all.find_where(guess => guess.thing.is_danger() != all[0].thing.is_danger()) else 0
+  rival = all.find_where(guess => guess.thing.is_danger() != all[0].thing.is_danger())
+    else panic("she can always think of a danger, and of something harmless")
   if rival < 3 { all[..min(3, all.size)] } else { [all[0], all[1], all[rival]] }
 }
 

@@ -16,12 +16,13 @@ claim every train: Train { train.is_in_time() == (train is :fast | :stopping) }
 
 // The first train that she can catch, if she's at its door at that time.
 pub fn next_train(time: Int) -> Train {
-  claim if time <= Train.very_late.leaves { time <= result.leaves }
+  claim time <= result.leaves
   claim every train: Train {
     if time <= train.leaves { result.leaves <= train.leaves }
   }
 
-  Train.all.first_where(train => time <= train.leaves) else :very_late
+  Train.all.first_where(train => time <= train.leaves)
+    else panic("no dog can dawdle past the last train")
 }
 
 pub fn clock_text(time: Int) -> Text { "{9 + time / 3600}:{(time / 60 % 60).zero_pad(2)}" }

@@ -78,7 +78,7 @@ fn reasoning(clues: Clues, record: Record) -> Text {
 
   conclusion = match mind.heed(clues, record) {
     :overrules => "{grounds(clues, thing)}, I put it down to {name}."
-    :checks => "It could be {name}. Or it could be {her_lines.name(excuse(clues, record))}."
+    :checks => "It could be {name}. Or it could be {her_lines.name(excuse(clues))}."
     :believes => "{grounds(clues, thing)}, I think it's {name}."
   }
 
@@ -86,9 +86,7 @@ fn reasoning(clues: Clues, record: Record) -> Text {
 }
 
 // Her best harmless explanation.
-fn excuse(clues: Clues, record: Record) -> Thing {
-  mind.guesses(clues, record).first_where(guess => not guess.thing.is_danger())?.thing else :nothing
-}
+fn excuse(clues: Clues) -> Thing { clues.likeliest(false).thing }
 
 // The most telling of her reasons for suspecting a thing.
 fn grounds(clues: Clues, thing: Thing) -> Text {

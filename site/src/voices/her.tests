@@ -104,6 +104,9 @@ test "she says what she has concluded, as surely as she has concluded it" (
     heed = mind.heed(clues, scene.record)
     expect passage.contains("I put it down to {name}.") == (heed == :overrules)
     expect passage.contains("It could be {name}.") == (heed == :checks)
+    excuses = mind.guesses(clues, scene.record).filter(guess => not guess.thing.is_danger())
+    rival = her_lines.name(excuses[0].thing)
+    expect passage.contains("Or it could be {rival}.") == (heed == :checks)
     expect passage.contains("I think it's {name}.") == (heed == :believes)
   }
 }

@@ -44,7 +44,7 @@ fn arrival(train: Train) -> Text {
 // The latest time that she knows him to have been right.
 fn example(scenes: [Clues]) -> Text {
   clues = scenes.last_where(it => mind.verdict(it) == :justified) else return ""
-  thing = clues.met() else return ""
+  thing = clues.met() else panic("he's justified only by a thing that she has met")
   "This morning, at {clues.place.title.lower_ascii()}. I had a plan, and he knew about {her_lines.name(thing)}. "
 }
 
