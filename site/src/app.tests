@@ -381,6 +381,8 @@ test "the keys play, but none of them out of turn" {
   tab = start()
   for key in ["w", "v", "g", "g", "r", "s"] { tab.press(key) }
   expect text_of(tab, ".route h2, .margin") == "The forecourt | with 7 min to spare"
+  expect tab.stored(:local, "progress")
+    == `{"morning":1,"steps":[{"move":"veer"},{"move":"go"},{"move":"go"}],"rules":2}`
   tab.press("w")
   tab.press("w")
   tab.press("r")

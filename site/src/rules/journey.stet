@@ -34,7 +34,14 @@ pub fn Journey.new(number: Morning) -> Journey {
 pub fn Journey.scenes(self) -> List<Scene> { @past + [@scene] }
 
 pub fn Journey.play(edit self, move: Move) {
-  claim @scene.record == old @scene.record
+  claim @scene.record == old @scene.record and @scene.setup == old @scene.setup
+
+  // Until the scene is over, the move that he makes is the move that she gets.
+  claim if not (old @scene).is_over() {
+    @scene.beats.size == (old @scene).beats.size + 1
+      and @scene.beats.last() is some(beat)
+      and beat.move == move
+  }
 
   @scene.play(move)
 }

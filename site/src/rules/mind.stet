@@ -354,7 +354,7 @@ pub proof fn trust_comes_by_degrees(clues: Clues, record: Record, better: Record
   }
 }
 
-// A better record never turns a pause into "Forward".
+// With the same clues, a better record never turns a pause into "Forward".
 pub proof fn her_orders_follow_suit(clues: Clues, record: Record, better: Record) {
   require better.justified >= record.justified and better.false_alarms <= record.false_alarms
   claim if plan(clues, record) returns before and plan(clues, better) returns after {

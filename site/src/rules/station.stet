@@ -107,7 +107,7 @@ table association(sound: Sound, thing: Thing) -> Int {
   _       | _                 => 0
 }
 
-// Stopping to listen never misleads her.
+// A thing's own sound puts her more in mind of that thing than of any other.
 claim every thing: Thing, other: Thing {
   other == thing or thing.tell.suggests(thing) > thing.tell.suggests(other)
 }
