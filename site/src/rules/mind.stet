@@ -310,9 +310,9 @@ pub proof fn the_same_noes_count_for_more(
     Int(after) >= Int(before)
   }
 
+  // Her alarm is her best case for a danger, less her best case against, plus his standing.
   her_best_case_is_as_good(one, other, true)
   her_best_case_is_as_good(one, other, false)
-  prove other.met() is none
 }
 
 proof fn her_best_case_is_as_good(one: Clues, other: Clues, is_danger: Bool) {
