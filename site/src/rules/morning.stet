@@ -1,5 +1,6 @@
 // What the station has in store. A morning's number always deals the same morning.
 import random
+import ./days { Day }
 import ./notices { Announcement, Sign }
 import ./scene { Setup }
 import ./station { Place, Sound, Thing }
@@ -9,6 +10,12 @@ pub const mornings_in_all = 365
 pub type Morning = Int where 1 <= it <= mornings_in_all
 
 pub fn following(morning: Morning) -> Morning { morning % mornings_in_all + 1 }
+
+fn preceding(morning: Morning) -> Morning {
+  claim following(result) == morning
+
+  if morning == 1 { mornings_in_all } else { morning - 1 }
+}
 
 // The first morning is written by hand, so that it teaches the game and builds to its last scene.
 const first_morning: List<Setup> = [
@@ -110,4 +117,20 @@ pub fn deal(morning: Morning) -> List<Setup> {
     for place in Place.all { setups.push(deal_scene(edit rng, place)) }
     if is_good(setups) { return setups }
   }
+}
+
+// The station as they find it. Yesterday's works are those of yesterday's own number, so none of
+// them lasts for a third day.
+pub fn deal_day(morning: Morning, day: Day) -> List<Setup> {
+  claim result.size == Place.all.size
+
+  var setups = deal(morning)
+  if day == :monday { return setups }
+  for index, yesterday in deal(preceding(morning)) {
+    if yesterday.truth is :barrier | :ladder and setups[index].truth != :sausage {
+      setups[index].truth = yesterday.truth
+    }
+  }
+
+  setups
 }
