@@ -1,8 +1,12 @@
 // How she works out what the dog means. Nothing here is told what is really in the way: it has only
 // her Clues, and the dog's Record.
 import ./beats { Beat, Event, Move, Order }
+import ./days { Day }
 import ./notices { Announcement }
 import ./station { Nature, Place, Sound, Thing }
+
+// On an earlier day he said no in this way, and she met a thing of this kind.
+pub data Lesson { no: Move, kind: Nature }
 
 // All that she has to go on in one scene.
 pub data Clues {
@@ -10,6 +14,9 @@ pub data Clues {
   background: Sound,
   announcement: Announcement? = none,
   beats: List<Beat> = [],
+  day: Day = :monday,
+  lessons: List<Lesson> = [],
+  met_yesterday: Thing? = none,
 }
 
 // The earlier scenes in which he disobeyed, and she found out whether he had cause.
@@ -85,18 +92,31 @@ pub table remedy(nature: Nature) -> Order {
   :blockage             => :turn_back
 }
 
+const most_points_from_lessons = 3
+const points_for_yesterday = 2
+
+// What he has taught her himself, about how he shows each kind of trouble.
+pub fn taught(lessons: [Lesson], no: Move, kind: Nature) -> Int {
+  min(lessons.count(lesson => lesson == Lesson { no, kind }), most_points_from_lessons)
+}
+
 // A no counts the same whichever order it answers. She offers a remedy only to a dog that she
 // believes, so if turning one down counted for less, a good record would tell against him.
-fn sign_of(beat: Beat, thing: Thing) -> Int {
+fn sign_of(beat: Beat, thing: Thing, lessons: [Lesson]) -> Int {
   // Doing as he's told is no sign of anything.
   claim if not beat.is_disobedient() { result == 0 }
 
-  if beat.is_disobedient() { manner(beat.move, thing.nature) } else { 0 }
+  // Each lesson about this no and this kind of thing adds a point, up to three.
+  spec alike = lessons.count(lesson => lesson.no == beat.move and lesson.kind == thing.nature)
+  claim if beat.is_disobedient() { result == manner(beat.move, thing.nature) + min(alike, 3) }
+
+  if not beat.is_disobedient() { return 0 }
+  manner(beat.move, thing.nature) + taught(lessons, beat.move, thing.nature)
 }
 
 // No part of a guess is negative, or large enough for their sum to overflow.
 spec fn is_modest(guess: Guess) -> Bool {
-  0 <= guess.memory <= 5
+  0 <= guess.memory <= 7
     and 0 <= guess.senses <= 1 << 60
     and 0 <= guess.behavior <= 1 << 60
     and guess.record == 0
@@ -108,14 +128,19 @@ fn Clues.weigh(self, thing: Thing) -> Guess {
 
   // Of what he did, only his noes count.
   claim result.behavior
-    == @beats.sum(beat => if beat.is_disobedient() { sign_of(beat, thing) } else { 0 })
+    == @beats.sum(beat => if beat.is_disobedient() { sign_of(beat, thing, @lessons) } else { 0 })
+
+  // What she met here yesterday is 2 points fresher in her memory, and nothing else is.
+  claim result.memory
+    == station.familiarity(@place, thing) + (if @met_yesterday == some(thing) { 2 } else { 0 })
 
   announced = @announcement.map(heard => notices.suggests(heard, thing)) else 0
+  freshness = if @met_yesterday == some(thing) { points_for_yesterday } else { 0 }
   Guess {
     thing,
-    memory: station.familiarity(@place, thing),
+    memory: station.familiarity(@place, thing) + freshness,
     senses: @sounds().sum(sound => sound.suggests(thing)) + announced,
-    behavior: @beats.sum(beat => sign_of(beat, thing)),
+    behavior: @beats.sum(beat => sign_of(beat, thing, @lessons)),
   }
 }
 
@@ -327,7 +352,8 @@ proof fn her_orders_add_no_points(one: Clues, other: Clues, thing: Thing) {
   require differ_only_in_her_orders(one, other)
   claim one.might_be(thing) == other.might_be(thing) and one.weigh(thing) == other.weigh(thing)
 
-  prove one.beats.map(beat => sign_of(beat, thing)) == other.beats.map(beat => sign_of(beat, thing))
+  prove one.beats.map(beat => sign_of(beat, thing, one.lessons))
+    == other.beats.map(beat => sign_of(beat, thing, other.lessons))
   prove every sound: Sound { one.sounds().has(sound) == other.sounds().has(sound) }
   prove every sound: Sound {
     one.sounds().count_of(sound) == other.sounds().count_of(sound)

@@ -100,3 +100,45 @@ test "her first guess is the one that she acts on" (clues: Clues, record: Record
     expect guesses(clues, record)[0].thing == belief(clues, record)
   }
 }
+
+fn guess_at(clues: Clues, thing: Thing) -> Guess {
+  guesses(clues, Record {}).first_where(guess => guess.thing == thing) else panic("no such guess")
+}
+
+test "what she met here yesterday has two more points of memory" {
+  clues = Clues { ..after(:forecourt, :wings, :veer), met_yesterday: :luggage }
+  expect guess_at(clues, :luggage).memory == 2 + 2 and guess_at(clues, :ladder).memory == 2
+}
+
+test "each lesson adds a point to every guess of its kind, up to three" {
+  (count, points) = each((0, 0), (1, 1), (2, 2), (3, 3), (4, 3), (9, 3))
+  lessons = List.filled(count, Lesson { no: :veer, kind: :obstacle })
+  clues = Clues { ..after(:forecourt, :wings, :veer), lessons }
+  expect guess_at(clues, :luggage).behavior == 4 + points
+  expect guess_at(clues, :ladder).behavior == 4 + points
+  expect guess_at(clues, :pigeon).behavior == 3
+}
+
+test "a lesson counts each time that he gives its no, and for no other move" {
+  lessons = List.filled(4, Lesson { no: :veer, kind: :obstacle })
+  var clues = Clues { ..after(:forecourt, :wings, :refuse), lessons }
+  expect guess_at(clues, :luggage).behavior == 3
+  clues.beats.push(Beat { order: :forward, move: :veer, event: :balked })
+  clues.beats.push(Beat { order: :turn_back, move: :veer, event: :balked })
+  expect guess_at(clues, :luggage).behavior == 3 + 2 * (4 + 3)
+
+  // She asked for this one.
+  clues.beats.push(Beat { order: :go_round, move: :veer, event: :went_round })
+  expect guess_at(clues, :luggage).behavior == 3 + 2 * (4 + 3)
+}
+
+test "a lesson about a danger never makes her heed a no less" (
+  clues: Clues,
+  record: Record,
+  lesson: Lesson,
+) {
+  if lesson.kind is :obstacle | :traffic | :blockage {
+    wiser = Clues { ..clues, lessons: clues.lessons + [lesson] }
+    expect Int(heed(wiser, record)) >= Int(heed(clues, record))
+  }
+}
