@@ -1,6 +1,8 @@
 // A morning's scenes, one after another, with the dog's record carried from each to the next.
 import ./beats { Move }
-import ./mind { Record }
+import ./dawn { Dawn }
+import ./days { Day }
+import ./mind { Clues, Record }
 import ./morning { Morning }
 import ./scene { Scene, Setup }
 import ./station { Place }
@@ -14,27 +16,42 @@ pub type Journey {
   ahead: List<Setup>,
   pub readonly has_boarded: Bool,
 }
-  // The record that he brings to a scene is the tally of her verdicts on the earlier ones.
-  claim is_tally(@scene.record, @past)
+  // The record that he brings to a scene is what she kept overnight, plus the tally of her verdicts
+  // on the earlier ones.
+  claim is_tally(@scene.record, @scene.dawn, @past)
+  claim is_halved(@scene.dawn.record)
   claim every scene in @past { scene.is_over() }
   claim @past.size + 1 + @ahead.size == Place.all.size
 
-spec fn is_tally(record: Record, scenes: [Scene]) -> Bool {
-  record.justified == scenes.count(scene => scene.verdict() == :justified)
-    and record.false_alarms == scenes.count(scene => scene.verdict() == :false_alarm)
+spec fn is_tally(record: Record, dawn: Dawn, scenes: [Scene]) -> Bool {
+  record.justified == dawn.record.justified + scenes.count(scene => scene.verdict() == :justified)
+    and record.false_alarms
+      == dawn.record.false_alarms + scenes.count(scene => scene.verdict() == :false_alarm)
 }
 
-pub fn Journey.new(number: Morning) -> Journey {
-  claim result.scene.record == Record { justified: 0, false_alarms: 0 }
+// A day adds at most seven to a count, so half of one never comes to more than that.
+fn is_halved(record: Record) -> Bool { record.justified <= 7 and record.false_alarms <= 7 }
 
-  setups = morning.deal(number)
-  Journey { past: [], scene: Scene(setups[0], Record {}), ahead: setups[1..], has_boarded: false }
+pub fn Journey.new(number: Morning, dawn: Dawn = Dawn {}) -> Journey {
+  require is_halved(dawn.record)
+  claim result.dawn() == dawn and result.scene.record == dawn.record
+
+  setups = morning.deal_day(number, dawn.day)
+  scene = Scene(setups[0], dawn.record, dawn)
+  Journey { past: [], scene, ahead: setups[1..], has_boarded: false }
 }
 
+pub fn Journey.dawn(self) -> Dawn { @scene.dawn }
+pub fn Journey.day(self) -> Day { @scene.dawn.day }
 pub fn Journey.scenes(self) -> List<Scene> { @past + [@scene] }
+pub fn Journey.her_side(self) -> List<Clues> { @scenes().map(scene => scene.clues()) }
+
+// What she would keep of today.
+pub fn Journey.next_dawn(self) -> Dawn? { @scene.dawn.next(@her_side(), @record()) }
 
 pub fn Journey.play(edit self, move: Move) {
   claim @scene.record == old @scene.record and @scene.setup == old @scene.setup
+  claim @dawn() == (old self).dawn()
 
   // Until the scene is over, the move that he makes is the move that she gets.
   claim if not (old @scene).is_over() {
@@ -48,7 +65,7 @@ pub fn Journey.play(edit self, move: Move) {
 
 // His record, counting this scene if it's over.
 pub fn Journey.record(self) -> Record {
-  claim is_tally(result, if @scene.is_over() { @past + [@scene] } else { @past })
+  claim is_tally(result, @scene.dawn, if @scene.is_over() { @past + [@scene] } else { @past })
 
   if @scene.is_over() { @scene.record.after(@scene.verdict()) } else { @scene.record }
 }
@@ -67,6 +84,9 @@ pub fn Journey.walk_on(edit self) {
   // A real danger that she has met is never held against him.
   claim if had_cause { @scene.record.false_alarms == left.record.false_alarms }
 
+  // What she learns today makes no difference until tomorrow.
+  claim @dawn() == (old self).dawn()
+
   if not @scene.is_over() { return }
   if @ahead.is_empty() {
     @has_boarded = true
@@ -74,7 +94,7 @@ pub fn Journey.walk_on(edit self) {
   }
 
   record = @record()
-  next = Scene(@ahead.remove(0), record)
+  next = Scene(@ahead.remove(0), record, @scene.dawn)
   @past.push(replace(edit @scene, next))
 }
 
@@ -83,10 +103,12 @@ fn Journey.delay(self) -> Int { @past.sum(scene => scene.delay()) + @scene.delay
 // The time, in seconds since nine.
 pub fn Journey.now(self) -> Int {
   crossed = @past.size + (if @scene.is_over() { 1 } else { 0 })
-  crossed * seconds_to_cross + @delay()
+  timetable.start_time(@day()) + crossed * seconds_to_cross + @delay()
 }
 
-fn Journey.time_at_door(self) -> Int { Place.all.size * seconds_to_cross + @delay() }
+fn Journey.time_at_door(self) -> Int {
+  timetable.start_time(@day()) + Place.all.size * seconds_to_cross + @delay()
+}
 
 // The train that they'll catch if nothing else holds them up.
 pub fn Journey.train(self) -> Train { timetable.next_train(@time_at_door()) }

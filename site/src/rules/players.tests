@@ -5,6 +5,7 @@ import ./mind { Record }
 import ./morning { Morning }
 import ./scene { Scene, Setup }
 import ./station { Place }
+import ./week { Week }
 
 // He says what he sees, in the way that she was taught, and obeys any order that's safe.
 pub fn honest(scene: Scene) -> Move {
@@ -40,6 +41,57 @@ pub fn finished_by(morning: Morning, moves: [Move]) -> Journey {
   }
 
   journey
+}
+
+pub fn finished_week(monday: Morning, choose: fn(Scene) -> Move) -> Week {
+  var week = Week(monday)
+  while not week.is_over() {
+    week.play(choose(week.today.scene))
+    week.walk_on()
+    week.sleep()
+  }
+
+  week
+}
+
+pub fn finished_week_by(monday: Morning, moves: [Move]) -> Week {
+  var turn = -1
+  finished_week(monday, _ => {
+    turn += 1
+    if moves.is_empty() { :go } else { moves[turn % moves.size] }
+  })
+}
+
+// The moves of a good week from morning 1, a day to each line. A slash means walking on.
+pub const good_week: List<Text> = [
+  "Veer, Go, Go / Veer, Veer, Go, Go / Go / Go / Refuse, Go / Stop, Go / Refuse, Go",
+  "Go / Go / Stop, Go / Go / Refuse, Refuse, Go / Veer, Go / Refuse, Go",
+  "Veer, Go / Go / Veer, Go, Go / Go / Refuse, Go / Go / Refuse, Go",
+  "Veer, Go / Go / Veer, Go / Stop, Go / Refuse, Go / Veer, Go / Refuse, Go, Go",
+  "Veer, Go / Go / Stop, Go / Go / Veer, Go / Go / Refuse, Go",
+]
+
+pub const obedient_day = "Go / Go / Go / Go / Go / Go / Go"
+pub const sausage_monday = "Veer, Go, Go / Veer, Veer, Go, Go / Veer, Veer / Go / Go / Go / Go"
+
+// Plays these days from morning 1. The last of them may be unfinished, or empty.
+pub fn scripted(days: [Str]) -> Week {
+  var week = Week(1)
+  for index, day in days {
+    week.sleep()
+    expect week.past.size == index
+    for moves in day.split('/') {
+      for label in moves.split(',') {
+        if label.is_blank() { continue }
+        expect not week.today.scene.is_over()
+        week.play(Move.from_name(label.trim().lower_ascii()) else panic("no such move"))
+      }
+
+      week.walk_on()
+    }
+  }
+
+  week
 }
 
 // Every way to finish this scene.

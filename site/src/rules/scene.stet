@@ -1,6 +1,7 @@
 // One place on the journey. This is the only rule that sees both what is really there and what she
 // thinks, so it decides what crosses from one to the other.
 import ./beats { Beat, Cue, Event, Move, Order }
+import ./dawn { Dawn }
 import ./mind { Clues, Record, Verdict }
 import ./notices { Announcement, Sign }
 import ./station { Nature, Place, Sound, Thing }
@@ -73,6 +74,7 @@ spec fn can_sense(beat: Beat, truth: Thing) -> Cue? {
 
 pub type Scene {
   pub readonly setup: Setup,
+  pub readonly dawn: Dawn,
   pub readonly record: Record,
   pub readonly beats: List<Beat>,
 }
@@ -110,7 +112,9 @@ spec fn has_few_of_each(beats: [Beat]) -> Bool {
     and beats.size == endings + standstills + looks + waits
 }
 
-pub fn Scene.new(setup: Setup, record: Record) -> Scene { Scene { setup, record, beats: [] } }
+pub fn Scene.new(setup: Setup, record: Record, dawn: Dawn = Dawn {}) -> Scene {
+  Scene { setup, dawn, record, beats: [] }
+}
 
 // Her side of the scene, which leaves out the truth and the sign.
 pub fn Scene.clues(self) -> Clues {
@@ -119,6 +123,9 @@ pub fn Scene.clues(self) -> Clues {
     background: @setup.background,
     announcement: @setup.announcement,
     beats: @beats,
+    day: @dawn.day,
+    lessons: @dawn.lessons,
+    met_yesterday: @dawn.met_at(@setup.place),
   }
 }
 
@@ -176,7 +183,7 @@ fn Scene.next_beat(self, move: Move) -> Beat {
 
 // A move does nothing once the scene is over.
 pub fn Scene.play(edit self, move: Move) {
-  claim @setup == old @setup and @record == old @record
+  claim @setup == old @setup and @dawn == old @dawn and @record == old @record
 
   // A move adds one beat, and rewrites none.
   claim if (old self).is_over() {
@@ -199,7 +206,7 @@ pub fn Scene.play(edit self, move: Move) {
 // he has done the same, then she believes the same and makes the same plan.
 pub proof fn she_goes_by_her_clues(one: Scene, other: Scene) {
   require one.setup == Setup { ..other.setup, truth: one.setup.truth, sign: one.setup.sign }
-  require one.beats == other.beats and one.record == other.record
+  require one.beats == other.beats and one.dawn == other.dawn and one.record == other.record
   claim one.clues() == other.clues()
   claim if one.order() returns order { other.order() == order }
   claim if mind.belief(one.clues(), one.record) returns belief {
@@ -211,7 +218,7 @@ pub proof fn she_goes_by_her_clues(one: Scene, other: Scene) {
 // scenes, then the whole beat is the same, so they go on being alike to her.
 pub proof fn only_a_cue_tells_her(one: Scene, other: Scene, move: Move) {
   require one.setup == Setup { ..other.setup, truth: one.setup.truth, sign: one.setup.sign }
-  require one.beats == other.beats and one.record == other.record
+  require one.beats == other.beats and one.dawn == other.dawn and one.record == other.record
   claim if one.next_beat(move) returns first and other.next_beat(move) returns second {
     if first.cue == second.cue { first == second }
   }

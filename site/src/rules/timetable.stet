@@ -1,8 +1,11 @@
 // The trains that she knows by heart. Times are in seconds since nine o'clock.
+import ./days { Day }
 
 pub const interview_time = 60 * 60
 
-// `arrives` is when a train gets her to the interview, with the walk at the far end.
+pub fn start_time(day: Day) -> Int { 30 * Int(day) }
+
+// `arrives` is when a train gets her to the office, with the walk at the far end.
 pub table Train | leaves: Int | arrives: Int {
   fast          | 15 * 60     | 45 * 60
   stopping      | 20 * 60     | 58 * 60
