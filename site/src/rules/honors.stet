@@ -1,16 +1,26 @@
 // What a dog can be proud of, at the end of a morning.
 import ./beats { Event }
+import ./days { Day }
 import ./journey { Journey }
 import ./mind
 import ./scene { Scene }
 import ./station { Thing }
 
-pub table Honor | title: Str      | condition: Str {
-  unhurt        | "Not a scratch" | "Lead her into no danger"
-  in_time       | "There by ten"  | "Catch the 9:20, or better"
-  fast_train    | "Time for tea"  | "Catch the 9:15"
-  understood    | "Understood"    | "Warn her of every danger, and have her name it"
-  sausage       | "The sausage"   | "You know what to do"
+pub table Honor | title: Str {
+  unhurt        | "Not a scratch"
+  in_time       | "There by ten"
+  fast_train    | "Time for tea"
+  understood    | "Understood"
+  sausage       | "The sausage"
+}
+
+pub table condition(honor: Honor, day: Day) -> Str {
+  :unhurt     | _       => "Lead her into no danger"
+  :in_time    | _       => "Catch the 9:20, or better"
+  :fast_train | _       => "Catch the 9:15"
+  :understood | :monday => "Warn her of every danger, and have her name it"
+  :understood | _       => "Warn her of every danger, and have her get its kind right"
+  :sausage    | _       => "You know what to do"
 }
 
 fn has_event(scene: Scene, event: Event) -> Bool { scene.beats.any(beat => beat.event == event) }
@@ -18,11 +28,12 @@ fn has_event(scene: Scene, event: Event) -> Bool { scene.beats.any(beat => beat.
 // What she'll always think was there.
 pub fn last_belief(scene: Scene) -> Thing { mind.belief(scene.clues(), scene.record) }
 
-// Finding a thing by falling over it, or with her cane, isn't understanding him.
+// From Tuesday she needs only the thing's kind, and not its name. Finding it by falling over it, or
+// with her cane, isn't understanding him.
 fn was_understood(scene: Scene) -> Bool {
-  last_belief(scene) == scene.setup.truth
-    and not has_event(scene, :blundered)
-    and not has_event(scene, :used_cane)
+  (belief, truth) = (last_belief(scene), scene.setup.truth)
+  is_right = if scene.dawn.day == :monday { belief == truth } else { belief.nature == truth.nature }
+  is_right and not has_event(scene, :blundered) and not has_event(scene, :used_cane)
 }
 
 pub fn is_earned(honor: Honor, journey: Journey) -> Bool {

@@ -1,4 +1,5 @@
 import ./beats { Move }
+import ./dawn { Dawn }
 import ./mind { Record }
 import ./morning { Morning }
 import ./players
@@ -80,4 +81,30 @@ test "having his way over something else isn't getting the sausage" {
   }
 
   expect has_event(journey.past[3], :indulged) and not is_earned(:sausage, journey)
+}
+
+test "from Tuesday, the wrong name will do, but the wrong kind won't" {
+  dawn = Dawn { day: each(Day.all[1..]) }
+  (move, belief, is_understood) =
+    each((Move.veer, Thing.luggage, true), (Move.refuse, Thing.barrier, false))
+  background = if move == :veer { station.Sound.wheels } else { :drill }
+  var scene = Scene(
+    Setup { place: :ticket_hall, truth: :wet_floor, background, sign: :welcome },
+    Record { justified: 3 },
+    dawn,
+  )
+  for it in [move, :go] { scene.play(it) }
+  expect scene.is_over() and last_belief(scene) == belief and was_understood(scene) == is_understood
+}
+
+test "each day of a good week earns all but the sausage" {
+  for day in players.scripted(players.good_week).days() {
+    expect earned(day) == [:unhurt, :in_time, :fast_train, :understood]
+  }
+}
+
+test "on no day is falling over a thing, or finding it with her cane, understanding him" {
+  for day in players.finished_week_by(1, [each(Move.go, :refuse)]).days() {
+    expect not is_earned(:understood, day)
+  }
 }

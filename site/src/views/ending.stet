@@ -75,7 +75,7 @@ view Honors(journey: Journey) {
           <Icon name={emblem(honor)}/>
         </span>
         <strong>{honor.title}</strong>
-        <small>{honor.condition}</small>
+        <small>{honors.condition(honor, journey.day())}</small>
       </li>
     }
   </ul>
