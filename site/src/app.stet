@@ -1,9 +1,10 @@
+import widgets/dialog
 import widgets/shortcuts
 import ./game
-import ./rules/morning
 import ./views/controls { Controls }
 import ./views/ending { Ending }
 import ./views/masthead { Masthead }
+import ./views/moving { Again }
 import ./views/panels { DogPanel, HerPanel }
 import ./views/welcome { Help, Welcome }
 
@@ -29,6 +30,7 @@ view Page() {
       }
     }
     if @shows_help { <Help on.close={@shows_help = false}/> }
+    <dialog.ConfirmDialog/>
   </div>
 }
 
@@ -40,13 +42,4 @@ view Playing() {
     </div>
     <Controls/>
   </main>
-}
-
-view Again() {
-  <div class="again">
-    <button class="primary" on.click={game.begin(morning.following(game.number))}>
-      "Another morning"
-    </button>
-    <button on.click={game.begin(game.number)}>"This morning again"</button>
-  </div>
 }

@@ -13,17 +13,17 @@ import ./voices/her_lines
 
 with test_tabs
 
-fn start() -> BrowserTab {
+pub fn start() -> BrowserTab {
   tab = open_tab("/")
   tab.click("Put on the harness")
   tab
 }
 
-fn click_all(tab: BrowserTab, labels: Str) {
+pub fn click_all(tab: BrowserTab, labels: Str) {
   for label in labels.split(',') { tab.click(label.trim()) }
 }
 
-fn text_of(tab: BrowserTab, selector: Str) -> Text { tab.texts(css(selector)).join(" | ") }
+pub fn text_of(tab: BrowserTab, selector: Str) -> Text { tab.texts(css(selector)).join(" | ") }
 
 test "a scene is told in both voices, and ends with a way on" {
   tab = start()
@@ -118,7 +118,7 @@ fn jump_to(tab: BrowserTab, number: Int, place: Place, moves: [Move]) -> Setup {
   for _ in 0..Int(place) { saved.steps.extend([:move(:go), :walk_on]) }
   for move in moves { saved.steps.push(:move(move)) }
   tab.store(:local, "progress", json.encode(saved))
-  saved.replay().scene.setup
+  saved.replay().today.scene.setup
 }
 
 // A panel's words, and how much of what is drawn in it.
@@ -264,19 +264,19 @@ test "the whole story has both voices, for every arrival and every move" {
   expect tab.texts(css(".story p"))[3].starts_with("Mira The handle swings")
 }
 
-test "each new morning starts with a clean record and clock" {
-  button = each("Another morning", "This morning again")
+test "Monday starts again with a clean record and clock" {
   tab = start()
   first_sight = text_of(tab, ".dog .passage")
-  click_all(tab, "{mixed_morning}, {button}")
+  click_all(tab, "{mixed_morning}, This morning again, Restart")
   expect text_of(tab, ".clock, .tally span") == "9:00 | Proved right: 0 | Cried wolf: 0"
-  expect (text_of(tab, ".dog .passage") == first_sight) == (button == "This morning again")
+  expect text_of(tab, ".dog .passage") == first_sight
 }
 
 test "starting again keeps to the same morning, when that isn't the first" {
   tab = start()
   _ = jump_to(tab, 7, :train, [:go])
   click_all(tab, each("Board the train, This morning again", "How to play, Restart morning 7"))
+  tab.click("Restart")
   expect tab.stored(:local, "progress") == `{"morning":7,"steps":[],"rules":2}`
 }
 
@@ -308,9 +308,9 @@ test "a journey that was saved on a dealt morning comes back as itself" {
       + "a wet floor | something overhead | a sheer drop"
 }
 
-test "the next morning is saved as its number and its steps" {
+test "a Monday is saved as its number and its steps" {
   tab = start()
-  click_all(tab, "{mixed_morning}, Another morning")
+  _ = jump_to(tab, 2, :forecourt, [])
   click_all(tab, "Go, Walk on, Go, Walk on, Stop, Go, Walk on, Veer, Refuse")
   expect tab.stored(:local, "progress") == new_save
 }
@@ -406,7 +406,7 @@ test "the help leaves the journey alone, unless it's asked to restart it" {
   tab.press("g")
   tab.click("Back to the station")
   expect text_of(tab, ".command strong") == "Show me."
-  click_all(tab, "How to play, Restart morning 1")
+  click_all(tab, "How to play, Restart morning 1, Restart")
   expect text_of(tab, ".command q") == "Dobson, forward." and tab.count(css("dialog")) == 0
 }
 

@@ -7,20 +7,34 @@ live saved = storage.slot("progress", Progress(1))
 
 // Someone who has never played has nothing saved, and gets the title screen.
 pub live has_begun = @saved.found is not none
-pub live number = @saved.value.morning
-pub live journey = @saved.value.replay()
+pub live week = @saved.value.replay()
+pub live number = @week.number
+pub live journey = @week.today
+pub live day = @journey.day()
 pub live scene = @journey.scene
 pub live glimpse = @scene.glimpse()
 pub live clues = @scene.clues()
 
-// A move counts only during a scene, and walking on only after one.
-pub fn take_step(step: Step) {
-  if (step == :walk_on) != @scene.is_over() { return }
-  @saved.change(it => it.add(step))
-  if step == :walk_on { Window.scroll("html", 0, 0) }
+fn is_in_turn(step: Step) -> Bool {
+  match step {
+    :move(_) => not @scene.is_over()
+    :walk_on => @scene.is_over()
+    :tomorrow => @journey.has_boarded and not @week.is_over()
+  }
 }
 
-pub fn begin(chosen: Morning) {
-  @saved.set(Progress(chosen))
+pub fn take_step(step: Step) {
+  if not is_in_turn(step) { return }
+  @saved.change(it => it.add(step))
+  if step is not :move(_) { Window.scroll("html", 0, 0) }
+}
+
+pub fn restart_day() {
+  @saved.change(it => it.restart_day())
+  Window.scroll("html", 0, 0)
+}
+
+pub fn begin(monday: Morning) {
+  @saved.set(Progress(monday))
   Window.scroll("html", 0, 0)
 }

@@ -23,7 +23,10 @@ h1, h2, h3 { margin: 0; font-family: var(--font-heading); }
   padding-block: 0.6rem;
 }
 
+.heading { display: flex; flex-wrap: wrap; align-items: baseline; gap: 0 0.9rem; }
 .masthead h1 { font-size: 1.6rem; }
+.day { color: var(--faint); font: 1.05rem var(--font-heading); white-space: nowrap; }
+.day strong { color: var(--ink); }
 h1 em { color: #b8402a; }
 
 .route { display: grid; justify-items: center; gap: 0.3rem; }
@@ -65,10 +68,16 @@ h1 em { color: #b8402a; }
   :root { font-size: 115%; }
 }
 
-@media (max-width: 760px) {
-  .masthead { grid-template-columns: auto 1fr auto; column-gap: 0.2rem; }
-  .masthead h1 { position: absolute; clip-path: inset(50%); }
+/* The day and the buttons go above the route and the clock. */
+@media (max-width: 1100px) {
+  .masthead { grid-template-columns: auto 1fr; gap: 0.1rem 0.2rem; padding-top: 0.2rem; }
+  .tools { grid-area: 1 / 2; justify-self: end; }
   .route { justify-items: start; }
+}
+
+@media (max-width: 760px) {
+  .masthead h1 { position: absolute; clip-path: inset(50%); }
+  .day { font-size: 0.95rem; }
   .stops { gap: 0.4rem; }
   .clock { font-size: 1rem; }
   .timing p { font-size: 0.72rem; }

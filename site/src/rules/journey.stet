@@ -46,6 +46,8 @@ pub fn Journey.day(self) -> Day { @scene.dawn.day }
 pub fn Journey.scenes(self) -> List<Scene> { @past + [@scene] }
 pub fn Journey.her_side(self) -> List<Clues> { @scenes().map(scene => scene.clues()) }
 
+pub fn Journey.has_moved(self) -> Bool { not @past.is_empty() or not @scene.beats.is_empty() }
+
 // What she would keep of today.
 pub fn Journey.next_dawn(self) -> Dawn? { @scene.dawn.next(@her_side(), @record()) }
 

@@ -74,17 +74,22 @@ pub const good_week: List<Text> = [
 pub const obedient_day = "Go / Go / Go / Go / Go / Go / Go"
 pub const sausage_monday = "Veer, Go, Go / Veer, Veer, Go, Go / Veer, Veer / Go / Go / Go / Go"
 
-// Plays these days from morning 1. The last of them may be unfinished, or empty.
+pub fn moves_in(labels: Str) -> List<Move> {
+  labels.split(',')
+    .list()
+    .map(it => Move.from_name(it.trim().lower_ascii()) else panic("no such move"))
+}
+
+// Plays these days from morning 1. The last of them may be unfinished.
 pub fn scripted(days: [Str]) -> Week {
   var week = Week(1)
   for index, day in days {
     week.sleep()
     expect week.past.size == index
     for moves in day.split('/') {
-      for label in moves.split(',') {
-        if label.is_blank() { continue }
+      for move in moves_in(moves) {
         expect not week.today.scene.is_over()
-        week.play(Move.from_name(label.trim().lower_ascii()) else panic("no such move"))
+        week.play(move)
       }
 
       week.walk_on()

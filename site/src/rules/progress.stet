@@ -1,14 +1,16 @@
-// What's saved. A journey follows from its morning and the player's steps, so only those are kept,
-// and no saved text can make a journey that the rules wouldn't.
+// What's saved. A week follows from Monday's morning and the player's steps, so only those are
+// kept, and no saved text can make a week that the rules wouldn't.
 import json { Json }
 import ./beats { Move }
 import ./journey { Journey }
 import ./morning { Morning }
+import ./week { Week }
 
-pub type Step = move(Move) | walk_on
+pub type Step = move(Move) | walk_on | tomorrow
 Step is Json
 
 // `rules` is the edition of the rules that the steps were taken under. The first saved no number.
+// Weeks needed no new edition, since a Monday plays just as a morning did.
 pub data Progress { morning: Morning, steps: List<Step> = [], rules: Int = 1 }
 Progress is Json
 
@@ -20,10 +22,10 @@ pub fn Progress.new(morning: Morning) -> Progress { Progress { morning, rules: c
 // that she may no longer give. Such a journey goes on from that no.
 fn Progress.up_to_date(self) -> Progress {
   if @rules >= current_rules { return self }
-  var journey = Journey(@morning), kept = Progress(@morning)
+  var week = Week(@morning), kept = Progress(@morning)
   for step in @steps {
-    if has_turned_down_a_guess(journey) { break }
-    take_step(edit journey, step)
+    if has_turned_down_a_guess(week.today) { break }
+    take_step(edit week, step)
     kept.steps.push(step)
   }
 
@@ -37,10 +39,11 @@ fn has_turned_down_a_guess(journey: Journey) -> Bool {
     )
 }
 
-fn take_step(edit journey: Journey, step: Step) {
+fn take_step(edit week: Week, step: Step) {
   match step {
-    :move(move) => journey.play(move)
-    :walk_on => journey.walk_on()
+    :move(move) => week.play(move)
+    :walk_on => week.walk_on()
+    :tomorrow => week.sleep()
   }
 }
 
@@ -49,10 +52,23 @@ pub fn Progress.add(edit self, step: Step) {
   @steps.push(step)
 }
 
-pub fn Progress.replay(self) -> Journey {
+// Forgets every step since today's dawn.
+pub fn Progress.restart_day(edit self) {
+  self = @up_to_date()
+  var week = Week(@morning), steps_before_dawn = 0
+  for index, step in @steps {
+    day = week.today.day()
+    take_step(edit week, step)
+    if week.today.day() != day { steps_before_dawn = index + 1 }
+  }
+
+  @steps.truncate(steps_before_dawn)
+}
+
+pub fn Progress.replay(self) -> Week {
   claim never panics
 
-  var journey = Journey(@morning)
-  for step in @up_to_date().steps { take_step(edit journey, step) }
-  journey
+  var week = Week(@morning)
+  for step in @up_to_date().steps { take_step(edit week, step) }
+  week
 }

@@ -21,7 +21,7 @@ fn fingerprint(lines: [Text]) -> Text { codec.hex(sha256.sha256(lines.join("\n")
 // What's in each place, as a saved journey finds it.
 fn setups_on(number: Morning) -> List<Setup> {
   steps = Place.all.flat_map(_ => [Step.move(:go), :walk_on])
-  Progress { ..Progress(number), steps }.replay().scenes().map(scene => scene.setup)
+  Progress { ..Progress(number), steps }.replay().today.scenes().map(scene => scene.setup)
 }
 
 test "a dealt morning is the same as ever" {
@@ -84,4 +84,47 @@ test moves_kept_at_the_stairs {
   [:refuse, :veer, :go, :go]        => 2
   [:veer, :refuse, :go, :go]        => 4
   [:veer, :veer, :refuse, :go, :go] => 5
+}
+
+// Each of these plays a whole day, or goes a little way into one, in or out of turn.
+type Stretch = whole_day(Move) | one(Step)
+
+fn steps_of(stretch: Stretch) -> List<Step> {
+  match stretch {
+    :whole_day(move) => Place.all.flat_map(_ => [Step.move(move); 6][..] + [Step.walk_on])
+    :one(step) => [step]
+  }
+}
+
+test "restarting returns to today's dawn, and leaves the earlier days alone" (
+  morning: Morning,
+  stretches: List<Stretch>,
+) {
+  var progress = Progress { ..Progress(morning), steps: stretches.flat_map(steps_of) }
+  before = progress.replay()
+  progress.restart_day()
+  after = progress.replay()
+  expect after.past == before.past and after.number == before.number
+  expect after.today == Journey(before.number, before.today.dawn())
+}
+
+fn week_text(week: Week) -> Text {
+  scenes = week.days().flat_map(day => day.scenes())
+  scenes.map(scene => "{setup_text(scene.setup)}: {beats_text(scene)}").join("\n")
+}
+
+fn weeks_of(moves: [Move]) -> Text {
+  var lines = List<Text>()
+  for monday in 1..=morning.mornings_in_all {
+    lines.push(week_text(players.finished_week_by(monday, moves)))
+  }
+
+  fingerprint(lines)
+}
+
+// There are too many ways to come to a later day to try them all. But a dog who makes these moves
+// over and over still has the same week, from every Monday.
+test weeks_of {
+  [:veer, :go, :go]                        => "b03f44215dffbb66"
+  [:stop, :go, :refuse, :go, :veer, :veer] => "74c84631616bfe3e"
 }

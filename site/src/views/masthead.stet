@@ -7,7 +7,10 @@ import ../rules/timetable { clock_text, span_text }
 
 pub view Masthead(on.help) {
   <header class="masthead">
-    <h1>"The Dog Says " <em>"No"</em></h1>
+    <div class="heading">
+      <h1>"The Dog Says " <em>"No"</em></h1>
+      <p class="day"><strong>{game.day.title}</strong> ", morning {game.number}"</p>
+    </div>
     if not game.journey.has_boarded {
       <Route here={game.scene.setup.place}/>
       <Timing journey={game.journey}/>

@@ -8,6 +8,7 @@ import ../rules/beats { Move }
 import ../rules/mind { Record }
 import ../rules/scene { Scene, Setup }
 import ./controls
+import ./moving { Restart }
 
 // He has refused a wet floor, and she thinks that it's about a sausage.
 fn cover_scene() -> Scene {
@@ -75,14 +76,7 @@ pub view Help(on.close) {
     <p>"The keys are G, S, V and R, and W to walk on."</p>
     <footer class="again">
       <button class="primary" on.click={on.close()}>"Back to the station"</button>
-      <button
-        on.click={
-          game.begin(game.number)
-          on.close()
-        }
-      >
-        "Restart morning {game.number}"
-      </button>
+      <Restart label="Restart morning {game.number}" on.done={on.close()}/>
     </footer>
   </dialog.Dialog>
 }

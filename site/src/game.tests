@@ -1,0 +1,115 @@
+// The week, as it's played on the page. One day's tests are in app.tests.
+import json
+import test_tabs { BrowserTab, css, open_tab }
+import ./app { click_all, start, text_of }
+import ./rules/players { good_week, obedient_day }
+
+with test_tabs
+
+// Plays a whole day, up to its ending.
+fn play_day(tab: BrowserTab, day: Str) {
+  click_all(tab, "{day.replace(" /", ", Walk on,")}, Board the train")
+}
+
+// Opens the page at the ending of the last of these days, in the week of morning 1.
+fn after_days(days: [Str]) -> BrowserTab {
+  var kept = Progress(1)
+  for index, day in days {
+    if index > 0 { kept.add(:tomorrow) }
+    for moves in day.split('/') {
+      for move in players.moves_in(moves) { kept.add(:move(move)) }
+      kept.add(:walk_on)
+    }
+  }
+
+  tab = start()
+  tab.store(:local, "progress", json.encode(kept))
+  tab
+}
+
+const masthead_and_record = ".day, .route h2, .margin, .tally span"
+
+const tuesday_dawn = "Tuesday, morning 2 | The forecourt | with 7 min 30 s to spare | "
+  + "Proved right: 1 | Cried wolf: 0"
+
+test "Tomorrow opens Tuesday with what she has kept, and a reload changes nothing" {
+  tab = start()
+  expect text_of(tab, ".day") == "Monday, morning 1"
+  play_day(tab, good_week[0])
+  expect text_of(tab, ".day") == "Monday, morning 1"
+  tab.click("Tomorrow")
+  expect text_of(tab, masthead_and_record) == tuesday_dawn
+  tab.click("Veer")
+  for _ in 0..2 {
+    expect text_of(tab, ".reasons :is(.name, b)")
+      == "luggage | 12 | something overhead | 10 | a pigeon | 9"
+    expect tab.attribute(css(".reasons li:first-child .bar"), "aria-label")
+      == "memory 4, senses 0, what you did 6, your record 2"
+    expect text_of(tab, ".day, .command strong") == "Tuesday, morning 2 | Show me."
+    tab.reload()
+  }
+}
+
+test "Monday's barrier is on Tuesday's stairs, where she takes it for a wet floor" {
+  tab = after_days(good_week[..1])
+  click_all(tab, "Tomorrow, Go, Walk on, Go, Walk on, Stop, Go, Walk on, Go, Walk on, Refuse")
+  expect tab.count(css(".seen .thing.barrier")) == 1
+  expect tab.texts(css(".reasons :is(.name, b)"))[..4] == ["a wet floor", "12", "a barrier", "11"]
+  expect text_of(tab, ".command strong") == "Find a way round."
+}
+
+test "every ending but Friday's has a tomorrow" {
+  count = each(1..=5)
+  tab = after_days(good_week[..count])
+  expect tab.is_visible("Tomorrow") == (count < 5) and tab.is_visible("This morning again")
+  expect text_of(tab, ".earned strong")
+    == "Not a scratch | There by ten | Time for tea | Understood"
+  expect tab.has_text(css(".honors"), if count == 1 { "name it" } else { "get its kind right" })
+}
+
+test "restarting a day asks first, and then returns to its dawn" {
+  tab = after_days(good_week[..2])
+  before = tab.stored(:local, "progress")
+  tab.click("This morning again")
+  expect tab.is_visible("Restart Tuesday?")
+  tab.click("Cancel")
+  expect tab.stored(:local, "progress") == before and tab.is_visible("Tomorrow")
+  click_all(tab, "This morning again, Restart")
+  expect text_of(tab, masthead_and_record) == tuesday_dawn
+}
+
+test "restarting doesn't ask when today has no move to lose" {
+  tab = after_days(good_week[..1])
+  click_all(tab, "Tomorrow, How to play, Restart morning 2")
+  expect text_of(tab, masthead_and_record) == tuesday_dawn and tab.count(css("dialog")) == 0
+  click_all(tab, "Go, Walk on, How to play, Restart morning 2")
+  expect tab.is_visible("Restart Tuesday?")
+}
+
+test "a yes to restarting one day doesn't restart the next, if another tab has gone on to it" {
+  tab = after_days(good_week[..1])
+  other = open_tab("/")
+  click_all(tab, "How to play, Restart morning 1")
+  click_all(other, "Tomorrow, Veer")
+  tab.click("Restart")
+  expect text_of(other, ".day, .command strong") == "Tuesday, morning 2 | Show me."
+}
+
+test "a save from before there were weeks comes back as a Monday" {
+  steps = `{"move":"go"},"walk_on",`.repeat(3) + `{"move":"stop"}`
+  tab = start()
+  tab.store(:local, "progress", `{"morning":40,"steps":[` + steps + each(`]}`, `],"rules":2}`))
+  tab.reload()
+  expect text_of(tab, ".day, .route h2, .clock, .margin, .command strong")
+    == "Monday, morning 40 | The fork | 9:10 | with 30 s to spare | Forward."
+  play_day(tab, "Go / Go / Go / Go")
+  tab.click("Tomorrow")
+  expect text_of(tab, ".day") == "Tuesday, morning 41"
+}
+
+test "a week is saved as Monday's number and its steps" {
+  tab = after_days([obedient_day])
+  click_all(tab, "Tomorrow, Stop")
+  steps = `{"move":"go"},"walk_on",`.repeat(7) + `"tomorrow",{"move":"stop"}`
+  expect tab.stored(:local, "progress") == `{"morning":1,"steps":[` + steps + `],"rules":2}`
+}
