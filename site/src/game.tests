@@ -62,6 +62,7 @@ test "every ending but Friday's has a tomorrow" {
   count = each(1..=5)
   tab = after_days(good_week[..count])
   expect tab.is_visible("Tomorrow") == (count < 5) and tab.is_visible("This morning again")
+  expect tab.is_visible("New week")
   expect text_of(tab, ".earned strong")
     == "Not a scratch | There by ten | Time for tea | Understood"
   expect tab.has_text(css(".honors"), if count == 1 { "name it" } else { "get its kind right" })
@@ -112,4 +113,67 @@ test "a week is saved as Monday's number and its steps" {
   click_all(tab, "Tomorrow, Stop")
   steps = `{"move":"go"},"walk_on",`.repeat(7) + `"tomorrow",{"move":"stop"}`
   expect tab.stored(:local, "progress") == `{"morning":1,"steps":[` + steps + `],"rules":2}`
+}
+
+fn ask_for_week(tab: BrowserTab, typed: Str) {
+  tab.type("Monday's number", typed)
+  tab.click("New week")
+}
+
+// Obeys her all day, and returns what was in each place.
+fn things_today(tab: BrowserTab) -> List<Text> {
+  play_day(tab, obedient_day)
+  tab.texts(css(".truth"))
+}
+
+test "a week can start at 365, and its works stay for a day" {
+  tab = start()
+  tab.click("How to play")
+  ask_for_week(tab, "365")
+  expect text_of(tab, ".day") == "Monday, morning 365" and tab.count(css("dialog")) == 0
+  expect things_today(tab)[..2] == ["a barrier", "something overhead"]
+  tab.click("Tomorrow")
+  expect text_of(tab, ".day") == "Tuesday, morning 1"
+  expect things_today(tab)[..2] == ["a barrier", "something overhead"]
+  tab.click("Tomorrow")
+  wednesday = things_today(tab)
+  expect text_of(tab, ".day") == "Wednesday, morning 2"
+  expect wednesday[..2] == ["nothing at all", "dropped food"] and wednesday[4] == "a barrier"
+}
+
+test "any other number is refused with a sentence, and the week stays as it was" {
+  tab = after_days(good_week[..2])
+  before = tab.stored(:local, "progress")
+  for typed in ["0", "366", "2.5", "two", ""] {
+    tab.reload()
+    ask_for_week(tab, typed)
+    expect text_of(tab, ".new-week p") == "Monday's number has to be a whole number from 1 to 365."
+    expect tab.stored(:local, "progress") == before and tab.count(css("dialog")) == 0
+  }
+}
+
+test "a new week asks first if an earlier day would be lost, and carries nothing over" {
+  tab = after_days(good_week[..1])
+  click_all(tab, "Tomorrow, How to play")
+  ask_for_week(tab, "2")
+  expect tab.is_visible("Start a new week at morning 2?")
+  tab.click("Cancel")
+  expect text_of(tab, masthead_and_record) == tuesday_dawn
+  click_all(tab, "New week, Start")
+  expect text_of(tab, ".day, .margin, .tally span")
+    == "Monday, morning 2 | with 8 min to spare | Proved right: 0 | Cried wolf: 0"
+  tab.click("Veer")
+  expect tab.attribute(css(".reasons li:first-child .bar"), "aria-label")
+    == "memory 3, senses 3, what you did 3, your record 0"
+  expect tab.stored(:local, "progress") == `{"morning":2,"steps":[{"move":"veer"}],"rules":2}`
+}
+
+test "the game's keys make no move from the box, or from a question" {
+  tab = start()
+  click_all(tab, "Veer, How to play")
+  before = tab.stored(:local, "progress")
+  tab.press_in("Monday's number", "g")
+  ask_for_week(tab, "9")
+  tab.press("g")
+  expect tab.is_visible("Start") and tab.stored(:local, "progress") == before
 }

@@ -11,6 +11,9 @@ pub type Morning = Int where 1 <= it <= mornings_in_all
 
 pub fn following(morning: Morning) -> Morning { morning % mornings_in_all + 1 }
 
+// A number that someone has typed.
+pub fn read(typed: Str) -> Morning? { Morning.of(try typed.trim().parse_digits(10)) }
+
 fn preceding(morning: Morning) -> Morning {
   claim following(result) == morning
 

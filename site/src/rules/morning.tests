@@ -46,3 +46,16 @@ test "yesterday's works replace anything but the sausage, and change nothing els
 
   expect sausages_spared > 0
 }
+
+test read {
+  "1"                    => 1
+  " 365 "                => 365
+  "0"                    => none
+  "366"                  => none
+  "-1"                   => none
+  "2.5"                  => none
+  "1e2"                  => none
+  "two"                  => none
+  ""                     => none
+  "18446744073709551617" => none
+}

@@ -27,6 +27,8 @@ pub fn Week.new(monday: Morning) -> Week {
 
 pub fn Week.days(self) -> List<Journey> { @past + [@today] }
 
+pub fn Week.has_moved(self) -> Bool { @days().any(journey => journey.has_moved()) }
+
 pub fn Week.play(edit self, move: Move) { @today.play(move) }
 pub fn Week.walk_on(edit self) { @today.walk_on() }
 

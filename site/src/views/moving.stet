@@ -1,6 +1,7 @@
-// The ways out of a day: on to the next, or back to its dawn.
+// The ways out of a day: on to the next, back to its dawn, or into a new week.
 import widgets/dialog
 import ../game
+import ../rules/morning { mornings_in_all }
 
 pub view Again() {
   <div class="again">
@@ -9,6 +10,7 @@ pub view Again() {
     }
     <Restart label="This morning again"/>
   </div>
+  <NewWeek/>
 }
 
 pub view Restart(label: Str, on.done) {
@@ -29,4 +31,42 @@ pub view Restart(label: Str, on.done) {
   }
 
   <button on.click={await restart()}>{label}</button>
+}
+
+pub view NewWeek(on.done) {
+  var typed = ""
+  var is_refused = false
+
+  fn begin() {
+    chosen = morning.read(@typed)
+    @is_refused = chosen is none
+    monday = chosen else return
+    if game.week.has_moved() {
+      detail = "This week's moves will be lost, and all that she has learned."
+      question = "Start a new week at morning {monday}?"
+      if not await dialog.confirm(question, detail, accept: "Start", is_destructive: true) {
+        return
+      }
+    }
+
+    game.begin(monday)
+    await on.done()
+  }
+
+  <form class="new-week" on.submit={await begin()}>
+    <label>
+      <span>"Monday's number"</span>
+      <input
+        inputmode="numeric"
+        autocomplete="off"
+        placeholder="1 to {mornings_in_all}"
+        aria-invalid={@is_refused}
+        value={edit @typed}
+      />
+    </label>
+    <button>"New week"</button>
+    if @is_refused {
+      <p role="alert">"Monday's number has to be a whole number from 1 to {mornings_in_all}."</p>
+    }
+  </form>
 }

@@ -8,7 +8,7 @@ import ../rules/beats { Move }
 import ../rules/mind { Record }
 import ../rules/scene { Scene, Setup }
 import ./controls
-import ./moving { Restart }
+import ./moving { NewWeek, Restart }
 
 // He has refused a wet floor, and she thinks that it's about a sausage.
 fn cover_scene() -> Scene {
@@ -78,5 +78,6 @@ pub view Help(on.close) {
       <button class="primary" on.click={on.close()}>"Back to the station"</button>
       <Restart label="Restart morning {game.number}" on.done={on.close()}/>
     </footer>
+    <NewWeek on.done={on.close()}/>
   </dialog.Dialog>
 }
