@@ -8,6 +8,7 @@
 @import "./styles/reasons.css";
 @import "./styles/ending.css";
 @import "./styles/welcome.css";
+@import "./styles/learned.css";
 
 @palette { color: #33245a; gray: warm }
 

@@ -3,6 +3,7 @@ import widgets/shortcuts
 import ./game
 import ./views/controls { Controls }
 import ./views/ending { Ending }
+import ./views/learned { Learned }
 import ./views/masthead { Masthead }
 import ./views/moving { Again }
 import ./views/panels { DogPanel, HerPanel }
@@ -11,6 +12,7 @@ import ./views/welcome { Help, Welcome }
 view Page() {
   var listener = shortcuts.Listener()
   var shows_help = false
+  var shows_learned = false
 
   fn press(event: KeyEvent) {
     // A held key would run through scenes that nobody had read.
@@ -22,7 +24,7 @@ view Page() {
     if not game.has_begun {
       <Welcome/>
     } else {
-      <Masthead on.help={@shows_help = true}/>
+      <Masthead on.help={@shows_help = true} on.learned={@shows_learned = true}/>
       if game.journey.has_boarded {
         <Ending journey={game.journey}><Again/></Ending>
       } else {
@@ -30,6 +32,7 @@ view Page() {
       }
     }
     if @shows_help { <Help on.close={@shows_help = false}/> }
+    if @shows_learned { <Learned dawn={game.journey.dawn()} on.close={@shows_learned = false}/> }
     <dialog.ConfirmDialog/>
   </div>
 }

@@ -177,3 +177,49 @@ test "the game's keys make no move from the box, or from a question" {
   tab.press("g")
   expect tab.is_visible("Start") and tab.stored(:local, "progress") == before
 }
+
+fn learned(tab: BrowserTab) -> List<Text> {
+  tab.click("What she has learned")
+  lines = tab.texts(css(".lessons dd, .meetings li"))
+  tab.click("Close")
+  lines
+}
+
+const learned_on_monday: List<Text> = [
+  "When he stops, it has meant something passing (once).",
+  "When he veers, it has meant something to go round (twice).",
+  "I've learned nothing yet of what it means when he refuses.",
+  "I met luggage at the forecourt.",
+  "I met a wet floor in the ticket hall.",
+  "I met a service cart on the platform.",
+]
+
+test "she tells what she brought to today, and it's the same all day" {
+  tab = after_days(good_week[..1])
+  expect learned(tab).all(line => line.contains("nothing yet") or line.contains("Ask me tomorrow"))
+  tab.click("Tomorrow")
+  expect learned(tab) == learned_on_monday
+  tab.reload()
+  play_day(tab, good_week[1])
+  expect learned(tab) == learned_on_monday
+  tab.click("Tomorrow")
+  wednesday = learned(tab)
+  expect wednesday[0] == "When he stops, it has meant something passing (twice)."
+  expect wednesday[3..] == ["I met a service cart on the concourse."]
+}
+
+test "she keeps nothing from a try that was abandoned" {
+  tab = after_days(good_week[..2])
+  click_all(tab, "This morning again, Restart")
+  expect learned(tab) == learned_on_monday
+  play_day(tab, obedient_day)
+  tab.click("Tomorrow")
+  expect learned(tab)[..3] == learned_on_monday[..3]
+}
+
+test "she has learned that a veer can mean a sausage" {
+  tab = after_days([players.sausage_monday])
+  tab.click("Tomorrow")
+  expect learned(tab)[1]
+    == "When he veers, it has meant something to go round (twice) and a temptation (once)."
+}

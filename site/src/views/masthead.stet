@@ -5,7 +5,7 @@ import ../rules/journey { Journey }
 import ../rules/station { Place }
 import ../rules/timetable { clock_text, span_text }
 
-pub view Masthead(on.help) {
+pub view Masthead(on.help, on.learned) {
   <header class="masthead">
     <div class="heading">
       <h1>"The Dog Says " <em>"No"</em></h1>
@@ -16,6 +16,9 @@ pub view Masthead(on.help) {
       <Timing journey={game.journey}/>
     }
     <div class="tools">
+      <button class="ghost" on.click={on.learned()}>
+        <Icon name={icons.lightbulb}/>"What she has learned"
+      </button>
       <button class="ghost icon" aria-label="How to play" on.click={on.help()}>
         <Icon name={icons.circle_question_mark}/>
       </button>

@@ -3,7 +3,7 @@ import ../rules/beats { Beat, Move }
 import ../rules/mind { Clues, Record }
 import ../rules/notices
 import ../rules/station { Sound, Thing }
-import ./her_lines
+import ./her_lines { times }
 
 // Her passages for a scene: one on arriving, and one for each beat.
 pub fn tell(clues: Clues, record: Record) -> List<Text> {
@@ -116,14 +116,6 @@ fn weight_of_record(clues: Clues, record: Record) -> Text {
     "I'd make more of it if he hadn't cried wolf {times(record.false_alarms)} already."
   } else {
     ""
-  }
-}
-
-fn times(count: Int) -> Text {
-  match count {
-    1 => "once"
-    2 => "twice"
-    else => "{count} times"
   }
 }
 

@@ -1,7 +1,7 @@
 // Mira's words.
 import ../rules/beats { Move }
 import ../rules/notices { Announcement }
-import ../rules/station { Place, Sound, Thing }
+import ../rules/station { Nature, Place, Sound, Thing }
 
 pub table memory(place: Place) -> Str {
   :forecourt   => "Nine o'clock, and an interview at ten. Forty paces from the bus stop to the doors. I've known this station for twelve years, and this dog for three weeks."
@@ -52,6 +52,39 @@ pub table name(thing: Thing) -> Str {
   :cart      => "a service cart"
   :barrier   => "a barrier"
   :drop      => "a sheer drop"
+}
+
+pub table kind(nature: Nature) -> Str {
+  :clear      => "nothing at all"
+  :temptation => "a temptation"
+  :obstacle   => "something to go round"
+  :traffic    => "something passing"
+  :blockage   => "a closed way"
+}
+
+pub table whereabouts(place: Place) -> Str {
+  :forecourt   => "at the forecourt"
+  :ticket_hall => "in the ticket hall"
+  :concourse   => "on the concourse"
+  :fork        => "at the fork"
+  :stairs      => "on the stairs"
+  :platform    => "on the platform"
+  :train       => "at the train"
+}
+
+pub table manner(move: Move) -> Str {
+  :go     => "he goes"
+  :stop   => "he stops"
+  :veer   => "he veers"
+  :refuse => "he refuses"
+}
+
+pub fn times(count: Int) -> Text {
+  match count {
+    1 => "once"
+    2 => "twice"
+    else => "{count} times"
+  }
 }
 
 pub table feeling(move: Move, is_again: Bool) -> Str {
