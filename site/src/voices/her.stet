@@ -1,6 +1,6 @@
 // The journey as Mira tells it. She's given her Clues and his Record, and never the truth.
 import ../rules/beats { Beat, Move }
-import ../rules/mind { Clues, Record }
+import ../rules/mind { Clues, Heed, Record }
 import ../rules/notices
 import ../rules/station { Sound, Thing }
 import ./her_lines { times }
@@ -11,7 +11,7 @@ pub fn tell(clues: Clues, record: Record) -> List<Text> {
 
   var passages: List<Text> = [arrival(clues)]
   for index, beat in clues.beats {
-    so_far = Clues { ..clues, beats: copy clues.beats[..index + 1] }
+    so_far = Clues { ..copy clues, beats: copy clues.beats[..index + 1] }
     news = if index == 0 { announcement(clues) } else { "" }
     passages.push(sentences([
       news,
@@ -82,7 +82,7 @@ fn reasoning(clues: Clues, record: Record) -> Text {
     :believes => "{grounds(clues, thing)}, I think it's {name}."
   }
 
-  sentences([conclusion, weight_of_record(clues, record)])
+  sentences([conclusion, weight_of_week(clues, record), weight_of_record(clues, record)])
 }
 
 // Her best harmless explanation.
@@ -106,6 +106,32 @@ fn grounds(clues: Clues, thing: Thing) -> Text {
   }
 }
 
+fn opinion(clues: Clues, record: Record) -> (Heed, Thing) {
+  (mind.heed(clues, record), mind.belief(clues, record))
+}
+
+fn afresh(clues: Clues) -> Clues { Clues { ..clues, lessons: [], met_yesterday: none } }
+
+// She mentions her lessons, or what she met yesterday, only where she'd have thought otherwise
+// without them. If either would have been enough, she mentions yesterday.
+fn weight_of_week(clues: Clues, record: Record) -> Text {
+  now = opinion(clues, record)
+  if now == opinion(afresh(clues), record) { return "" }
+  untaught = opinion(Clues { ..clues, lessons: [] }, record)
+  needs_yesterday = now != opinion(Clues { ..clues, met_yesterday: none }, record)
+  var reasons = List<Text>()
+  if clues.met_yesterday is some(thing) and (needs_yesterday or now == untaught) {
+    reasons.push("I found {her_lines.name(thing)} here yesterday")
+  }
+
+  if now != untaught {
+    favored = if Int(now.0) < Int(untaught.0) { excuse(clues) } else { now.1 }
+    reasons.push("he has said no like this before, about {her_lines.kind(favored.nature)}")
+  }
+
+  "What changes my mind is that {reasons.join(", and that ")}."
+}
+
 // She mentions his record only where she'd have decided otherwise without it.
 fn weight_of_record(clues: Clues, record: Record) -> Text {
   now = Int(mind.heed(clues, record))
@@ -127,8 +153,21 @@ fn reflection(clues: Clues, record: Record, beat: Beat) -> Text {
     :justified if beat.event == :blundered => "He did tell me. I didn't listen."
     :justified => her_lines.vindication(record.justified)
     :false_alarm => her_lines.disappointment(record.false_alarms)
-    :unproven => "I never touch it, so I'll never know. I'm calling it {her_lines.name(mind.belief(clues, record))}."
+    :unproven => last_guess(clues, record)
   }
+}
+
+// The last move can rule a guess out, and so give the week a say that it didn't have before.
+fn last_guess(clues: Clues, record: Record) -> Text {
+  thing = mind.belief(clues, record)
+  var before = copy clues
+  _ = before.beats.pop()
+  is_news =
+    thing != mind.belief(afresh(clues), record) and weight_of_week(before, record).is_empty()
+  sentences([
+    "I never touch it, so I'll never know. I'm calling it {her_lines.name(thing)}.",
+    if is_news { weight_of_week(clues, record) } else { "" },
+  ])
 }
 
 // What she says aloud: a remark, and then the command.

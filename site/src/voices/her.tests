@@ -1,4 +1,8 @@
 import ../rules/beats { Order }
+import ../rules/dawn { Dawn, Meeting }
+import ../rules/mind { Lesson }
+import ../rules/morning { Morning }
+import ../rules/players { good_week, obedient_day }
 import ../rules/scene { Scene, Setup }
 import ./dog
 
@@ -139,4 +143,88 @@ test "she closes a scene with her verdict on it" {
   expect told(mopped, record, [:veer, :go])[2].ends_with("He did tell me. I didn't listen.")
   expect told(Setup { ..mopped, truth: :sausage }, record, [:veer, :go])[2]
     .ends_with("twice that he has cried wolf.")
+}
+
+fn latest_passage(scene: Scene) -> Text { tell(scene.clues(), scene.record)[scene.beats.size] }
+
+fn passage_after(monday: Str, tuesday: Str) -> Text {
+  latest_passage(players.scripted([monday, tuesday]).today.scene)
+}
+
+test "she says when what she met yesterday has changed her mind" {
+  expect passage_after(obedient_day, "Go / Go / Go / Go / Refuse").ends_with(
+    "It could be a barrier. Or it could be force of habit. "
+      + "What changes my mind is that I found a barrier here yesterday."
+  )
+}
+
+// Without the week's help, a pigeon has 9 points here, and luggage 6.
+fn veer_among_pigeons(lessons: Size, meetings: List<Meeting>) -> Text {
+  round = Lesson { no: :veer, kind: :obstacle }
+  dawn = Dawn { day: :tuesday, lessons: List.filled(lessons, round), meetings }
+  var scene = Scene(Setup { ..mopped, place: :forecourt, background: :wings }, Record {}, dawn)
+  scene.play(:veer)
+  latest_passage(scene)
+}
+
+test "she says when her lessons have, and when it took both" {
+  lesson = "he has said no like this before, about something to go round."
+  expect not veer_among_pigeons(2, []).contains("changes my mind")
+  expect veer_among_pigeons(3, []).ends_with("What changes my mind is that {lesson}")
+  expect veer_among_pigeons(1, [Meeting { place: :forecourt, thing: :luggage }])
+    .ends_with("What changes my mind is that I found luggage here yesterday, and that {lesson}")
+}
+
+test "she says when a lesson has made her doubt him" {
+  dawn = Dawn { day: :tuesday, lessons: [Lesson { no: :veer, kind: :temptation }] }
+  var scene =
+    Scene(Setup { ..mopped, place: :forecourt, background: :wheels }, Record { justified: 1 }, dawn)
+  scene.play(:veer)
+  expect latest_passage(scene).contains("he has said no like this before, about a temptation.")
+}
+
+test "she doesn't credit the week with what she'd have thought anyway" {
+  expect passage_after(good_week[0], "Go / Go / Stop").contains("I think it's a service cart.")
+  expect not passage_after(good_week[0], "Go / Go / Stop").contains("changes my mind")
+}
+
+// What she says of the week has to have happened, and to be said just when it mattered.
+fn expect_honest_credit(clues: Clues, record: Record) {
+  plain = Clues { ..clues, lessons: [], met_yesterday: none }
+  passages = tell(clues, record)
+  passage = passages[clues.beats.size]
+  is_renamed = mind.belief(clues, record) != mind.belief(plain, record)
+  if clues.beats.any(beat => beat.event.ends_scene) {
+    if is_renamed {
+      expect passages[passages.size - 2..].any(it => it.contains("changes my mind"))
+    }
+  } else {
+    expect passage.contains("changes my mind")
+      == (is_renamed or mind.heed(clues, record) != mind.heed(plain, record))
+  }
+
+  expect not passage.contains("is that .")
+  for thing in Thing.all {
+    if passage.contains("I found {her_lines.name(thing)} here") {
+      expect clues.met_yesterday == thing
+    }
+
+    if passage.contains("before, about {her_lines.kind(thing.nature)}") {
+      expect clues.beats.any(
+        beat => beat.is_disobedient()
+          and clues.lessons.has(Lesson { no: beat.move, kind: thing.nature })
+      )
+    }
+  }
+}
+
+test "all week, she credits what she has kept just when it changed her mind" (
+  monday: Morning,
+  moves: [Move],
+) {
+  for scene in players.finished_week_by(monday, moves).days().flat_map(day => day.scenes()) {
+    for size in 1..=scene.beats.size {
+      expect_honest_credit(Clues { ..scene.clues(), beats: copy scene.beats[..size] }, scene.record)
+    }
+  }
 }
