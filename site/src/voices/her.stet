@@ -29,7 +29,11 @@ fn sentences(parts: [Str]) -> Text { parts.filter(part => not part.is_empty()).j
 // would.
 fn arrival(clues: Clues) -> Text {
   listening = if clues.announcement is none { "" } else { "The speakers chime, and I listen." }
-  sentences([her_lines.memory(clues.place), her_lines.hearing(clues.background).noticed, listening])
+  sentences([
+    her_lines.memory(clues.place, clues.day),
+    her_lines.hearing(clues.background).noticed,
+    listening,
+  ])
 }
 
 fn announcement(clues: Clues) -> Text {
@@ -45,7 +49,7 @@ fn account(clues: Clues, record: Record, beat: Beat) -> Text {
     :shown | :let_pass => her_lines.finding(thing)
     :dead_end => "He casts left and right, and finds no way round. {her_lines.finding(thing)}"
     :walked_on => "He leans into the harness, and we walk. The way is clear."
-    :blundered => "He goes, so I go. {her_lines.mishap(thing)}"
+    :blundered => "He goes, so I go. {her_lines.mishap(thing, clues.day)}"
     :went_round => "He draws a neat curve, and I follow it."
     :indulged => her_lines.betrayal(thing)
     :turned_back => her_lines.detour(clues.place).1
@@ -136,12 +140,14 @@ fn weight_of_week(clues: Clues, record: Record) -> Text {
 fn weight_of_record(clues: Clues, record: Record) -> Text {
   now = Int(mind.heed(clues, record))
   at_first = Int(mind.heed(clues, Record {}))
-  if now > at_first {
-    "At nine o'clock I'd have made less of it, but he's been right {times(record.justified)} since."
-  } else if now < at_first {
-    "I'd make more of it if he hadn't cried wolf {times(record.false_alarms)} already."
-  } else {
-    ""
+  match clues.day {
+    _ if now == at_first => ""
+    :monday if now > at_first => "At nine o'clock I'd have made less of it, but he's been right {times(record.justified)} since."
+    :monday => "I'd make more of it if he hadn't cried wolf {times(record.false_alarms)} already."
+    // The counts have been halved overnight, so they're no longer how often it happened.
+    _ if now > at_first =>
+      "From a strange dog I'd make less of it, but this one has been right before."
+    _ => "I'd make more of it if he hadn't been crying wolf lately."
   }
 }
 
@@ -151,8 +157,8 @@ fn reflection(clues: Clues, record: Record, beat: Beat) -> Text {
     :obeyed if beat.event == :blundered => her_lines.regret(clues.place)
     :obeyed => ""
     :justified if beat.event == :blundered => "He did tell me. I didn't listen."
-    :justified => her_lines.vindication(record.justified)
-    :false_alarm => her_lines.disappointment(record.false_alarms)
+    :justified => her_lines.vindication(clues.day, record.justified)
+    :false_alarm => her_lines.disappointment(clues.day, record.false_alarms)
     :unproven => last_guess(clues, record)
   }
 }

@@ -1,9 +1,11 @@
 import ../rules/beats { Order }
 import ../rules/dawn { Dawn, Meeting }
+import ../rules/days { Day }
 import ../rules/mind { Lesson }
 import ../rules/morning { Morning }
 import ../rules/players { good_week, obedient_day }
 import ../rules/scene { Scene, Setup }
+import ../rules/station { Place }
 import ./dog
 
 const mopped = Setup { place: :ticket_hall, truth: :wet_floor, background: :frying, sign: :welcome }
@@ -132,7 +134,7 @@ test "she tells of just the sounds, the things and the mishaps that she has come
     expect story.contains(her_lines.finding(thing)) == (has_found and thing == setup.truth)
   }
 
-  expect story.contains(her_lines.mishap(setup.truth))
+  expect story.contains(her_lines.mishap(setup.truth, :monday))
     == scene.beats.any(beat => beat.event == :blundered)
 }
 
@@ -227,4 +229,39 @@ test "all week, she credits what she has kept just when it changed her mind" (
       expect_honest_credit(Clues { ..scene.clues(), beats: copy scene.beats[..size] }, scene.record)
     }
   }
+}
+
+test "she opens no place in the same words on two days" {
+  place = each(Place.all)
+  openings = Day.all.map(day => tell(Clues { place, background: :wings, day }, Record {})[0])
+  expect Set.of(openings.map(opening => opening.first_bytes(16).lower_ascii())).size == 5
+}
+
+// These belong to the day of the interview, or count from a record that hasn't been halved.
+const mondays_words = [
+  "interview", "nine o'clock", "three weeks", "twice", "three times", "wolf once", "right once",
+]
+
+test "after Monday, she doesn't talk as if it were Monday" (monday: Morning, moves: [Move]) {
+  for day in players.finished_week_by(monday, moves).days()[1..] {
+    story = day.scenes().flat_map(scene => tell(scene.clues(), scene.record)).join(" ")
+    for words in mondays_words { expect not story.lower_ascii().contains(words) }
+  }
+}
+
+test "she names no day but today, and those that have gone" {
+  (place, day) = (each(Place.all), each(Day.all))
+  for later in Day.all[Int(day) + 1..] {
+    expect not her_lines.memory(place, day).contains(later.title)
+  }
+}
+
+test "after Monday, she still says when his record has changed her mind" {
+  (record, ending) = each(
+    (Record { justified: 2 }, "this one has been right before."),
+    (Record { false_alarms: 1 }, "crying wolf lately."),
+  )
+  var scene = Scene(mopped, record, Dawn { day: :tuesday })
+  scene.play(:stop)
+  expect latest_passage(scene).ends_with(ending)
 }
