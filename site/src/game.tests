@@ -39,6 +39,9 @@ test "Tomorrow opens Tuesday with what she has kept, and a reload changes nothin
   expect text_of(tab, ".day") == "Monday, morning 1"
   tab.click("Tomorrow")
   expect text_of(tab, masthead_and_record) == tuesday_dawn
+  expect text_of(tab, ".dog .passage").starts_with("The harness again!")
+  expect text_of(tab, ".her .passage").starts_with("The first day of my trial")
+  expect text_of(tab, ".standing .note") == "She's inclined to listen."
   tab.click("Veer")
   for _ in 0..2 {
     expect text_of(tab, ".reasons :is(.name, b)")

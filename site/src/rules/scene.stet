@@ -2,6 +2,7 @@
 // thinks, so it decides what crosses from one to the other.
 import ./beats { Beat, Cue, Event, Move, Order }
 import ./dawn { Dawn }
+import ./days { Day }
 import ./mind { Clues, Record, Verdict }
 import ./notices { Announcement, Sign }
 import ./station { Nature, Place, Sound, Thing }
@@ -138,6 +139,7 @@ pub data Glimpse {
   has_announcement: Bool,
   beats: List<Beat>,
   order: Order,
+  day: Day = :monday,
 }
 
 pub fn Scene.glimpse(self) -> Glimpse {
@@ -147,6 +149,7 @@ pub fn Scene.glimpse(self) -> Glimpse {
     has_announcement: @setup.announcement is not none,
     beats: @beats,
     order: @order(),
+    day: @dawn.day,
   }
 }
 

@@ -14,7 +14,7 @@ pub view DogPanel(glimpse: Glimpse, record: Record) {
       <h3>"Dobson " <small>"is you"</small></h3>
       <Latest passages={dog.tell(glimpse)}/>
     </div>
-    <Standing record={record}/>
+    <Standing record={record} day={glimpse.day}/>
   </section>
 }
 

@@ -1,5 +1,6 @@
 // Her reasoning, laid open: the case for each of her guesses, and the record that tips it.
 import icons { Icon }
+import ../rules/days { Day }
 import ../rules/mind { Clues, Guess, Heed, Record }
 import ../voices/her_lines
 
@@ -73,22 +74,24 @@ fn breakdown(guess: Guess) -> Text {
   Source.all.map(source => "{source.label} {points_from(guess, source)}").join(", ")
 }
 
-table weight(standing: Int) -> Str {
-  ..=-1 => "She's inclined to doubt you."
-  0     => "She doesn't know what your no is worth."
-  1..=3 => "She's beginning to listen."
-  4..=5 => "She takes your no seriously."
-  else  => "Your no is as good as her own."
+table weight(standing: Int, day: Day) -> Str {
+  ..=-1 | _       => "She's inclined to doubt you."
+  0     | :monday => "She doesn't know what your no is worth."
+  0     | _       => "It counts neither for you nor against you."
+  1..=3 | :monday => "She's beginning to listen."
+  1..=3 | _       => "She's inclined to listen."
+  4..=5 | _       => "She takes your no seriously."
+  _     | _       => "Your no is as good as her own."
 }
 
-pub view Standing(record: Record) {
+pub view Standing(record: Record, day: Day) {
   <div class="footing standing">
     <h4>"Your record"</h4>
     <div class="tallies">
       <Tally label="Proved right" count={record.justified} mark={icons.paw_print}/>
       <Tally label="Cried wolf" count={record.false_alarms} mark={icons.circle_x}/>
     </div>
-    <p class="note">{weight(record.standing())}</p>
+    <p class="note">{weight(record.standing(), day)}</p>
   </div>
 }
 

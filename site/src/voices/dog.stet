@@ -20,7 +20,7 @@ pub proof fn words_mean_nothing_to_him(one: Scene, other: Scene) {
   require one.setup
     == Setup { ..other.setup, sign: one.setup.sign, announcement: one.setup.announcement }
   require (one.setup.announcement is none) == (other.setup.announcement is none)
-  require one.beats == other.beats
+  require one.beats == other.beats and one.dawn.day == other.dawn.day
   claim if one.glimpse() returns first and other.glimpse() returns second {
     if first.order == second.order { first == second and tell(first) == tell(second) }
   }
@@ -28,7 +28,7 @@ pub proof fn words_mean_nothing_to_him(one: Scene, other: Scene) {
 
 fn arrival(glimpse: Glimpse) -> Text {
   noise = if glimpse.has_announcement { " {dog_lines.announcement(glimpse.place)}" } else { "" }
-  "{dog_lines.setting(glimpse.place)}{noise} {dog_lines.sight(glimpse.truth)}"
+  "{dog_lines.setting(glimpse.place, glimpse.day)}{noise} {dog_lines.sight(glimpse.truth, glimpse.day)}"
 }
 
 fn account(glimpse: Glimpse, index: Size) -> Text {

@@ -1,6 +1,7 @@
 import codec
 import sha256
 import ../rules/beats { Event, Move }
+import ../rules/days { Day }
 import ../rules/mind { Record }
 import ../rules/morning { Morning }
 import ../rules/notices { Announcement, Sign }
@@ -19,7 +20,8 @@ fn words_of(text: Str) -> List<Text> {
 
 // Each place has its own notices, so what he says on arriving is where their meaning could most
 // easily slip in, and in words that no test would know. So these lines have been read against
-// notices.stet one by one. If you change one, read it against them again.
+// notices.stet one by one. If you change one, read it against them again. His other days'
+// openings have been read too, and are pinned by the fingerprint below.
 table vetted_setting(place: Place) -> Str {
   :forecourt   => "Wind, damp stone, and a great many ankles. I am wearing the harness, so I am a professional."
   :ticket_hall => "The big room where people stand in rows and nobody gets a biscuit."
@@ -124,7 +126,7 @@ test "on arriving, he says only what has been vetted, and what he sees" {
     expect words_of(vetted_noise(place)).filter(word => telling.has(word)) == []
     for truth in Thing.all {
       quiet = Glimpse { place, truth, has_announcement: false, beats: [], order: :forward }
-      sight = dog_lines.sight(truth)
+      sight = dog_lines.sight(truth, :monday)
       expect tell(quiet) == ["{vetted_setting(place)} {sight}"]
       expect tell(Glimpse { ..quiet, has_announcement: true })
         == ["{vetted_setting(place)} {vetted_noise(place)} {sight}"]
@@ -141,8 +143,28 @@ fn all_histories() -> List<List<Beat>> {
   starts.flat_map(start => lasts.map(last => start + [last]))
 }
 
+fn openings(place: Place, truth: Thing) -> List<Text> {
+  Day.all.flat_map(day => tell(Glimpse {
+    place,
+    truth,
+    has_announcement: true,
+    beats: [],
+    order: :forward,
+    day,
+  }))
+}
+
+test "he opens no place in the same words on two days" {
+  starts = openings(each(Place.all), :nothing).map(it => it.first_bytes(16).lower_ascii())
+  expect Set.of(starts).size == 5
+}
+
 fn all_his_passages() -> Set<Text> {
   var passages = Set.of(Order.all.map(order => "{as_he_hears(order)}"))
+  for place in Place.all {
+    for passage in Thing.all.flat_map(truth => openings(place, truth)) { passages.add(passage) }
+  }
+
   for beats in all_histories() {
     for truth in Thing.all {
       for order in Order.all {
@@ -177,7 +199,7 @@ test "nor does his ending" (number: Morning, moves: [Move]) {
 test "every line of his has been read against the notices" {
   var passages = List<Text>()
   for passage in all_his_passages() { passages.push(passage) }
-  expect codec.hex(sha256.sha256(passages.sorted().join("\n"))[..8]) == "e710de9a6edb8a9d"
+  expect codec.hex(sha256.sha256(passages.sorted().join("\n"))[..8]) == "7425274a24bf20f4"
 }
 
 test "he doesn't marvel at her for knowing what he has shown her" {

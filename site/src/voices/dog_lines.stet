@@ -1,15 +1,44 @@
 // Dobson's words.
 import ../rules/beats { Move }
+import ../rules/days { Day }
 import ../rules/station { Place, Thing }
 
-pub table setting(place: Place) -> Str {
-  :forecourt   => "Wind, damp stone, and a great many ankles. I am wearing the harness, so I am a professional."
-  :ticket_hall => "The big room where people stand in rows and nobody gets a biscuit."
-  :concourse   => "The Hall of Smells. It has been explained to me that none of it is mine."
-  :fork        => "Here the floor goes two ways, and people stare up at a wall of little lights. I have never seen it do anything."
-  :stairs      => "Stairs next. I am well known for my stairs."
-  :platform    => "The long thin place with the bumpy edge. Iron, oil, old rain."
-  :train       => "Nearly done. Soon there will be the floor that hums, and I can lie on her feet."
+pub table setting(place: Place, day: Day) -> Str {
+  :forecourt   | :monday    => "Wind, damp stone, and a great many ankles. I am wearing the harness, so I am a professional."
+  :forecourt   | :tuesday   => "The harness again! I had thought that yesterday was a special occasion. The same stone, with fresh ankles."
+  :forecourt   | :wednesday => "Off the bus, and a good shake. Somebody has been at my lamp post in the night, but I am on duty and can't reply."
+  :forecourt   | :thursday  => "Cold stone under all my feet. She yawns, so I yawn, and then we are both professionals."
+  :forecourt   | :friday    => "She brushed me twice this morning, and her hand is tight on the handle. Something is up. I put my best paw on the stone."
+  :ticket_hall | :monday    => "The big room where people stand in rows and nobody gets a biscuit."
+  :ticket_hall | :tuesday   => "Indoors, where my claws click. The people are in their rows again. They have still not had a biscuit."
+  :ticket_hall | :wednesday => "The room of rows. I think that some of these people have been here all along."
+  :ticket_hall | :thursday  => "Through the big clicking room. The man at the gate smells of cat, but I am prepared to overlook it."
+  :ticket_hall | :friday    => "I know this room by heart, and by nose. I could cross it with my eyes shut, but one of us should look."
+  :concourse   | :monday    => "The Hall of Smells. It has been explained to me that none of it is mine."
+  :concourse   | :tuesday   => "Somebody has refilled the Hall of Smells overnight. Nobody warned me that they did that."
+  :concourse   | :wednesday => "Butter, bacon, burnt milk. I breathe through the side of my mouth, and think about duty."
+  :concourse   | :thursday  => "Here is where the breakfasts live. I dreamed about it, and my legs went."
+  :concourse   | :friday    => "Once more through all the smells. I greet each of them by name, and keep my head level."
+  :fork        | :monday    => "Here the floor goes two ways, and people stare up at a wall of little lights. I have never seen it do anything."
+  :fork        | :tuesday   => "The place where the floor can't make up its mind. Everybody has their chin in the air again."
+  :fork        | :wednesday => "Two holes in one wall. I have given them a lot of thought, mostly while asleep."
+  :fork        | :thursday  => "We come to the tunnels, and I can feel an opinion coming on."
+  :fork        | :friday    => "The parting of the ways. I have my views about it, and they are well known."
+  :stairs      | :monday    => "Stairs next. I am well known for my stairs."
+  :stairs      | :tuesday   => "More stairs, or possibly the same ones. I expect that people have come specially to watch."
+  :stairs      | :wednesday => "The floor goes up in slices here. She has to count them. I have a gift."
+  :stairs      | :thursday  => "I can smell the top of the stairs from the bottom. It's a long way, for somebody with my length of leg."
+  :stairs      | :friday    => "My stairs. I have come to think of them as mine, and nobody has objected."
+  :platform    | :monday    => "The long thin place with the bumpy edge. Iron, oil, old rain."
+  :platform    | :tuesday   => "Outside again, but higher. I put myself between her and the bumps, which is where I go."
+  :platform    | :wednesday => "The wind comes along the long thin place, and turns one of my ears inside out. I press on."
+  :platform    | :thursday  => "Iron and oil, and the same shoes waiting in the same spots. I nod to a pair of brogues."
+  :platform    | :friday    => "Up on the long thin place, everybody smells of being nearly finished."
+  :train       | :monday    => "Nearly done. Soon there will be the floor that hums, and I can lie on her feet."
+  :train       | :tuesday   => "Almost there. I remember the floor that hums, and I have picked out which foot to lie on."
+  :train       | :wednesday => "The last bit. It's the bit where I look hardest, because she is already thinking about sitting down."
+  :train       | :thursday  => "Something big is breathing, not far off. One more good decision, and I can have a nap."
+  :train       | :friday    => "The end of the bumps, and the end of the walk. I have never been so tired, or so employed."
 }
 
 pub table announcement(place: Place) -> Str {
@@ -19,17 +48,18 @@ pub table announcement(place: Place) -> Str {
   :fork                     => "The ceiling barks, and she goes very still."
 }
 
-pub table sight(thing: Thing) -> Str {
-  :nothing   => "I inspect the way ahead. There is nothing in it. I inspect it again, in case of sausage."
-  :usual_way => "Then she points her feet at the WRONG TUNNEL. We take the other one. We have always taken the other one."
-  :sausage   => "And there, just off our line, belonging to nobody: a SAUSAGE. It is still warm."
-  :pigeon    => "Just off our line stands a pigeon. It is looking at me. We have history."
-  :wet_floor => "Ahead, the floor shines and smells of false lemons. I have four feet and would manage. She has two. There is a dull strip at the side."
-  :luggage   => "Ahead, somebody has built a heap of boxes with handles, exactly as high as her shins. There is room to get round."
-  :ladder    => "Ahead is a ladder with a plank sticking out. I would fit under it beautifully. But in harness I am as tall as she is, so we must go round."
-  :cart      => "Here comes one of those little trucks that make no noise. It means to cross right in front of us. It will be gone soon, if we let it."
-  :barrier   => "Ahead is a striped fence, from wall to wall. There is no way round it. I have looked twice."
-  :drop      => "She is facing the place where the door always is. There is no door. There is the edge, and then there is down."
+pub table sight(thing: Thing, day: Day) -> Str {
+  :nothing   | _ => "I inspect the way ahead. There is nothing in it. I inspect it again, in case of sausage."
+  :usual_way | :monday => "Then she points her feet at the WRONG TUNNEL. We take the other one. We have always taken the other one."
+  :usual_way | _ => "Then she points her feet at the WRONG TUNNEL. I was taught the other one, and I don't forget a thing just because she has."
+  :sausage   | _ => "And there, just off our line, belonging to nobody: a SAUSAGE. It is still warm."
+  :pigeon    | _ => "Just off our line stands a pigeon. It is looking at me. We have history."
+  :wet_floor | _ => "Ahead, the floor shines and smells of false lemons. I have four feet and would manage. She has two. There is a dull strip at the side."
+  :luggage   | _ => "Ahead, somebody has built a heap of boxes with handles, exactly as high as her shins. There is room to get round."
+  :ladder    | _ => "Ahead is a ladder with a plank sticking out. I would fit under it beautifully. But in harness I am as tall as she is, so we must go round."
+  :cart      | _ => "Here comes one of those little trucks that make no noise. It means to cross right in front of us. It will be gone soon, if we let it."
+  :barrier   | _ => "Ahead is a striped fence, from wall to wall. There is no way round it. I have looked twice."
+  :drop      | _ => "She is facing the place where the door always is. There is no door. There is the edge, and then there is down."
 }
 
 // The first time that he disobeys in a scene.
