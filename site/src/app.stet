@@ -32,7 +32,9 @@ view Page() {
       }
     }
     if @shows_help { <Help on.close={@shows_help = false}/> }
-    if @shows_learned { <Learned dawn={game.journey.dawn()} on.close={@shows_learned = false}/> }
+    if @shows_learned {
+      <Learned dawn={game.journey.dawn()} on.close={@shows_learned = false}/>
+    }
     <dialog.ConfirmDialog/>
   </div>
 }

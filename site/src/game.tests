@@ -226,3 +226,24 @@ test "she has learned that a veer can mean a sausage" {
   expect learned(tab)[1]
     == "When he veers, it has meant something to go round (twice) and a temptation (once)."
 }
+
+test "the middle of the week ends at work, in both voices, with the look back" {
+  (count, title, his_word, her_word) = each(
+    (2, "Tuesday, at work", "a cave for me", "the Sunday service"),
+    (3, "Wednesday, at work", "guard her feet", "three connections"),
+    (4, "Thursday, at work", "a blanket", "Tomorrow they decide"),
+  )
+  tab = after_days(good_week[..count])
+  expect text_of(tab, ".bond") == title and tab.count(css(".findings li")) == 7
+  expect tab.has_text(css(".panel.dog"), his_word) and tab.has_text(css(".panel.her"), her_word)
+  expect tab.has_text(css(".panel.her"), "We catch the 9:15, and I'm at my desk at 9:45")
+  expect tab.attribute(css(".dog .picture"), "aria-label") == "Her desk, and his bowl"
+  tab.click("The whole story")
+  expect tab.count(css(".story h3")) == 7 and not tab.screen().contains("interview")
+}
+
+test "the interview ends with the offer of a trial" {
+  tab = after_days(good_week[..1])
+  expect text_of(tab, ".bond") == "Two of you, one opinion"
+  expect text_of(tab, ".offer").contains("four days' trial")
+}

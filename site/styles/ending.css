@@ -14,6 +14,8 @@
 .medal svg { width: 1.5rem; height: 1.5rem; }
 .earned .medal { border: 2px solid var(--ink); background: var(--gold); color: var(--ink); }
 
+.offer { font: italic 1.1rem var(--font-heading); text-align: center; }
+
 .again { display: flex; flex-wrap: wrap; justify-content: center; gap: 0.6rem; }
 .again button { height: 2.8rem; padding-inline: 1.4rem; font-size: 1rem; }
 

@@ -1,7 +1,7 @@
-// The last screen: the interview, the honors, and a look back at the morning.
+// The last screen: the interview or her work, the honors, and a look back at the morning.
 import icons { Icon }
 import widgets/tabs
-import ../pictures/interview { InterviewImagined, InterviewSeen }
+import ../pictures/interview { InterviewImagined, InterviewSeen, WorkImagined, WorkSeen }
 import ../rules/honors { Honor }
 import ../rules/journey { Journey }
 import ../voices/dog_ending
@@ -13,23 +13,40 @@ table Look | label: Str {
   story    | "The whole story"
 }
 
+data Telling { title: Text, his: List<Text>, hers: List<Text> }
+
+fn telling_of(journey: Journey) -> Telling {
+  (day, her_side) = (journey.day(), journey.her_side())
+  his_side = journey.scenes().map(scene => scene.glimpse())
+  match day {
+    :monday => Telling {
+      title: her_ending.bond(her_side, journey.record()).title,
+      his: dog_ending.tell(his_side),
+      hers: her_ending.tell(her_side, journey.record(), journey.train()),
+    }
+    else => Telling {
+      title: "{day.title}, at work",
+      his: dog_ending.at_work(his_side, day),
+      hers: her_ending.at_work(her_side, journey.train(), day),
+    }
+  }
+}
+
 pub view Ending(journey: Journey, children: view()) {
   var look = Look.findings
-  live her_side = journey.scenes().map(scene => scene.clues())
-  live his_side = journey.scenes().map(scene => scene.glimpse())
+  live telling = telling_of(journey)
+  live is_interview = journey.day() == :monday
 
   <main class="ending">
-    <h2 class="bond" tabindex="-1" autofocus>
-      {her_ending.bond(@her_side, journey.record()).title}
-    </h2>
+    <h2 class="bond" tabindex="-1" autofocus>{@telling.title}</h2>
     <div class="panels">
       <section class="panel dog" aria-label="Dobson">
-        <InterviewSeen/>
-        <Paragraphs passages={dog_ending.tell(@his_side)}/>
+        if @is_interview { <InterviewSeen/> } else { <WorkSeen/> }
+        <Paragraphs passages={@telling.his}/>
       </section>
       <section class="panel her" aria-label="Mira">
-        <InterviewImagined/>
-        <Paragraphs passages={her_ending.tell(@her_side, journey.record(), journey.train())}/>
+        if @is_interview { <InterviewImagined/> } else { <WorkImagined/> }
+        <Paragraphs passages={@telling.hers}/>
       </section>
     </div>
     <Honors journey={journey}/>

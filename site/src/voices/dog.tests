@@ -171,6 +171,11 @@ fn all_his_passages() -> Set<Text> {
         glimpse = Glimpse { place: :fork, truth, has_announcement: true, beats, order }
         for passage in tell(glimpse) + dog_ending.tell([glimpse]) { passages.add(passage) }
       }
+
+      scene = Glimpse { place: :fork, truth, has_announcement: true, beats, order: :forward }
+      for passage in Day.all.flat_map(day => dog_ending.at_work([scene], day)) {
+        passages.add(passage)
+      }
     }
   }
 
@@ -199,7 +204,7 @@ test "nor does his ending" (number: Morning, moves: [Move]) {
 test "every line of his has been read against the notices" {
   var passages = List<Text>()
   for passage in all_his_passages() { passages.push(passage) }
-  expect codec.hex(sha256.sha256(passages.sorted().join("\n"))[..8]) == "7425274a24bf20f4"
+  expect codec.hex(sha256.sha256(passages.sorted().join("\n"))[..8]) == "b2ca716c97a930f9"
 }
 
 test "he doesn't marvel at her for knowing what he has shown her" {

@@ -2,7 +2,7 @@ import ../rules/beats { Beat }
 import ../rules/station { Thing }
 
 test "he smells of sausage only if it was the sausage that he went for" {
-  (truth, has_eaten) = each((Thing.sausage, true), (Thing.pigeon, false))
+  (truth, ate) = each((Thing.sausage, true), (Thing.pigeon, false))
   beat = Beat { order: :show_me, move: :veer, event: :indulged, cue: :met(truth) }
   glimpse = Glimpse {
     place: :concourse,
@@ -12,5 +12,6 @@ test "he smells of sausage only if it was the sausage that he went for" {
     order: :forward,
   }
 
-  expect tell([glimpse])[2].contains("I smell of sausage") == has_eaten
+  expect tell([glimpse])[2].contains("I smell of sausage") == ate
+  expect at_work([glimpse], :tuesday)[1].contains("I smell of sausage") == ate
 }

@@ -49,17 +49,17 @@ pub table announcement(place: Place) -> Str {
 }
 
 pub table sight(thing: Thing, day: Day) -> Str {
-  :nothing   | _ => "I inspect the way ahead. There is nothing in it. I inspect it again, in case of sausage."
+  :nothing   | _       => "I inspect the way ahead. There is nothing in it. I inspect it again, in case of sausage."
   :usual_way | :monday => "Then she points her feet at the WRONG TUNNEL. We take the other one. We have always taken the other one."
-  :usual_way | _ => "Then she points her feet at the WRONG TUNNEL. I was taught the other one, and I don't forget a thing just because she has."
-  :sausage   | _ => "And there, just off our line, belonging to nobody: a SAUSAGE. It is still warm."
-  :pigeon    | _ => "Just off our line stands a pigeon. It is looking at me. We have history."
-  :wet_floor | _ => "Ahead, the floor shines and smells of false lemons. I have four feet and would manage. She has two. There is a dull strip at the side."
-  :luggage   | _ => "Ahead, somebody has built a heap of boxes with handles, exactly as high as her shins. There is room to get round."
-  :ladder    | _ => "Ahead is a ladder with a plank sticking out. I would fit under it beautifully. But in harness I am as tall as she is, so we must go round."
-  :cart      | _ => "Here comes one of those little trucks that make no noise. It means to cross right in front of us. It will be gone soon, if we let it."
-  :barrier   | _ => "Ahead is a striped fence, from wall to wall. There is no way round it. I have looked twice."
-  :drop      | _ => "She is facing the place where the door always is. There is no door. There is the edge, and then there is down."
+  :usual_way | _       => "Then she points her feet at the WRONG TUNNEL. I was taught the other one, and I don't forget a thing just because she has."
+  :sausage   | _       => "And there, just off our line, belonging to nobody: a SAUSAGE. It is still warm."
+  :pigeon    | _       => "Just off our line stands a pigeon. It is looking at me. We have history."
+  :wet_floor | _       => "Ahead, the floor shines and smells of false lemons. I have four feet and would manage. She has two. There is a dull strip at the side."
+  :luggage   | _       => "Ahead, somebody has built a heap of boxes with handles, exactly as high as her shins. There is room to get round."
+  :ladder    | _       => "Ahead is a ladder with a plank sticking out. I would fit under it beautifully. But in harness I am as tall as she is, so we must go round."
+  :cart      | _       => "Here comes one of those little trucks that make no noise. It means to cross right in front of us. It will be gone soon, if we let it."
+  :barrier   | _       => "Ahead is a striped fence, from wall to wall. There is no way round it. I have looked twice."
+  :drop      | _       => "She is facing the place where the door always is. There is no door. There is the edge, and then there is down."
 }
 
 // The first time that he disobeys in a scene.

@@ -1,5 +1,7 @@
-// The interview, as Mira tells it. As ever, she has only her own side of the morning.
+// The end of each day, as Mira tells it. As ever, she has only her own side of the morning.
+import ../rules/days { Day }
 import ../rules/mind { Clues, Record }
+import ../rules/station { Place, Thing }
 import ../rules/timetable { Train, clock_text }
 import ./her_lines
 
@@ -21,31 +23,65 @@ pub fn bond(scenes: [Clues], record: Record) -> Bond {
   if scenes.any(clues => clues.was_disobeyed()) { :on_faith } else { :silent }
 }
 
+// The interview.
 pub fn tell(scenes: [Clues], record: Record, train: Train) -> List<Text> {
-  falls = scenes.count(clues => clues.beats.any(beat => beat.event == :blundered))
-  state = if falls == 0 { "" } else { " I'm still rather shaken, and I hope that it doesn't show." }
   [
-    "{arrival(train)}{state}",
+    "{arrival(train, :monday)}{state(scenes)}",
     "The job is planning timetables. “Tell us,” they say, “about a time when a colleague disagreed with you.”",
     "“{example(scenes)}{moral(bond(scenes, record))}”",
   ]
 }
 
-fn arrival(train: Train) -> Text {
-  when =
-    "We catch the {clock_text(train.leaves)}, and I'm at reception at {clock_text(train.arrives)}"
+pub fn at_work(scenes: [Clues], train: Train, day: Day) -> List<Text> {
+  ["{arrival(train, day)}{state(scenes)}", "{task_on(day)} {colleague(scenes)}"]
+}
+
+fn state(scenes: [Clues]) -> Str {
+  has_fallen = scenes.any(clues => clues.beats.any(beat => beat.event == :blundered))
+  if has_fallen { " I'm still rather shaken, and I hope that it doesn't show." } else { "" }
+}
+
+fn arrival(train: Train, day: Day) -> Text {
+  spot = if day == :monday { "reception" } else { "my desk" }
+  when = "We catch the {clock_text(train.leaves)}, and I'm at {spot} at {clock_text(train.arrives)}"
   match train {
     :fast => "{when}, with time for tea, and a bowl of water for my colleague."
     :stopping => "{when}, breathing as if I had strolled."
-    :late | :very_late => "{when}. I rang from the train, and they've agreed to fit me in."
+    _ if day == :monday => "{when}. I rang from the train, and they've agreed to fit me in."
+    :late | :very_late => "{when}. Nobody mentions it, and somebody writes it down."
+  }
+}
+
+table task_on(day: Day) -> Str {
+  :tuesday   => "They give me the Sunday service on the coast line, which nobody has ever made add up."
+  :wednesday => "I move a train by two minutes, on paper, and three connections fall into place."
+  :thursday  => "I check the summer timetable, and find a train that arrives before it leaves. Tomorrow they decide."
+  _          => "I finish the coast line, and it adds up."
+}
+
+fn colleague(scenes: [Clues]) -> Text {
+  if last_warning(scenes) is some((place, thing)) {
+    return "Asleep on my foot is the one who knew about {her_lines.name(thing)} {her_lines.whereabouts(place)}."
+  }
+
+  if scenes.any(clues => mind.verdict(clues) == :false_alarm) {
+    "Asleep on my foot is the one who cried wolf this morning. His conscience seems to be clear."
+  } else if scenes.any(clues => clues.was_disobeyed()) {
+    "I took his word this morning, and I'll never know what it saved me from."
+  } else {
+    "He didn't say no once this morning, and I keep listening for it."
   }
 }
 
 // The latest time that she knows him to have been right.
+fn last_warning(scenes: [Clues]) -> (Place, Thing)? {
+  clues = try scenes.last_where(it => mind.verdict(it) == :justified)
+  (clues.place, clues.met() else panic("he's justified only by a thing that she has met"))
+}
+
 fn example(scenes: [Clues]) -> Text {
-  clues = scenes.last_where(it => mind.verdict(it) == :justified) else return ""
-  thing = clues.met() else panic("he's justified only by a thing that she has met")
-  "This morning, at {clues.place.title.lower_ascii()}. I had a plan, and he knew about {her_lines.name(thing)}. "
+  (place, thing) = last_warning(scenes) else return ""
+  "This morning, at {place.title.lower_ascii()}. I had a plan, and he knew about {her_lines.name(thing)}. "
 }
 
 table moral(bond: Bond) -> Str {

@@ -1,10 +1,8 @@
 import ../rules/journey { Journey }
 import ../rules/players
 
-fn her_side(journey: Journey) -> List<Clues> { journey.scenes().map(scene => scene.clues()) }
-
 fn her_ending(journey: Journey) -> List<Text> {
-  tell(her_side(journey), journey.record(), journey.train())
+  tell(journey.her_side(), journey.record(), journey.train())
 }
 
 test "she answers with the last time that he proved right" {
@@ -26,10 +24,26 @@ test "she has no example from a dog who never said no" {
 }
 
 test "the bond follows his record" {
-  disobeyed = her_side(players.finished(1, players.honest))
+  disobeyed = players.finished(1, players.honest).her_side()
   expect bond(disobeyed, Record { justified: 3 }) == :fluent
   expect bond(disobeyed, Record { justified: 2 }) == :learning
   expect bond(disobeyed, Record { justified: 3, false_alarms: 2 }) == :haggling
   expect bond(disobeyed, Record { justified: 1, false_alarms: 1 }) == :doubted
   expect bond(disobeyed, Record {}) == :on_faith
+}
+
+fn tuesday_at_work(moves: Str) -> Text {
+  tuesday = players.scripted([players.good_week[0], moves]).today
+  at_work(tuesday.her_side(), tuesday.train(), :tuesday).join(" ")
+}
+
+test "at work, she tells of today's train and today's noes" {
+  expect tuesday_at_work(players.good_week[1])
+    .ends_with("the one who knew about a service cart on the concourse.")
+  expect tuesday_at_work("Veer, Go, Go / Go / Go / Go / Go / Go / Go")
+    .contains("cried wolf this morning")
+  expect tuesday_at_work("Go / Go / Go / Go / Go / Veer, Go / Go").contains("I took his word")
+  obeyed = tuesday_at_work(players.obedient_day)
+  expect obeyed.starts_with("We catch the 9:35, and I'm at my desk at 10:09. Nobody mentions it")
+  expect obeyed.contains("shaken") and obeyed.contains("didn't say no once")
 }

@@ -140,12 +140,12 @@ pub table finding(thing: Thing) -> Str {
 
 pub table mishap(thing: Thing, day: Day) -> Str {
   :wet_floor | :monday => "Then the floor leaves. I land on my hip, in my interview suit, and three strangers try to pick me up in three directions."
-  :wet_floor | _ => "Then the floor leaves. I land on my hip, in my work clothes, and three strangers try to pick me up in three directions."
-  :luggage   | _ => "Then a suitcase takes me at the shins, and I go over it. It takes a while to collect my notes."
-  :ladder    | _ => "Then something hits me in the forehead. A plank. I stand there until the ringing stops."
-  :cart      | _ => "Then brakes, very close, and a man shouting. It's a service cart, and he has a form for me to fill in."
-  :barrier   | _ => "Then a barrier takes me across the hips, and we both go down. When I'm up, there's still the long way round to do."
-  _          | _ => "Then I feel the last row of studs, and a wind from below, and I stop us both. There's no train here. It's a while before my knees will take me along to it."
+  :wet_floor | _       => "Then the floor leaves. I land on my hip, in my work clothes, and three strangers try to pick me up in three directions."
+  :luggage   | _       => "Then a suitcase takes me at the shins, and I go over it. It takes a while to collect my notes."
+  :ladder    | _       => "Then something hits me in the forehead. A plank. I stand there until the ringing stops."
+  :cart      | _       => "Then brakes, very close, and a man shouting. It's a service cart, and he has a form for me to fill in."
+  :barrier   | _       => "Then a barrier takes me across the hips, and we both go down. When I'm up, there's still the long way round to do."
+  _          | _       => "Then I feel the last row of studs, and a wind from below, and I stop us both. There's no train here. It's a while before my knees will take me along to it."
 }
 
 pub table betrayal(thing: Thing) -> Str {
