@@ -26,7 +26,7 @@ view Page() {
     } else {
       <Masthead on.help={@shows_help = true} on.learned={@shows_learned = true}/>
       if game.journey.has_boarded {
-        <Ending journey={game.journey}><Again/></Ending>
+        <Ending week={game.week}><Again/></Ending>
       } else {
         <Playing/>
       }

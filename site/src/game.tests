@@ -2,6 +2,7 @@
 import json
 import test_tabs { BrowserTab, css, open_tab }
 import ./app { click_all, start, text_of }
+import ./rules/days { Day }
 import ./rules/players { good_week, obedient_day }
 
 with test_tabs
@@ -65,7 +66,7 @@ test "every ending but Friday's has a tomorrow" {
   count = each(1..=5)
   tab = after_days(good_week[..count])
   expect tab.is_visible("Tomorrow") == (count < 5) and tab.is_visible("This morning again")
-  expect tab.is_visible("New week")
+  expect tab.is_visible("New week") and tab.is_visible(css(".decision, .summary")) == (count == 5)
   expect text_of(tab, ".earned strong")
     == "Not a scratch | There by ten | Time for tea | Understood"
   expect tab.has_text(css(".honors"), if count == 1 { "name it" } else { "get its kind right" })
@@ -246,4 +247,42 @@ test "the interview ends with the offer of a trial" {
   tab = after_days(good_week[..1])
   expect text_of(tab, ".bond") == "Two of you, one opinion"
   expect text_of(tab, ".offer").contains("four days' trial")
+}
+
+fn summary(tab: BrowserTab) -> List<Text> {
+  tab.texts(css(".summary tbody td")).chunks(4).map(row => row.join(" | "))
+}
+
+test "Friday's ending tells what they have become, lists the week, and gives her the job" {
+  tab = after_days(good_week)
+  tab.reload()
+  honors = "Not a scratch, There by ten, Time for tea, Understood"
+  expect summary(tab) == [
+    "Monday | 9:15 | {honors} | Proved right 3, cried wolf 0",
+    "Tuesday | 9:15 | {honors} | Proved right 2, cried wolf 0",
+    "Wednesday | 9:15 | {honors} | Proved right 2, cried wolf 0",
+    "Thursday | 9:15 | {honors} | Proved right 3, cried wolf 0",
+    "Friday | 9:15 | {honors} | Proved right 2, cried wolf 0",
+  ]
+  expect text_of(tab, ".day, .bond, .decision")
+    == "Friday, morning 5 | Two of you, one opinion | The job is hers."
+  expect tab.has_text(css(".panel.her"), "the job is mine")
+  expect tab.has_text(css(".panel.her"), "Now I have a partner")
+  expect tab.has_text(css(".panel.dog"), "I can't find the join")
+}
+
+test "a week of nothing but Go has her trial extended" {
+  tab = after_days([obedient_day; 5])
+  expect summary(tab)
+    == Day.all.map(it => "{it.title} | 9:35, late | None | Proved right 0, cried wolf 0")
+  expect text_of(tab, ".bond, .decision") == "The dog said yes | Her trial is extended."
+  expect tab.has_text(css(".panel.her"), "My trial is extended.")
+  expect tab.has_text(css(".panel.dog"), "as I was told all week")
+}
+
+test "Friday's ending goes by the whole week, and not just by Friday" {
+  tab = after_days([players.sausage_monday][..] + [obedient_day; 4][..])
+  expect summary(tab)[0] == "Monday | 9:35, late | The sausage | Proved right 2, cried wolf 1"
+  expect text_of(tab, ".bond") == "A reliable witness, mostly"
+  expect tab.has_text(css(".panel.dog"), "still two animals")
 }

@@ -5,6 +5,11 @@
 
 .bond { font-size: clamp(1.6rem, 4vw, 2.4rem); text-align: center; outline: none; }
 
+.decision { justify-self: center; margin-top: -0.5rem; padding: 0.2rem 1rem; border-radius: 2rem; background: #ebe5d4; font: 1.2rem var(--font-heading); }
+.decision.won { background: var(--gold); }
+
+.ending .summary { justify-self: center; width: min(100%, 58rem); }
+
 .honors { display: flex; flex-wrap: wrap; justify-content: center; gap: 1rem 0.5rem; margin: 0; padding: 0; }
 .honors li { display: grid; align-content: start; justify-items: center; width: 10.5rem; margin: 0; color: var(--faint); text-align: center; }
 .honors small { line-height: 1.25; }

@@ -4,9 +4,11 @@ import widgets/tabs
 import ../pictures/interview { InterviewImagined, InterviewSeen, WorkImagined, WorkSeen }
 import ../rules/honors { Honor }
 import ../rules/journey { Journey }
+import ../rules/week { Week }
 import ../voices/dog_ending
 import ../voices/her_ending
 import ./review { Findings, Story }
+import ./summary { Summary }
 
 table Look | label: Str {
   findings | "What was really there"
@@ -15,7 +17,8 @@ table Look | label: Str {
 
 data Telling { title: Text, his: List<Text>, hers: List<Text> }
 
-fn telling_of(journey: Journey) -> Telling {
+fn telling_of(week: Week) -> Telling {
+  journey = week.today
   (day, her_side) = (journey.day(), journey.her_side())
   his_side = journey.scenes().map(scene => scene.glimpse())
   match day {
@@ -23,6 +26,17 @@ fn telling_of(journey: Journey) -> Telling {
       title: her_ending.bond(her_side, journey.record()).title,
       his: dog_ending.tell(his_side),
       hers: her_ending.tell(her_side, journey.record(), journey.train()),
+    }
+    :friday => {
+      scenes = week.days().flat_map(it => it.scenes())
+      her_week = scenes.map(scene => scene.clues())
+      Telling {
+        title: her_ending.bond_of_week(her_week).title,
+        his: dog_ending.at_work(his_side, day)
+          + [dog_ending.what_we_are(scenes.map(scene => scene.glimpse()))],
+        hers: her_ending.at_work(her_side, journey.train(), day)
+          + her_ending.on_friday(her_week, week.has_won_the_job()),
+      }
     }
     else => Telling {
       title: "{day.title}, at work",
@@ -32,13 +46,18 @@ fn telling_of(journey: Journey) -> Telling {
   }
 }
 
-pub view Ending(journey: Journey, children: view()) {
+pub view Ending(week: Week, children: view()) {
   var look = Look.findings
-  live telling = telling_of(journey)
-  live is_interview = journey.day() == :monday
+  live telling = telling_of(week)
+  live is_interview = week.today.day() == :monday
 
   <main class="ending">
     <h2 class="bond" tabindex="-1" autofocus>{@telling.title}</h2>
+    if week.is_over() {
+      <p class="decision" class.won={week.has_won_the_job()}>
+        if week.has_won_the_job() { "The job is hers." } else { "Her trial is extended." }
+      </p>
+    }
     <div class="panels">
       <section class="panel dog" aria-label="Dobson">
         if @is_interview { <InterviewSeen/> } else { <WorkSeen/> }
@@ -49,7 +68,8 @@ pub view Ending(journey: Journey, children: view()) {
         <Paragraphs passages={@telling.hers}/>
       </section>
     </div>
-    <Honors journey={journey}/>
+    <Honors journey={week.today}/>
+    if week.is_over() { <Summary days={week.days()}/> }
     children()
     <tabs.Tabs
       id="review"
@@ -62,8 +82,8 @@ pub view Ending(journey: Journey, children: view()) {
     </tabs.Tabs>
     <tabs.Panel id="review">
       match @look {
-        :findings => <Findings scenes={journey.scenes()}/>
-        :story => <Story scenes={journey.scenes()}/>
+        :findings => <Findings scenes={week.today.scenes()}/>
+        :story => <Story scenes={week.today.scenes()}/>
       }
     </tabs.Panel>
   </main>

@@ -173,6 +173,7 @@ fn all_his_passages() -> Set<Text> {
       }
 
       scene = Glimpse { place: :fork, truth, has_announcement: true, beats, order: :forward }
+      passages.add(dog_ending.what_we_are([scene]))
       for passage in Day.all.flat_map(day => dog_ending.at_work([scene], day)) {
         passages.add(passage)
       }
@@ -204,7 +205,7 @@ test "nor does his ending" (number: Morning, moves: [Move]) {
 test "every line of his has been read against the notices" {
   var passages = List<Text>()
   for passage in all_his_passages() { passages.push(passage) }
-  expect codec.hex(sha256.sha256(passages.sorted().join("\n"))[..8]) == "b2ca716c97a930f9"
+  expect codec.hex(sha256.sha256(passages.sorted().join("\n"))[..8]) == "756a41b4eb40767d"
 }
 
 test "he doesn't marvel at her for knowing what he has shown her" {

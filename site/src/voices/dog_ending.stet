@@ -50,3 +50,17 @@ table office(day: Day) -> Str {
   :thursday  => "Somebody has put a blanket in my cave. The one with the cold, I think. I shall be civil to him."
   _          => "The three people have their best shoes on again. They take turns to shake her paw, and one of them shakes mine."
 }
+
+// What the two of them have become, going by the whole week's scenes.
+pub fn what_we_are(scenes: [Glimpse]) -> Str {
+  noes = scenes.filter(it => it.beats.any(beat => beat.is_disobedient()))
+  warnings = noes.count(it => it.truth.is_danger() and not has_event(it, :blundered))
+  slips = noes.count(it => not it.truth.is_danger()) + scenes.count(it => has_event(it, :blundered))
+  if noes.is_empty() {
+    "I have done as I was told all week. I am a very good dog, and I am starting to think that she wanted something else."
+  } else if warnings > 2 * slips {
+    "There used to be a person at one end of the handle, and a dog at the other. I can't find the join any more."
+  } else {
+    "We are still two animals, with a handle in between. But she is the one that I want on the other end of it."
+  }
+}

@@ -36,6 +36,32 @@ pub fn at_work(scenes: [Clues], train: Train, day: Day) -> List<Text> {
   ["{arrival(train, day)}{state(scenes)}", "{task_on(day)} {colleague(scenes)}"]
 }
 
+// The whole week counts here, with nothing halved.
+pub fn bond_of_week(scenes: [Clues]) -> Bond {
+  var record = Record {}
+  for clues in scenes { record = record.after(mind.verdict(clues)) }
+  bond(scenes, record)
+}
+
+pub fn on_friday(scenes: [Clues], has_the_job: Bool) -> List<Text> {
+  decision = if has_the_job {
+    "Five mornings, and never late: the job is mine. They ask whether my colleague would like a pass of his own."
+  } else {
+    "They like my timetables, but they'd like me to keep to one. My trial is extended."
+  }
+
+  ["At five they call me in. {decision}", what_we_are(bond_of_week(scenes))]
+}
+
+table what_we_are(bond: Bond) -> Str {
+  :fluent   => "On Monday I had a dog who sometimes disobeyed. Now I have a partner, and a language that nobody else speaks. It has four words, and three of them are no."
+  :learning => "We've become two foreigners with one phrase book. It's a thin one, but everything in it we found out together."
+  :haggling => "In five days we've become an old married couple. He has his reasons, I have my doubts, and most mornings we meet in the middle."
+  :on_faith => "I have never once found out why he said no. We've become a pair who take things on trust, and I'd still like to be told."
+  :doubted  => "We've become an argument with six legs. I know his no by now, and I don't know when to believe it. But it's still his handle that I reach for."
+  :silent   => "Five days, and not one no. We've become a woman who gives orders and a dog who takes them, and I had hoped for a partner."
+}
+
 fn state(scenes: [Clues]) -> Str {
   has_fallen = scenes.any(clues => clues.beats.any(beat => beat.event == :blundered))
   if has_fallen { " I'm still rather shaken, and I hope that it doesn't show." } else { "" }
