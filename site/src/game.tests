@@ -1,6 +1,6 @@
 // The week, as it's played on the page. One day's tests are in app.tests.
 import json
-import test_tabs { BrowserTab, css, open_tab }
+import test_tabs { BrowserTab, css, open_tab, wait }
 import ./app { click_all, start, text_of }
 import ./rules/days { Day }
 import ./rules/players { good_week, obedient_day }
@@ -69,7 +69,7 @@ test "every ending but Friday's has a tomorrow" {
   expect tab.is_visible("New week") and tab.is_visible(css(".decision, .summary")) == (count == 5)
   expect text_of(tab, ".earned strong")
     == "Not a scratch | There by ten | Time for tea | Understood"
-  expect tab.has_text(css(".honors"), if count == 1 { "name it" } else { "get its kind right" })
+  expect tab.has_text(css(".honors"), if count == 1 { "name it" } else { "know its kind" })
 }
 
 test "restarting a day asks first, and then returns to its dawn" {
@@ -285,4 +285,46 @@ test "Friday's ending goes by the whole week, and not just by Friday" {
   expect summary(tab)[0] == "Monday | 9:35, late | The sausage | Proved right 2, cried wolf 1"
   expect text_of(tab, ".bond") == "A reliable witness, mostly"
   expect tab.has_text(css(".panel.dog"), "still two animals")
+}
+
+test "the help explains the week" {
+  tab = start()
+  tab.click("How to play")
+  for words in ["all five days", "30 seconds later", "halved", "2 more points", "up to 3"] {
+    expect tab.has_text(css(".help"), words)
+  }
+
+  expect tab.is_focused("Back to the station")
+}
+
+fn is_on_the_phone(tab: BrowserTab, selector: Str) -> Bool {
+  box = tab.bounding_box(css(selector))
+  box.x >= 0.0 and box.x + box.width <= 360.0 and box.y >= 0.0 and box.y + box.height <= 740.0
+}
+
+test "on a phone, the day, both voices and the dialogs all fit" {
+  set_time_limit(120s)
+  tab = after_days(good_week[..2])
+  tab.resize(360, 740)
+  tab.click("Tomorrow")
+  wait(2s)
+  expect is_on_the_phone(tab, ".day") and not tab.overflows_horizontally(css("html"))
+  hers = tab.bounding_box(css(".her .passage"))
+  expect hers.y + hers.height <= tab.bounding_box(css(".controls")).y
+  tab.click("What she has learned")
+  wait(1s)
+  expect is_on_the_phone(tab, ".learned")
+  click_all(tab, "Close, How to play")
+  wait(1s)
+  expect is_on_the_phone(tab, ".help h2") and is_on_the_phone(tab, ".help footer")
+  tab.click("New week")
+  expect is_on_the_phone(tab, ".new-week p") and not tab.overflows_horizontally(css(".help"))
+}
+
+test "so does Friday's ending" {
+  tab = after_days(good_week)
+  tab.resize(360, 740)
+  wait(1s)
+  expect not tab.overflows_horizontally(css("html"))
+  expect not tab.overflows_horizontally(css(".summary"))
 }

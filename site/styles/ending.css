@@ -8,7 +8,13 @@
 .decision { justify-self: center; margin-top: -0.5rem; padding: 0.2rem 1rem; border-radius: 2rem; background: #ebe5d4; font: 1.2rem var(--font-heading); }
 .decision.won { background: var(--gold); }
 
-.ending .summary { justify-self: center; width: min(100%, 58rem); }
+.ending .summary { justify-self: center; width: min(100%, 58rem); padding: 0.2rem 1rem; border-radius: 14px; background: #fffdf6; box-shadow: 0 0 0 1px var(--rule); }
+.ending .summary :is(tr, th, td) { background: none; }
+.ending .summary tbody tr:last-child, .ending .summary tbody tr:last-child td { border-bottom: 0; }
+.ending .summary td:first-child { font: 700 1.05rem var(--font-heading); }
+/* On a phone each row is a card, and the honors have its last line. */
+.ending .summary td.won { flex-basis: 100%; order: 1; }
+.ending .summary td:last-child { flex-grow: 4; }
 
 .honors { display: flex; flex-wrap: wrap; justify-content: center; gap: 1rem 0.5rem; margin: 0; padding: 0; }
 .honors li { display: grid; align-content: start; justify-items: center; width: 10.5rem; margin: 0; color: var(--faint); text-align: center; }

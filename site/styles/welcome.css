@@ -16,10 +16,18 @@
 
 .help { width: min(36rem, 94vw); }
 .help h2 { font-size: 1.5rem; }
+.help h3 { font-size: 1.2rem; }
+.help ul { margin-block: 0.3rem 0; }
+/* The help scrolls, and its ways out stay in sight. */
+.help { padding-bottom: 0; }
+.help footer { position: sticky; bottom: 0; padding-block: 0.7rem; border-top: 1px solid var(--rule); background: inherit; box-shadow: 0 -14px 12px -12px #2a214055; }
+.help .new-week { flex-basis: 100%; }
 .help > * + * { margin-top: 0.8rem; }
 .help .vocabulary { grid-template-columns: 1fr 1fr; margin-top: 0.8rem; }
 
 @media (max-width: 760px) {
+  .help { max-width: 94vw; padding-inline: 0.9rem; }
+  .help footer button { height: 2.5rem; padding-inline: 0.7rem; font-size: 0.88rem; }
   .cover { grid-template-columns: 1fr; }
   .vocabulary { grid-template-columns: 1fr 1fr; }
   .welcome .onward { width: 100%; height: 3rem; }

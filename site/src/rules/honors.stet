@@ -19,7 +19,7 @@ pub table condition(honor: Honor, day: Day) -> Str {
   :in_time    | _       => "Catch the 9:20, or better"
   :fast_train | _       => "Catch the 9:15"
   :understood | :monday => "Warn her of every danger, and have her name it"
-  :understood | _       => "Warn her of every danger, and have her get its kind right"
+  :understood | _       => "Warn her of every danger, and have her know its kind"
   :sausage    | _       => "You know what to do"
 }
 

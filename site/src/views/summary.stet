@@ -23,7 +23,7 @@ pub view Summary(days: List<Journey>) {
   live columns = [
     data_table.column("day", "Day", sortable: false),
     data_table.column("train", "Train", sortable: false),
-    data_table.column("honors", "Honors", sortable: false),
+    data_table.column("honors", "Honors", sortable: false, cell_class: "won"),
     data_table.column("record", "Record", sortable: false),
   ]
   live table = data_table.table(days.map(row_for), row => row.day, @columns)

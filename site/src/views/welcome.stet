@@ -74,10 +74,37 @@ pub view Help(on.close) {
       "quicker, but may prove nothing. A false alarm costs trust, if she finds out."
     </p>
     <p>"The keys are G, S, V and R, and W to walk on."</p>
+    <TheWeek/>
     <footer class="again">
       <button class="primary" on.click={on.close()}>"Back to the station"</button>
       <Restart label="Restart morning {game.number}" on.done={on.close()}/>
+      <NewWeek on.done={on.close()}/>
     </footer>
-    <NewWeek on.done={on.close()}/>
   </dialog.Dialog>
+}
+
+view TheWeek() {
+  <h3>"The week"</h3>
+  <p>
+    "Monday is the interview, and Tuesday to Friday are her trial. The job is hers if she's there "
+    "by ten on all five days. Each day you start 30 seconds later, and a barrier or a ladder may "
+    "still be where it was yesterday."
+  </p>
+  <p>"Overnight she keeps three things:"</p>
+  <ul>
+    <li><b>"Your record,"</b> " with each count halved and rounded down."</li>
+    <li>
+      <b>"What she met,"</b>
+      " which has 2 more points of memory in that place tomorrow. Hearing or guessing isn't meeting."
+    </li>
+    <li>
+      <b>"What your noes mean."</b>
+      " If you say no and she meets the thing, she pairs your first no with its kind. For the rest "
+      "of the week, that no gives guesses of that kind a point for each such lesson, up to 3."
+    </li>
+  </ul>
+  <p>
+    "“What she has learned” shows what she brought to today. Restarting a day takes you back to its "
+    "dawn, and a new week carries nothing over."
+  </p>
 }
