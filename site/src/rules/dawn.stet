@@ -22,7 +22,9 @@ pub fn Dawn.met_at(self, place: Place) -> Thing? {
   @meetings.first_where(meeting => meeting.place == place)?.thing
 }
 
-fn meeting_in(clues: Clues) -> Meeting? { Meeting { place: clues.place, thing: try clues.met() } }
+pub fn meeting_in(clues: Clues) -> Meeting? {
+  Meeting { place: clues.place, thing: try clues.met() }
+}
 
 pub fn lesson_in(clues: Clues) -> Lesson? {
   // There's a lesson exactly when he said no and she met the thing.
@@ -66,4 +68,24 @@ pub fn Dawn.next(self, scenes: [Clues], record: Record) -> Dawn? {
     lessons: @lessons + scenes.filter_map(lesson_in),
     meetings: scenes.filter_map(meeting_in),
   }
+}
+
+// Take any scene in which his no was justified, and put its lesson anywhere among her others. She
+// heeds no later no less for it.
+pub proof fn a_justified_no_never_costs_him(
+  earlier: Clues,
+  clues: Clues,
+  wiser: Clues,
+  at: Size,
+  record: Record,
+) {
+  require mind.verdict(earlier) == :justified and at <= clues.lessons.size
+  require wiser == Clues { ..clues, lessons: wiser.lessons }
+  require lesson_in(earlier) is some(lesson)
+    and wiser.lessons == clues.lessons[..at] + [lesson] + clues.lessons[at..]
+  claim if mind.heed(clues, record) returns before and mind.heed(wiser, record) returns after {
+    Int(after) >= Int(before)
+  }
+
+  mind.what_she_knows_of_danger_counts(wiser, clues, record)
 }

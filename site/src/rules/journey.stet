@@ -1,6 +1,6 @@
 // A morning's scenes, one after another, with the dog's record carried from each to the next.
 import ./beats { Move }
-import ./dawn { Dawn }
+import ./dawn { Dawn, lesson_in, meeting_in }
 import ./days { Day }
 import ./mind { Clues, Record }
 import ./morning { Morning }
@@ -116,3 +116,39 @@ fn Journey.time_at_door(self) -> Int {
 pub fn Journey.train(self) -> Train { timetable.next_train(@time_at_door()) }
 
 pub fn Journey.seconds_in_hand(self) -> Int { @train().leaves - @time_at_door() }
+
+// Put anything at all in her way today, and write anything on the signs. If he has done the same,
+// and she has sensed the same, then she keeps the same overnight.
+pub proof fn she_keeps_only_her_own_side(one: Journey, other: Journey) {
+  require one.dawn() == other.dawn() and one.past.size == other.past.size
+  require went_alike(one.scene, other.scene)
+  require every i in 0..one.past.size { went_alike(one.past[i], other.past[i]) }
+  claim if one.next_dawn() returns first and other.next_dawn() returns second { first == second }
+
+  she_makes_the_same_of_it(one.scene, other.scene)
+  prove every i in 0..one.past.size {
+    one.past[i].verdict() == other.past[i].verdict()
+      and lesson_in(one.past[i].clues()) == lesson_in(other.past[i].clues())
+      and meeting_in(one.past[i].clues()) == meeting_in(other.past[i].clues())
+  } by {
+    she_makes_the_same_of_it(one.past[i], other.past[i])
+  }
+
+  prove one.past.map(scene => scene.verdict()) == other.past.map(scene => scene.verdict())
+  prove one.record() == other.record()
+  prove one.her_side().map(lesson_in) == other.her_side().map(lesson_in)
+  prove one.her_side().map(meeting_in) == other.her_side().map(meeting_in)
+}
+
+spec fn went_alike(one: Scene, other: Scene) -> Bool {
+  one.setup.place == other.setup.place and one.beats == other.beats
+}
+
+proof fn she_makes_the_same_of_it(one: Scene, other: Scene) {
+  require went_alike(one, other)
+  claim one.verdict() == other.verdict()
+  claim lesson_in(one.clues()) == lesson_in(other.clues())
+  claim meeting_in(one.clues()) == meeting_in(other.clues())
+
+  prove one.clues().met() == other.clues().met()
+}

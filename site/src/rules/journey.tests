@@ -69,3 +69,14 @@ test "even the slowest way to play each place gets them to the last train" {
   longest = delays.sum(each_play => each_play.max() else panic("every place can be played"))
   expect Place.all.size * seconds_to_cross + longest <= Train.very_late.leaves
 }
+
+// Scene.delay is proved to be at most 435 seconds, plus the detour if the way is closed.
+test "nor can anything that she learns make them miss it, on any later day" {
+  for number in 1..=morning.mornings_in_all {
+    for day in Day.all {
+      closed = morning.deal_day(number, day).filter(setup => setup.truth.nature == :blockage)
+      longest = Place.all.size * 435 + closed.sum(setup => setup.place.detour_seconds)
+      expect Journey(number, Dawn { day }).time_at_door() + longest <= Train.very_late.leaves
+    }
+  }
+}

@@ -362,6 +362,43 @@ proof fn her_orders_add_no_points(one: Clues, other: Clues, thing: Thing) {
   prove is_permutation(one.sounds(), other.sounds())
 }
 
+// The second has all that the first has, and perhaps more lessons about dangers. She may also have
+// met a danger here yesterday, where the first met nothing.
+pub spec fn knows_more_of_danger(wiser: Clues, clues: Clues) -> Bool {
+  wiser == Clues { ..clues, lessons: wiser.lessons, met_yesterday: wiser.met_yesterday }
+    and (wiser.met_yesterday == clues.met_yesterday
+      or (clues.met_yesterday is none and wiser.met_yesterday is some(thing) and thing.is_danger()))
+    and every no: Move, kind: Nature {
+      if kind is :clear | :temptation {
+        taught(wiser.lessons, no, kind) == taught(clues.lessons, no, kind)
+      } else {
+        taught(wiser.lessons, no, kind) >= taught(clues.lessons, no, kind)
+      }
+    }
+}
+
+// Knowing more of danger never makes her heed a no less.
+pub proof fn what_she_knows_of_danger_counts(wiser: Clues, clues: Clues, record: Record) {
+  require knows_more_of_danger(wiser, clues)
+  claim if heed(clues, record) returns before and heed(wiser, record) returns after {
+    Int(after) >= Int(before)
+  }
+
+  // Her best case for a danger is no worse, and her best case against is no better.
+  only_dangers_gain(wiser, clues, clues.likeliest(true).thing)
+  prove wiser.likeliest(true).points() >= clues.likeliest(true).points()
+  only_dangers_gain(wiser, clues, wiser.likeliest(false).thing)
+  prove wiser.likeliest(false).points() <= clues.likeliest(false).points()
+  prove wiser.met() == clues.met()
+}
+
+proof fn only_dangers_gain(wiser: Clues, clues: Clues, thing: Thing) {
+  require knows_more_of_danger(wiser, clues)
+  claim wiser.might_be(thing) == clues.might_be(thing)
+  claim wiser.weigh(thing).points() >= clues.weigh(thing).points()
+  claim if not thing.is_danger() { wiser.weigh(thing).points() == clues.weigh(thing).points() }
+}
+
 // "Never less" would be true if she ignored his record. But until she has met the thing, a bad
 // enough record gets him overruled, and a good enough one gets him believed.
 pub proof fn his_record_can_decide_it(clues: Clues, record: Record) {

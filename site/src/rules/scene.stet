@@ -248,12 +248,28 @@ table seconds_for(event: Event) -> Int {
   :blundered                       => 210
 }
 
+proof fn each_kind_has_its_longest(beats: [Beat]) {
+  claim beats.sum(beat => seconds_for(beat.event))
+      + 210 * beats.count(beat => beat.event == :turned_back)
+    <= 210 * beats.count(beat => beat.event.ends_scene)
+      + 30 * beats.count(beat => beat.event.is_standstill())
+      + 45 * beats.count(beat => beat.event is :shown | :dead_end)
+      + 30 * beats.count(beat => beat.event == :waited_in_vain)
+
+  if beats.size > 0 { each_kind_has_its_longest(beats[..beats.size - 1]) }
+}
+
 // Each standstill after the first is an argument, and takes this much longer. Without that, it
 // would be quicker to nag her than to earn her trust.
 const seconds_to_argue = 30
 
 // The time that has been lost here, on top of the walk.
 pub fn Scene.delay(self) -> Int {
+  // Whatever she has learned, there's a limit to it, and a test adds those up.
+  claim result
+    <= 435 + (if @setup.truth.nature == :blockage { @setup.place.detour_seconds } else { 0 })
+
+  proof each_kind_has_its_longest(@beats)
   arguments = max(0, @standstills() - 1)
   detour = if @has_detoured() { @setup.place.detour_seconds } else { 0 }
   @beats.sum(beat => seconds_for(beat.event)) + arguments * seconds_to_argue + detour
