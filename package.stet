@@ -13,6 +13,7 @@ limits site
   only site/src/voices/her, site/src/voices/her_ending, site/src/voices/her_learning, site/src/pictures/imagined, site/src/views/reasons, site/src/views/review may use site/src/voices/her_lines.stet
   only site/src/views/ending may use site/src/voices/her_ending.stet
   only site/src/views/learned may use site/src/voices/her_learning.stet
+  only site/src/app may use site/src/views/learned.stet
 
   // Nor by drawing her picture, which shows the announcement, or the look back, which has the signs.
   only site/src/views/panels, site/src/views/welcome may use site/src/pictures/imagined.stet

@@ -164,7 +164,7 @@ table heading_for(heed: Heed) -> Str {
   :believes  => "She believes you"
 }
 
-fn expect_her_side(tab: BrowserTab, scene: Scene) {
+pub fn expect_her_side(tab: BrowserTab, scene: Scene) {
   (clues, record) = (scene.clues(), scene.record)
   belief = mind.belief(clues, record)
   expect text_of(tab, ".her .passage") == her.tell(clues, record).last()
@@ -183,7 +183,7 @@ fn expect_her_side(tab: BrowserTab, scene: Scene) {
   }
 }
 
-fn expect_his_side(tab: BrowserTab, scene: Scene) {
+pub fn expect_his_side(tab: BrowserTab, scene: Scene) {
   expect text_of(tab, ".dog .passage") == dog.tell(scene.glimpse()).last()
   expect tab.count(css(".seen .thing.{scene.setup.truth.name}")) == 1
 

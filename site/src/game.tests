@@ -1,9 +1,10 @@
 // The week, as it's played on the page. One day's tests are in app.tests.
 import json
 import test_tabs { BrowserTab, css, open_tab, wait }
-import ./app { click_all, start, text_of }
+import ./app { click_all, expect_her_side, expect_his_side, start, text_of }
 import ./rules/days { Day }
 import ./rules/players { good_week, obedient_day }
+import ./voices/dog
 
 with test_tabs
 
@@ -327,4 +328,29 @@ test "so does Friday's ending" {
   wait(1s)
   expect not tab.overflows_horizontally(css("html"))
   expect not tab.overflows_horizontally(css(".summary"))
+}
+
+test "all the way through a later day, the page shows what the rules have worked out" {
+  (count, moves) = each((1, "Veer, Go"), (4, "Stop, Refuse, Go"))
+  days = good_week[..count]
+  tab = after_days(days)
+  var model = players.scripted(days), turn = 0
+  tab.click("Tomorrow")
+  model.sleep()
+  cycle = players.moves_in(moves)
+  while not model.today.has_boarded {
+    expect_her_side(tab, model.today.scene)
+    expect_his_side(tab, model.today.scene)
+    if model.today.scene.is_over() {
+      tab.press("w")
+      model.walk_on()
+    } else {
+      move = cycle[turn % cycle.size]
+      tab.press(move.name.first_bytes(1))
+      model.play(move)
+      turn += 1
+    }
+  }
+
+  expect dog.borrowings(text_of(tab, ".panel.dog")) == []
 }

@@ -1,3 +1,5 @@
+import ./mind { Lesson }
+import ./morning { Morning }
 import ./players
 
 const trusted = Record { justified: 4 }
@@ -151,4 +153,37 @@ test "in every scene that can come up, the same noes count for no less with a be
   for setup in Set.of(starts.map(scene => scene.setup)) {
     expect_no_less_heed(starts.filter(scene => scene.setup == setup))
   }
+}
+
+fn later_scenes(monday: Morning, moves: [Move]) -> List<Scene> {
+  players.finished_week_by(monday, moves).days()[1..].flat_map(day => day.scenes())
+}
+
+test "so they do on later days, whatever she has kept" (monday: Morning, moves: [Move], at: u8) {
+  scene = later_scenes(monday, moves)[at % 28]
+  records = [
+    Record { false_alarms: 1 },
+    Record {},
+    Record { justified: 1 },
+    Record { justified: 3 },
+  ]
+  expect_no_less_heed(records.map(record => Scene(scene.setup, record, scene.dawn)))
+}
+
+type FewLessons = List<Lesson> where it.size <= 6
+
+test "and for no less with each lesson about a danger, whatever she tells him meanwhile" (
+  monday: Morning,
+  moves: [Move],
+  at: u8,
+  lessons: FewLessons,
+) {
+  scene = later_scenes(monday, moves)[at % 28]
+  var dawn = copy scene.dawn, dogs: List<Scene> = [Scene(scene.setup, scene.record, scene.dawn)]
+  for lesson in lessons.filter(it => it.kind is :obstacle | :traffic | :blockage) {
+    dawn.lessons.push(lesson)
+    dogs.push(Scene(scene.setup, scene.record, dawn))
+  }
+
+  expect_no_less_heed(dogs)
 }

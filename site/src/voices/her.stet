@@ -154,7 +154,7 @@ fn weight_of_record(clues: Clues, record: Record) -> Text {
 fn reflection(clues: Clues, record: Record, beat: Beat) -> Text {
   if not beat.event.ends_scene { return "" }
   match mind.verdict(clues) {
-    :obeyed if beat.event == :blundered => her_lines.regret(clues.place)
+    :obeyed if beat.event == :blundered => her_lines.regret(clues.place, clues.day)
     :obeyed => ""
     :justified if beat.event == :blundered => "He did tell me. I didn't listen."
     :justified => her_lines.vindication(clues.day, record.justified)

@@ -63,8 +63,8 @@ test "a later move never rewrites an earlier passage" (
 // The proofs stop at what she concludes. These tests hold her words to it.
 type Count = Size where it <= 4
 
-fn played(setup: Setup, justified: Count, false_alarms: Count, moves: [Move]) -> Scene {
-  var scene = Scene(setup, Record { justified, false_alarms })
+fn played(setup: Setup, dawn: Dawn, justified: Count, false_alarms: Count, moves: [Move]) -> Scene {
+  var scene = Scene(setup, Record { justified, false_alarms }, dawn)
   for move in moves { scene.play(move) }
   scene
 }
@@ -79,11 +79,12 @@ table command(order: Order) -> (Str, Str) {
 
 test "the order that she gives, and that he hears, is the one that his move will answer" (
   setup: Setup,
+  dawn: Dawn,
   justified: Count,
   false_alarms: Count,
   moves: List<Move>,
 ) {
-  var scene = played(setup, justified, false_alarms, [])
+  var scene = played(setup, dawn, justified, false_alarms, [])
   for move in moves {
     if scene.is_over() { break }
     said = speech(scene.clues(), scene.record).1.lower_ascii()
@@ -96,11 +97,12 @@ test "the order that she gives, and that he hears, is the one that his move will
 
 test "she says what she has concluded, as surely as she has concluded it" (
   setup: Setup,
+  dawn: Dawn,
   justified: Count,
   false_alarms: Count,
   moves: List<Move>,
 ) {
-  var scene = played(setup, justified, false_alarms, [])
+  var scene = played(setup, dawn, justified, false_alarms, [])
   for move in moves {
     scene.play(move)
     clues = scene.clues()
@@ -119,11 +121,12 @@ test "she says what she has concluded, as surely as she has concluded it" (
 
 test "she tells of just the sounds, the things and the mishaps that she has come upon" (
   setup: Setup,
+  dawn: Dawn,
   justified: Count,
   false_alarms: Count,
   moves: List<Move>,
 ) {
-  scene = played(setup, justified, false_alarms, moves)
+  scene = played(setup, dawn, justified, false_alarms, moves)
   story = tell(scene.clues(), scene.record).join(" ")
   for sound in Sound.all {
     expect story.contains(her_lines.hearing(sound).noticed) == scene.clues().sounds().has(sound)
@@ -134,7 +137,7 @@ test "she tells of just the sounds, the things and the mishaps that she has come
     expect story.contains(her_lines.finding(thing)) == (has_found and thing == setup.truth)
   }
 
-  expect story.contains(her_lines.mishap(setup.truth, :monday))
+  expect story.contains(her_lines.mishap(setup.truth, dawn.day))
     == scene.beats.any(beat => beat.event == :blundered)
 }
 
@@ -239,7 +242,8 @@ test "she opens no place in the same words on two days" {
 
 // These belong to the day of the interview, or count from a record that hasn't been halved.
 const mondays_words = [
-  "interview", "nine o'clock", "three weeks", "twice", "three times", "wolf once", "right once",
+  "wish he knew", "interview", "nine o'clock", "three weeks", "twice", "three times", "wolf once",
+  "right once",
 ]
 
 test "after Monday, she doesn't talk as if it were Monday" (monday: Morning, moves: [Move]) {

@@ -164,11 +164,12 @@ pub table detour(place: Place) -> (Str, Str) {
 }
 
 // He has led her into something without a murmur.
-pub table regret(place: Place) -> Str {
-  :forecourt or :stairs     => "He's allowed to say no. I wish he knew that."
-  :ticket_hall or :platform => "I asked for that, and he gave me exactly what I asked for."
-  :concourse or :fork       => "He must have seen it. I can't do this part without him."
-  :train                    => "Of all the times to be a good dog."
+pub table regret(place: Place, day: Day) -> Str {
+  :forecourt or :stairs     | :monday => "He's allowed to say no. I wish he knew that."
+  :forecourt or :stairs     | _       => "He's allowed to say no. I wish that he had."
+  :ticket_hall or :platform | _       => "I asked for that, and he gave me exactly what I asked for."
+  :concourse or :fork       | _       => "He must have seen it. I can't do this part without him."
+  :train                    | _       => "Of all the times to be a good dog."
 }
 
 // By how many times he had been right before. After Monday his record has been halved, so she
