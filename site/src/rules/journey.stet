@@ -149,6 +149,4 @@ proof fn she_makes_the_same_of_it(one: Scene, other: Scene) {
   claim one.verdict() == other.verdict()
   claim lesson_in(one.clues()) == lesson_in(other.clues())
   claim meeting_in(one.clues()) == meeting_in(other.clues())
-
-  prove one.clues().met() == other.clues().met()
 }

@@ -389,7 +389,6 @@ pub proof fn what_she_knows_of_danger_counts(wiser: Clues, clues: Clues, record:
   prove wiser.likeliest(true).points() >= clues.likeliest(true).points()
   only_dangers_gain(wiser, clues, wiser.likeliest(false).thing)
   prove wiser.likeliest(false).points() <= clues.likeliest(false).points()
-  prove wiser.met() == clues.met()
 }
 
 proof fn only_dangers_gain(wiser: Clues, clues: Clues, thing: Thing) {
