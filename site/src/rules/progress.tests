@@ -1,4 +1,4 @@
-// A save has only a morning's number and the steps taken. So if the dealing or the rules change,
+// A save has only Monday's number and the steps taken. So if the dealing or the rules change,
 // people's saved journeys come back as other ones, and these tests fail. If you do mean to change
 // them, raise current_rules, and have up_to_date keep only the steps that still mean the same.
 import codec
