@@ -1,11 +1,11 @@
 // A morning's scenes, one after another, with the dog's record carried from each to the next.
 import ./beats { Move }
-import ./dawn { Dawn, lesson_in, meeting_in }
+import ./dawn { Dawn, Meeting, lesson_in, meeting_in }
 import ./days { Day }
 import ./mind { Clues, Record }
 import ./morning { Morning }
 import ./scene { Scene, Setup }
-import ./station { Place }
+import ./station { Place, Thing }
 import ./timetable { Train }
 
 const seconds_to_cross = 60
@@ -49,7 +49,29 @@ pub fn Journey.her_side(self) -> List<Clues> { @scenes().map(scene => scene.clue
 pub fn Journey.has_moved(self) -> Bool { not @past.is_empty() or not @scene.beats.is_empty() }
 
 // What she would keep of today.
-pub fn Journey.next_dawn(self) -> Dawn? { @scene.dawn.next(@her_side(), @record()) }
+pub fn Journey.next_dawn(self) -> Dawn? {
+  // Every scene of the day counts, including the last.
+  claim if result is some(next) and @scene.is_over() {
+    spec right = @scenes().count(scene => scene.verdict() == :justified)
+    spec wrong = @scenes().count(scene => scene.verdict() == :false_alarm)
+    next.record.justified == (@dawn().record.justified + right) / 2
+      and next.record.false_alarms == (@dawn().record.false_alarms + wrong) / 2
+  }
+
+  claim if result is some(next) {
+    next.lessons == @dawn().lessons + @scenes().map(scene => scene.clues()).filter_map(lesson_in)
+  }
+
+  claim if result is some(next) {
+    every place: Place, thing: Thing {
+      next.meetings.has(Meeting { place, thing }) == any scene in @scenes() {
+        scene.setup.place == place and scene.clues().met() == some(thing)
+      }
+    }
+  }
+
+  @scene.dawn.next(@her_side(), @record())
+}
 
 pub fn Journey.play(edit self, move: Move) {
   claim @scene.record == old @scene.record and @scene.setup == old @scene.setup
