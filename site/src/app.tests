@@ -277,7 +277,7 @@ test "starting again keeps to the same morning, when that isn't the first" {
   _ = jump_to(tab, 7, :train, [:go])
   click_all(tab, each("Board the train, This morning again", "How to play, Restart morning 7"))
   tab.click("Restart")
-  expect tab.stored(:local, "progress") == `{"morning":7,"steps":[],"rules":2}`
+  expect tab.stored(:local, "progress") == `{"morning":7,"steps":[],"rules":3}`
 }
 
 test "a reload in the middle of a scene loses nothing" {
@@ -294,11 +294,12 @@ const saved_fields = `"morning":2,"steps":[{"move":"go"},"walk_on",{"move":"go"}
   + `{"move":"stop"},{"move":"go"},"walk_on",{"move":"veer"},{"move":"refuse"}]`
 
 const old_save = `{` + saved_fields + `}`
-const new_save = `{` + saved_fields + `,"rules":2}`
+const second_save = `{` + saved_fields + `,"rules":2}`
+const new_save = `{` + saved_fields + `,"rules":3}`
 
 test "a journey that was saved on a dealt morning comes back as itself" {
   tab = start()
-  tab.store(:local, "progress", each(old_save, new_save))
+  tab.store(:local, "progress", each(old_save, second_save, new_save))
   tab.reload()
   expect text_of(tab, ".route h2, .clock, .margin, .tally span, .command strong")
     == "The fork | 9:05 | with 6 min to spare | Proved right: 1 | Cried wolf: 0 | show me."
@@ -315,12 +316,13 @@ test "a Monday is saved as its number and its steps" {
   expect tab.stored(:local, "progress") == new_save
 }
 
-test "an old save goes on from the first no to her remedy, and a new one is kept whole" {
+test "an old save goes on from the first no to her remedy, and a later one is kept whole" {
   // At the concourse he refuses to go round the sausage.
   steps = `{"morning":1,"steps":[{"move":"veer"},{"move":"go"},{"move":"go"},"walk_on",`
     + `{"move":"stop"},{"move":"go"},{"move":"go"},"walk_on",`
     + `{"move":"veer"},{"move":"refuse"},{"move":"veer"},"walk_on"]`
-  (end_of_save, place) = each((`}`, "The concourse"), (`,"rules":2}`, "The fork"))
+  (end_of_save, place) =
+    each((`}`, "The concourse"), (`,"rules":2}`, "The fork"), (`,"rules":3}`, "The fork"))
   tab = start()
   tab.store(:local, "progress", steps + end_of_save)
   tab.reload()
@@ -329,7 +331,8 @@ test "an old save goes on from the first no to her remedy, and a new one is kept
   // Once it has been played on, it's a new save.
   if place == "The concourse" { click_all(tab, "Veer, Walk on") }
   tab.reload()
-  expect tab.stored(:local, "progress") == steps + `,"rules":2}`
+  edition = if place == "The concourse" { `,"rules":3}` } else { end_of_save }
+  expect tab.stored(:local, "progress") == steps + edition
   expect text_of(tab, ".route h2, .tally span") == "The fork | Proved right: 2 | Cried wolf: 1"
 }
 
@@ -382,7 +385,7 @@ test "the keys play, but none of them out of turn" {
   for key in ["w", "v", "g", "g", "r", "s"] { tab.press(key) }
   expect text_of(tab, ".route h2, .margin") == "The forecourt | with 7 min to spare"
   expect tab.stored(:local, "progress")
-    == `{"morning":1,"steps":[{"move":"veer"},{"move":"go"},{"move":"go"}],"rules":2}`
+    == `{"morning":1,"steps":[{"move":"veer"},{"move":"go"},{"move":"go"}],"rules":3}`
   tab.press("w")
   tab.press("w")
   tab.press("r")

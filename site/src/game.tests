@@ -113,11 +113,34 @@ test "a save from before there were weeks comes back as a Monday" {
   expect text_of(tab, ".day") == "Tuesday, morning 41"
 }
 
+// Opens a save from the second rules, in which Monday ended with these steps at the train.
+fn tuesday_saved_after(at_the_train: Str) -> BrowserTab {
+  steps = `{"move":"go"},"walk_on",`.repeat(6) + at_the_train + `,"walk_on","tomorrow"`
+  tab = start()
+  tab.store(:local, "progress", `{"morning":1,"steps":[` + steps + `],"rules":2}`)
+  tab.reload()
+  tab
+}
+
+test "a save in which she ordered him over the edge goes on from his no" {
+  tab = tuesday_saved_after(`{"move":"stop"},{"move":"go"}`)
+  expect text_of(tab, ".day, .route h2, .command strong")
+    == "Monday, morning 1 | The train | Show me."
+  click_all(tab, "Go, Go, Board the train, Tomorrow")
+  tab.reload()
+  expect text_of(tab, ".day") == "Tuesday, morning 2"
+}
+
+test "a save in which he talked her round at the edge is kept whole" {
+  tab = tuesday_saved_after(`{"move":"refuse"},{"move":"refuse"},{"move":"go"},{"move":"go"}`)
+  expect text_of(tab, ".day, .route h2") == "Tuesday, morning 2 | The forecourt"
+}
+
 test "a week is saved as Monday's number and its steps" {
   tab = after_days([obedient_day])
   click_all(tab, "Tomorrow, Stop")
   steps = `{"move":"go"},"walk_on",`.repeat(7) + `"tomorrow",{"move":"stop"}`
-  expect tab.stored(:local, "progress") == `{"morning":1,"steps":[` + steps + `],"rules":2}`
+  expect tab.stored(:local, "progress") == `{"morning":1,"steps":[` + steps + `],"rules":3}`
 }
 
 fn ask_for_week(tab: BrowserTab, typed: Str) {
@@ -170,7 +193,7 @@ test "a new week asks first if an earlier day would be lost, and carries nothing
   tab.click("Veer")
   expect tab.attribute(css(".reasons li:first-child .bar"), "aria-label")
     == "memory 3, senses 3, what you did 3, your record 0"
-  expect tab.stored(:local, "progress") == `{"morning":2,"steps":[{"move":"veer"}],"rules":2}`
+  expect tab.stored(:local, "progress") == `{"morning":2,"steps":[{"move":"veer"}],"rules":3}`
 }
 
 test "the game's keys make no move from the box, or from a question" {

@@ -27,7 +27,7 @@ test "a lesson pairs his first no with the kind of thing that she met" {
 }
 
 test "a warning that she overruled is a lesson, once she has walked into the thing" {
-  expect lesson_in(her_side(:train, :drop, 0, [:refuse, :go]))
+  expect lesson_in(her_side(:forecourt, :barrier, 0, [:refuse, :go]))
     == Lesson { no: :refuse, kind: :blockage }
 }
 

@@ -217,13 +217,25 @@ pub type Heed = overrules | checks | believes
 
 pub const alarm_to_believe = 4
 
+// She can't know whether the drop is there today, so she goes by where it might be.
+fn Clues.is_at_the_edge(self) -> Bool { @place.may_hold(:drop) }
+
 pub fn heed(clues: Clues, record: Record) -> Heed {
   if clues.met() is some(thing) {
     return if thing.is_danger() { :believes } else { :overrules }
   }
 
   level = alarm(clues, record)
-  if level < 0 { :overrules } else if level < alarm_to_believe { :checks } else { :believes }
+  if level < 0 and not clues.is_at_the_edge() { return :overrules }
+  if level < alarm_to_believe { :checks } else { :believes }
+}
+
+// Whether she would be overruling his no, if they weren't at the edge.
+pub fn holds_back(clues: Clues, record: Record) -> Bool {
+  clues.is_at_the_edge()
+    and clues.was_disobeyed()
+    and clues.met() is none
+    and alarm(clues, record) < 0
 }
 
 // What she thinks is there.
@@ -399,12 +411,14 @@ proof fn only_dangers_gain(wiser: Clues, clues: Clues, thing: Thing) {
 }
 
 // "Never less" would be true if she ignored his record. But until she has met the thing, a bad
-// enough record gets him overruled, and a good enough one gets him believed.
+// enough record gets him overruled anywhere but at the train, and a good enough one gets him
+// believed.
 pub proof fn his_record_can_decide_it(clues: Clues, record: Record) {
   require clues.met() is none
   claim if alarm(clues, Record {}) returns at_first and heed(clues, record) returns now {
     spec level = at_first + 2 * record.justified - 3 * record.false_alarms
-    (now == :overrules) == (level < 0) and (now == :believes) == (level >= 4)
+    (now == :overrules) == (level < 0 and clues.place != :train)
+      and (now == :believes) == (level >= 4)
   }
 }
 

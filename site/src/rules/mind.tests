@@ -9,10 +9,22 @@ test "until he disobeys, she expects a clear way" {
 }
 
 test "the same refusal is overruled, checked or believed, by his record" {
+  // The case for a pigeon is 3 + 3 + 2, and for a barrier it's 1 + 5.
+  clues = after(:forecourt, :wings, :refuse)
+  expect alarm(clues, Record {}) == -2
+  expect plan(clues, Record {}) == :forward
+  expect plan(clues, Record { justified: 1 }) == :show_me
+  expect plan(clues, Record { justified: 2 }) == :show_me
+  expect plan(clues, Record { justified: 3 }) == :turn_back
+  expect plan(clues, Record { justified: 3, false_alarms: 1 }) == :show_me
+}
+
+test "at the train it's never overruled, but takes as much to be believed" {
   // The case for a clear way is 5 + 3, and for a drop it's 1 + 5.
   clues = after(:train, :engine, :refuse)
   expect alarm(clues, Record {}) == -2
-  expect plan(clues, Record {}) == :forward
+  expect plan(clues, Record { false_alarms: 13 }) == :show_me
+  expect plan(clues, Record {}) == :show_me
   expect plan(clues, Record { justified: 1 }) == :show_me
   expect plan(clues, Record { justified: 2 }) == :show_me
   expect plan(clues, Record { justified: 3 }) == :turn_back
@@ -95,9 +107,13 @@ test "her shortlist shows both sides of the question" (clues: Clues, record: Rec
   expect list.size <= 3 and danger.points() - excuse.points() == alarm(clues, record)
 }
 
-test "her first guess is the one that she acts on" (clues: Clues, record: Record) {
+test "she acts on her first guess, or at the train on her first danger" (
+  clues: Clues,
+  record: Record,
+) {
   if clues.was_disobeyed() and clues.met() is none {
-    expect guesses(clues, record)[0].thing == belief(clues, record)
+    first = guesses(clues, record).first_where(it => clues.place != :train or it.thing.is_danger())
+    expect first?.thing == belief(clues, record)
   }
 }
 

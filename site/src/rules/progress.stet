@@ -3,7 +3,9 @@
 import json { Json }
 import ./beats { Move }
 import ./journey { Journey }
+import ./mind
 import ./morning { Morning }
+import ./scene { Scene }
 import ./week { Week }
 
 pub type Step = move(Move) | walk_on | tomorrow
@@ -14,17 +16,17 @@ Step is Json
 pub data Progress { morning: Morning, steps: List<Step> = [], rules: Int = 1 }
 Progress is Json
 
-const current_rules = 2
+const current_rules = 3
 
 pub fn Progress.new(morning: Morning) -> Progress { Progress { morning, rules: current_rules } }
 
-// The first rules weighed a no to her remedy differently, so the steps after one answered orders
-// that she may no longer give. Such a journey goes on from that no.
+// An older save goes on from just before its first step that may no longer mean the same.
 fn Progress.up_to_date(self) -> Progress {
   if @rules >= current_rules { return self }
   var week = Week(@morning), kept = Progress(@morning)
   for step in @steps {
-    if has_turned_down_a_guess(week.today) { break }
+    if @rules < 2 and has_turned_down_a_guess(week.today) { break }
+    if step is :move(move) and has_changed_at_the_edge(week.today.scene, move) { break }
     take_step(edit week, step)
     kept.steps.push(step)
   }
@@ -32,11 +34,19 @@ fn Progress.up_to_date(self) -> Progress {
   kept
 }
 
+// The first rules weighed a no to her remedy differently, so the steps after one answered orders
+// that she may no longer give.
 fn has_turned_down_a_guess(journey: Journey) -> Bool {
   journey.scene.clues().met() is none
     and journey.scene.beats.any(
       beat => beat.is_disobedient() and beat.order is :go_round | :wait | :turn_back
     )
+}
+
+// Before the third rules she said "Forward" where she now holds back. A Stop or a Refuse does the
+// same after either order, but a Go or a Veer doesn't.
+fn has_changed_at_the_edge(scene: Scene, move: Move) -> Bool {
+  move is :go | :veer and not scene.is_over() and mind.holds_back(scene.clues(), scene.record)
 }
 
 fn take_step(edit week: Week, step: Step) {

@@ -4,7 +4,7 @@
 import codec
 import sha256
 import ./players
-import ./scene { Scene, Setup }
+import ./scene { Setup }
 import ./station { Place }
 
 fn setup_text(setup: Setup) -> Text {
@@ -60,7 +60,7 @@ test outcomes_at {
   :fork        => "3f0180f49f6fa045"
   :stairs      => "21dc91827e79cfc5"
   :platform    => "bd750c8a5635a643"
-  :train       => "98255458b94f1948"
+  :train       => "08393e57961b6bc0"
 }
 
 // He has been proved right twice, and has come to the stairs.
@@ -84,6 +84,47 @@ test moves_kept_at_the_stairs {
   [:refuse, :veer, :go, :go]        => 2
   [:veer, :refuse, :go, :go]        => 4
   [:veer, :veer, :refuse, :go, :go] => 5
+}
+
+fn moves_kept_at_the_train(rules: Int, moves: [Move]) -> Int {
+  to_the_train = Place.all[..6].flat_map(_ => [Step.move(:go), :walk_on])
+  steps = to_the_train + moves.map(move => Step.move(move))
+  kept = Progress { morning: 1, steps, rules }.up_to_date().steps
+  expect kept == steps[..kept.size]
+  kept.size - to_the_train.size
+}
+
+// Or just before a Go or a Veer with which he answered being overruled at the train.
+test moves_kept_at_the_train {
+  1, [:stop, :go]                 => 1
+  2, [:stop, :go]                 => 1
+  2, [:refuse, :veer, :go, :go]   => 1
+  2, [:stop, :stop, :go]          => 2
+  2, [:refuse, :refuse, :go, :go] => 4
+  2, [:refuse, :stop, :veer, :go] => 4
+  2, [:go]                        => 1
+  3, [:stop, :go, :go]            => 3
+}
+
+// How each way to finish this scene turns out, of those that an old save would keep whole.
+fn kept_outcomes(scene: Scene) -> List<Text> {
+  if scene.is_over() {
+    moves = scene.beats.map(beat => "{beat.move.name} {beat.event.name}").join(", ")
+    return ["{moves}: {scene.verdict().name} {scene.delay()}"]
+  }
+
+  Move.all.filter(move => not has_changed_at_the_edge(scene, move)).flat_map(move => {
+    var next = copy scene
+    next.play(move)
+    kept_outcomes(next)
+  })
+}
+
+// This fingerprint was taken under the second rules, of the plays in which no Go or Veer answered
+// her overruling him on a guess.
+test "what an old save keeps at the train turns out as it did" {
+  outcomes = players.every_start_at(:train).flat_map(scene => kept_outcomes(scene))
+  expect fingerprint(outcomes) == "52d45d4bebee3f01"
 }
 
 // Each of these plays a whole day, or goes a little way into one, in or out of turn.
@@ -125,6 +166,6 @@ fn weeks_of(moves: [Move]) -> Text {
 // There are too many ways to come to a later day to try them all. But a dog who makes these moves
 // over and over still has the same week, from every Monday.
 test weeks_of {
-  [:veer, :go, :go]                        => "b03f44215dffbb66"
-  [:stop, :go, :refuse, :go, :veer, :veer] => "74c84631616bfe3e"
+  [:veer, :go, :go]                        => "7ef9a862b1b32e98"
+  [:stop, :go, :refuse, :go, :veer, :veer] => "954d6d62115a3e8f"
 }

@@ -75,8 +75,10 @@ test "waiting in vain doesn't tell her what's there instead" {
 test "she hears a thing only when he stops, however long he argues" {
   move = each(Move.veer, :refuse)
   doubted = Record { false_alarms: 4 }
-  expect cues(played(:train, :drop, :engine, doubted, [move; 3])) == [none, none, none]
-  expect cues(played(:train, :drop, :engine, doubted, [move, move, :stop]))
+  expect cues(played(:stairs, :barrier, :wings, doubted, [move; 3])) == [none, none, none]
+  expect cues(played(:stairs, :barrier, :wings, doubted, [move, move, :stop]))
+    == [none, none, some(:heard(:feet_turning))]
+  expect cues(played(:train, :drop, :engine, doubted, [:refuse, :refuse, :stop]))
     == [none, none, some(:heard(:no_echo))]
 }
 
@@ -87,6 +89,23 @@ test "at the fourth standstill she finds out for herself" {
 
   // Two of the refusals were arguments, and there's still the walk up the platform.
   expect scene.delay() == 3 * 15 + 2 * 30 + 180 + 45
+}
+
+test "once he has said no at the train, she sends him on only if she has found the way clear" {
+  for scene in players.every_play_at(:train).filter(it => it.beats[0].move != :go) {
+    for index in 1..scene.beats.size {
+      is_found_clear = scene.beats[..index].any(beat => beat.cue == some(:met(:nothing)))
+      expect (scene.beats[index].order == :forward) == is_found_clear
+    }
+
+    expect not events(scene).has(:blundered)
+  }
+}
+
+test "she holds back where there's no drop too, and he has cried wolf if he shows her so" {
+  scene = played(:train, :nothing, :engine, Record {}, [:refuse, :go, :go])
+  expect scene.beats.map(beat => beat.order) == [:forward, :show_me, :forward]
+  expect events(scene) == [:balked, :shown, :walked_on] and scene.verdict() == :false_alarm
 }
 
 fn longest_play(scene: Scene) -> Int {
