@@ -13,7 +13,7 @@ fn play_day(tab: BrowserTab, day: Str) {
   click_all(tab, "{day.replace(" /", ", Walk on,")}, Board the train")
 }
 
-// Opens the page at the ending of the last of these days, in the week of morning 1.
+// Opens the page after these days, in the week of morning 1. The last of them may be unfinished.
 fn after_days(days: [Str]) -> BrowserTab {
   var kept = Progress(1)
   for index, day in days {
@@ -319,6 +319,96 @@ test "the help explains the week" {
   }
 
   expect tab.is_focused("Back to the station")
+}
+
+const six_goes = "Go / Go / Go / Go / Go / Go"
+
+fn bars(tab: BrowserTab) -> Text { text_of(tab, ".reasons :is(.name, b)") }
+
+fn holds_back(tab: BrowserTab) -> Bool {
+  tab.has_text(css(".her .passage"), "But I don't argue with him at the edge of a platform.")
+}
+
+fn expect_asking(tab: BrowserTab, guess: Str) {
+  expect text_of(tab, ".imagined .label, .reasons h4") == "{guess}? | She isn't sure"
+  expect tab.has_text(css(".her .passage"), "It could be {guess}.")
+  expect text_of(tab, ".command strong").lower_ascii() == "show me."
+}
+
+fn time_lost_at_the_train(tab: BrowserTab) -> Text { tab.texts(css(".lost"))[6] }
+
+test "a Stop at the drop has her ask to be shown, and she finds it unhurt" {
+  tab = after_days([six_goes])
+  tab.click("Stop")
+  expect bars(tab) == "nothing at all | 9 | a sheer drop | 7 | luggage | 4"
+  expect_asking(tab, "a sheer drop")
+  expect holds_back(tab) and text_of(tab, ".command q") == "What is it, then? Show me."
+  tab.click("Go")
+  expect text_of(tab, ".imagined .label, .command strong") == "a sheer drop! | Turn back."
+  tab.click("Go")
+  expect tab.has_text(css(".her .passage"), "We walk up the platform") and not holds_back(tab)
+  expect text_of(tab, ".tally span") == "Proved right: 1 | Cried wolf: 0"
+  tab.click("Board the train")
+  expect time_lost_at_the_train(tab) == "1 min 45 s"
+}
+
+test "after a Veer at the drop, her best guess at a danger is luggage" {
+  tab = after_days([six_goes])
+  tab.click("Veer")
+  expect bars(tab) == "nothing at all | 8 | luggage | 6 | a sheer drop | 2"
+  expect_asking(tab, "luggage")
+  expect holds_back(tab)
+}
+
+test "a second Refuse at the drop would have made her ask anyway" {
+  tab = after_days([six_goes])
+  tab.click("Refuse")
+  expect bars(tab).starts_with("nothing at all | 8 | a sheer drop | 6 |") and holds_back(tab)
+  expect_asking(tab, "a sheer drop")
+  tab.click("Refuse")
+  expect bars(tab).starts_with("a sheer drop | 11 |") and not holds_back(tab)
+  expect bars(tab).contains("nothing at all | 8")
+  expect_asking(tab, "a sheer drop")
+}
+
+test "she doesn't argue at the drop with a dog who has cried wolf twice" {
+  tab = after_days(["Go / Go / Veer, Veer / Stop, Go / Go / Go / Refuse"])
+  expect text_of(tab, ".tally span") == "Proved right: 0 | Cried wolf: 2"
+  expect bars(tab).starts_with("nothing at all | 14 | a sheer drop | 6 |") and holds_back(tab)
+  expect_asking(tab, "a sheer drop")
+}
+
+test "a dog who just goes still leads her to the brink" {
+  tab = after_days([obedient_day])
+  expect time_lost_at_the_train(tab) == "4 min 15 s"
+  tab.click("The whole story")
+  expect tab.has_text(css(".story"), "I feel the last row of studs")
+}
+
+test "she doesn't argue at the drop on a Tuesday either" {
+  tab = after_days([obedient_day, "Stop, Go / Go / Go / Stop, Go / Go / Go / Refuse"])
+  expect bars(tab).starts_with("nothing at all | 14 | a sheer drop | 11 |") and holds_back(tab)
+  expect_asking(tab, "a sheer drop")
+}
+
+test "a dog who has earned it is believed at the drop, as ever" {
+  tab = after_days([good_week[0].strip_suffix(", Go") else panic("Monday ends with a Go")])
+  expect bars(tab).starts_with("a sheer drop | 12 |") and not holds_back(tab)
+  expect text_of(tab, ".reasons h4, .command strong") == "She believes you | Turn back."
+  tab.click("Go")
+  expect text_of(tab, ".timing strong, .margin") == "Making the 9:15 | with 1 min to spare"
+}
+
+test "she still overrules him on the platform" {
+  tab = after_days(["Go / Go / Go / Go / Go / Veer"])
+  expect bars(tab).starts_with("a pigeon | 9 | luggage | 7 |") and not holds_back(tab)
+  expect text_of(tab, ".reasons h4, .command strong") == "She overrules you | Forward."
+}
+
+test "the help tells of the drop" {
+  tab = start()
+  tab.click("How to play")
+  expect tab.has_text(css(".help"), "a drop, she asks to be shown rather than overrule you.")
 }
 
 fn is_on_the_phone(tab: BrowserTab, selector: Str) -> Bool {

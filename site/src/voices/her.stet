@@ -86,7 +86,12 @@ fn reasoning(clues: Clues, record: Record) -> Text {
     :believes => "{grounds(clues, thing)}, I think it's {name}."
   }
 
-  sentences([conclusion, weight_of_week(clues, record), weight_of_record(clues, record)])
+  sentences([
+    conclusion,
+    weight_of_week(clues, record),
+    weight_of_record(clues, record),
+    weight_of_edge(clues, record),
+  ])
 }
 
 // Her best harmless explanation.
@@ -149,6 +154,12 @@ fn weight_of_record(clues: Clues, record: Record) -> Text {
       "From a strange dog I'd make less of it, but this one has been right before."
     _ => "I'd make more of it if he hadn't been crying wolf lately."
   }
+}
+
+// She mentions the edge only where she'd have overruled him without it.
+fn weight_of_edge(clues: Clues, record: Record) -> Str {
+  if not mind.holds_back(clues, record) { return "" }
+  "But I don't argue with him at the edge of a platform."
 }
 
 fn reflection(clues: Clues, record: Record, beat: Beat) -> Text {

@@ -234,6 +234,34 @@ test "all week, she credits what she has kept just when it changed her mind" (
   }
 }
 
+// She says it at a standstill at the train, just when a harmless guess leads her bars.
+fn expect_honest_restraint(scene: Scene) {
+  passages = tell(scene.clues(), scene.record)
+  for index, beat in scene.beats {
+    clues = Clues { ..scene.clues(), beats: copy scene.beats[..index + 1] }
+    is_guessing = beat.event.is_standstill() and clues.met() is none
+    would_overrule = is_guessing and not mind.guesses(clues, scene.record)[0].thing.is_danger()
+    expect passages[index + 1].contains("But I don't argue with him at the edge of a platform.")
+      == (would_overrule and clues.place == :train)
+  }
+}
+
+test "all week, she says that she won't argue just when she would have overruled him" (
+  monday: Morning,
+  moves: [Move],
+) {
+  for scene in players.finished_week_by(monday, moves).days().flat_map(day => day.scenes()) {
+    expect_honest_restraint(scene)
+  }
+}
+
+test "at the edge, she doesn't credit his record with an asking that any dog would get" {
+  guess = "It could be a sheer drop. Or it could be nothing at all."
+  expect told(edge, Record { justified: 1 }, [:refuse])[1].ends_with(guess)
+  expect told(edge, Record { false_alarms: each(0, 2) }, [:refuse])[1]
+    .ends_with("{guess} But I don't argue with him at the edge of a platform.")
+}
+
 test "she opens no place in the same words on two days" {
   place = each(Place.all)
   openings = Day.all.map(day => tell(Clues { place, background: :wings, day }, Record {})[0])
