@@ -440,6 +440,29 @@ test "on a phone, both voices and the moves are on the first screen" {
   expect not tab.overflows_horizontally(css("html"))
 }
 
+test "on a phone, the first Veer shows all three bars, with the rest of the scene" {
+  tab = start()
+  tab.resize(390, 760)
+  tab.click("Veer")
+  wait(2s)
+  expect text_of(tab, ".reasons :is(.name, b)")
+    == "luggage | 8 | something overhead | 6 | a pigeon | 6"
+
+  // Each of these is on the screen, and wholly below the one before.
+  var bottom = 0.0
+  for part in [
+    ".masthead", ".seen", ".dog .passage", ".her .passage", ".imagined", ".reasons header",
+    ".reasons li:nth-child(1)", ".reasons li:nth-child(2)", ".reasons li:nth-child(3)", ".controls",
+  ] {
+    box = tab.bounding_box(css(part))
+    expect box.y >= bottom and box.height > 0.0
+    bottom = box.y + box.height
+  }
+
+  expect bottom <= 760.0 and not tab.overflows_horizontally(css("html"))
+  expect [".command q", ".moves"].all(part => tab.is_visible(css(part)))
+}
+
 test "a key that's held down makes one move" {
   tab = start()
   tab.key_down("r")

@@ -76,6 +76,7 @@ h1 em { color: #b8402a; }
 }
 
 @media (max-width: 760px) {
+  .masthead { padding-block: 0 0.3rem; }
   .masthead h1 { position: absolute; clip-path: inset(50%); }
   .day { font-size: 0.95rem; }
   .tools button:not(.icon) { padding-inline: 0.3rem; font-size: 0.8rem; text-decoration: underline dotted; text-underline-offset: 3px; }

@@ -33,6 +33,7 @@
   .playing .standing { order: 2; }
 
   .telling { padding: 0.55rem 0.8rem; }
+  .playing .telling { padding-block: 0.35rem; }
   .telling h3 { float: left; margin: 0 0.5rem 0 0; font-size: 1rem; line-height: 1.25rem; }
   .telling h3 small { display: none; }
   .dog .passage { font-size: 0.9rem; line-height: 1.25rem; }
