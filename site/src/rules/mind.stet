@@ -422,6 +422,21 @@ pub proof fn his_record_can_decide_it(clues: Clues, record: Record) {
   }
 }
 
+// At the train, just where her points would have had her overrule him, she asks to be shown
+// instead, with her best guess at a danger in mind.
+pub proof fn she_asks_at_the_edge(clues: Clues, record: Record) {
+  require clues.was_disobeyed() and clues.met() is none
+  claim if alarm(clues, record) returns level {
+    holds_back(clues, record) == (clues.place == :train and level < 0)
+  }
+
+  claim if holds_back(clues, record) returns true {
+    heed(clues, record) == :checks
+      and plan(clues, record) == :show_me
+      and belief(clues, record) == clues.likeliest(true).thing
+  }
+}
+
 // She never goes from overruling him to believing him on one justified refusal.
 pub proof fn trust_comes_by_degrees(clues: Clues, record: Record, better: Record) {
   require better.justified == record.justified + 1 and better.false_alarms == record.false_alarms

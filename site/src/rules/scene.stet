@@ -234,6 +234,18 @@ pub proof fn a_refusal_carries_no_cue(scene: Scene) {
   }
 }
 
+// Once he has said no at the train, she never orders him into a danger there, and no move of his
+// can bring her to harm, whatever the day, his record and her lessons.
+pub proof fn his_no_keeps_her_from_the_edge(scene: Scene, move: Move) {
+  require scene.setup.place == :train and scene.beats.any(beat => beat.is_disobedient())
+  claim if scene.order() == :forward {
+    scene.clues().met() == some(scene.setup.truth) and not scene.setup.truth.is_danger()
+  }
+
+  claim if scene.setup.truth == :drop { scene.order() != :forward }
+  claim if scene.next_beat(move) returns beat { beat.event != :blundered }
+}
+
 pub proof fn is_over_within_six_moves(scene: Scene) {
   claim scene.beats.size <= 5 or (scene.beats.size == 6 and scene.is_over())
 }

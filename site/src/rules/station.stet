@@ -89,6 +89,8 @@ claim every place: Place {
   any thing: Thing { place.may_hold(thing) and thing.nature == :obstacle }
 }
 
+claim every place: Place { place.may_hold(:drop) == (place == :train) }
+
 // How strongly a sound puts her in mind of a thing.
 pub fn Sound.suggests(self, thing: Thing) -> Int {
   if thing.tell == self { 4 } else { association(self, thing) }
