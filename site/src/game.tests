@@ -13,9 +13,9 @@ fn play_day(tab: BrowserTab, day: Str) {
   click_all(tab, "{day.replace(" /", ", Walk on,")}, Board the train")
 }
 
-// Opens the page after these days, in the week of morning 1. The last of them may be unfinished.
-fn after_days(days: [Str]) -> BrowserTab {
-  var kept = Progress(1)
+// Opens the page after these days. The last of them may be unfinished.
+fn after_days(days: [Str], monday: Morning = 1) -> BrowserTab {
+  var kept = Progress(monday)
   for index, day in days {
     if index > 0 { kept.add(:tomorrow) }
     for moves in day.split('/') {
@@ -409,6 +409,55 @@ test "the help tells of the drop" {
   tab = start()
   tab.click("How to play")
   expect tab.has_text(css(".help"), "a drop, she asks to be shown rather than overrule you.")
+}
+
+// In the week of morning 154, this proves him right about a cart on the platform.
+const cart_monday = "Go / Go / Go / Go / Go / Refuse, Go / Go"
+
+test "after waiting for a cart in vain, she asks to be shown" {
+  tab = after_days([cart_monday, "Go / Go / Go / Go / Go / Refuse"], monday: 154)
+  expect bars(tab).starts_with("a service cart | 11 |")
+  expect text_of(tab, ".command strong") == "Wait."
+  tab.click("Go")
+  expect text_of(tab, ".her .passage").starts_with("Nothing comes.")
+  expect bars(tab).starts_with("dropped food | 7 | luggage | 6 |")
+  expect_asking(tab, "luggage")
+  expect not tab.has_text(css(".her .passage"), "edge")
+  click_all(tab, "Go, Go")
+  expect tab.has_text(css(".dog .passage"), "I take her round the outside")
+  click_all(tab, "Walk on, Go, Board the train")
+  expect tab.texts(css(".lost"))[5] == "1 min 30 s"
+  expect tab.texts(css(".verdict"))[5] == "Proved right"
+}
+
+test "once she has followed him round, she isn't sure, and has a danger in mind" {
+  tab = after_days([], monday: 13)
+  click_all(tab, "Refuse, Refuse, Veer")
+  expect bars(tab).starts_with("a pigeon | 13 | luggage | 12 |")
+  expect text_of(tab, ".imagined .label, .reasons h4") == "luggage? | She isn't sure"
+  expect text_of(tab, ".her .passage").ends_with("I'm calling it luggage.")
+  tab.click("Walk on")
+  play_day(tab, six_goes)
+  expect text_of(tab, ".findings li:first-child :is(.verdict, .belief, .lost)")
+    == "Taken on trust | luggage | 1 min 15 s"
+}
+
+// Monday teaches her three times over that a Veer means a temptation. On Tuesday's stairs, the dog
+// who has just cried wolf is asked to show her, and the other is believed.
+test "a Veer that she'd follow from a worse dog isn't overruled from a better one" {
+  monday = "Go / Veer, Veer / Veer, Veer / Veer, Veer, Veer, Veer / Go / Go / Go"
+  tab = after_days([monday, "Go / Go / Go / Refuse, Go / Refuse"], monday: 109)
+  expect text_of(tab, ".tally span, .command strong")
+    == "Proved right: 0 | Cried wolf: 2 | Show me."
+  tab.click("Veer")
+  expect text_of(tab, ".imagined .label") == "a barrier!"
+
+  click_all(tab, "How to play, Restart morning 110, Restart, {"Go, Walk on, ".repeat(4)}Refuse")
+  expect text_of(tab, ".tally span, .command strong")
+    == "Proved right: 0 | Cried wolf: 1 | Turn back."
+  tab.click("Veer")
+  expect bars(tab).starts_with("force of habit |")
+  expect_asking(tab, "a barrier")
 }
 
 fn is_on_the_phone(tab: BrowserTab, selector: Str) -> Bool {
