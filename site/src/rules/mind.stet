@@ -437,6 +437,16 @@ pub proof fn she_asks_at_the_edge(clues: Clues, record: Record) {
   }
 }
 
+// Once she has waited in vain, or followed him round, she never overrules him on a guess, whatever
+// else he does and whatever his record.
+pub proof fn she_stands_by_going_along(clues: Clues, record: Record) {
+  require clues.was_disobeyed() and clues.met() is none
+  require any beat in clues.beats { beat.event is :waited_in_vain | :went_round }
+  claim if heed(clues, record) returns now { now != :overrules }
+  claim if plan(clues, record) returns order { order != :forward }
+  claim if belief(clues, record) returns thing { thing.is_danger() }
+}
+
 // She never goes from overruling him to believing him on one justified refusal.
 pub proof fn trust_comes_by_degrees(clues: Clues, record: Record, better: Record) {
   require better.justified == record.justified + 1 and better.false_alarms == record.false_alarms

@@ -206,3 +206,73 @@ test "and for no less with each lesson about a danger, whatever she tells him me
 
   expect_no_less_heed(dogs)
 }
+
+fn is_overruled_on_a_guess(scene: Scene) -> Bool {
+  clues = scene.clues()
+  clues.was_disobeyed() and clues.met() is none and mind.heed(clues, scene.record) == :overrules
+}
+
+// These dogs are in the same scene, and each has more to his credit than the one before. They all
+// make the same moves, wherever her orders take them, until each one's scene is over. None is
+// overruled where a lesser one isn't, unless there's no danger and she has heard something more.
+fn expect_no_cost_to_credit(dogs: [Scene]) {
+  for index, better in dogs {
+    if not is_overruled_on_a_guess(better) { continue }
+    for lesser in dogs[..index] {
+      if better.setup.truth.is_danger() or better.clues().sounds() == lesser.clues().sounds() {
+        expect is_overruled_on_a_guess(lesser)
+      }
+    }
+  }
+
+  going_on = dogs.filter(scene => not scene.is_over())
+  if going_on.size < 2 or going_on.all(scene => scene.clues().met() is not none) { return }
+  for move in Move.all {
+    expect_no_cost_to_credit(going_on.map(scene => {
+      var next = copy scene
+      next.play(move)
+      next
+    }))
+  }
+}
+
+// He has given each of these noes for a temptation so often that it can count no more against him.
+fn after_temptations(noes: [Move]) -> Dawn {
+  lessons = noes.flat_map(no => [Lesson { no, kind: :temptation }; 3])
+  Dawn { day: :friday, lessons }
+}
+
+fn setups_at(place: Place) -> Set<Setup> {
+  Set.of(players.every_start_at(place).map(scene => Setup { ..scene.setup, sign: :welcome }))
+}
+
+test "whatever he does, a better record is never why she overrules him on a guess" {
+  set_time_limit(120s)
+  place = each(Place.all)
+  dawn = after_temptations([Move.veer, :refuse, :stop][..each(0..=3)])
+
+  // His standing goes from -3 to 6.
+  records = [(0, 1), (1, 1), (0, 0), (2, 1), (1, 0), (3, 1), (2, 0), (3, 0)].map(
+    ((justified, false_alarms)) => Record { justified, false_alarms }
+  )
+  for setup in setups_at(place) {
+    expect_no_cost_to_credit(records.map(record => Scene(setup, record, dawn)))
+  }
+}
+
+test "nor is a lesson about a danger" (
+  number: Morning,
+  place: Place,
+  justified: u8,
+  tempted: [Move],
+  lessons: FewLessons,
+) {
+  (setup, record) = (morning.deal(number)[Int(place)], Record { justified: justified % 4 })
+  var dawn = after_temptations(tempted), dogs: List<Scene> = [Scene(setup, record, dawn)]
+  for lesson in lessons.filter(it => it.kind is :obstacle | :traffic | :blockage) {
+    dawn.lessons.push(lesson)
+    dogs.push(Scene(setup, record, dawn))
+  }
+
+  expect_no_cost_to_credit(dogs)
+}
