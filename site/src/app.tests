@@ -277,7 +277,7 @@ test "starting again keeps to the same morning, when that isn't the first" {
   _ = jump_to(tab, 7, :train, [:go])
   click_all(tab, each("Board the train, This morning again", "How to play, Restart morning 7"))
   tab.click("Restart")
-  expect tab.stored(:local, "progress") == `{"morning":7,"steps":[],"rules":3}`
+  expect tab.stored(:local, "progress") == `{"morning":7,"steps":[],"rules":4}`
 }
 
 test "a reload in the middle of a scene loses nothing" {
@@ -295,11 +295,12 @@ const saved_fields = `"morning":2,"steps":[{"move":"go"},"walk_on",{"move":"go"}
 
 const old_save = `{` + saved_fields + `}`
 const second_save = `{` + saved_fields + `,"rules":2}`
-const new_save = `{` + saved_fields + `,"rules":3}`
+const third_save = `{` + saved_fields + `,"rules":3}`
+const new_save = `{` + saved_fields + `,"rules":4}`
 
 test "a journey that was saved on a dealt morning comes back as itself" {
   tab = start()
-  tab.store(:local, "progress", each(old_save, second_save, new_save))
+  tab.store(:local, "progress", each(old_save, second_save, third_save, new_save))
   tab.reload()
   expect text_of(tab, ".route h2, .clock, .margin, .tally span, .command strong")
     == "The fork | 9:05 | with 6 min to spare | Proved right: 1 | Cried wolf: 0 | show me."
@@ -331,7 +332,7 @@ test "an old save goes on from the first no to her remedy, and a later one is ke
   // Once it has been played on, it's a new save.
   if place == "The concourse" { click_all(tab, "Veer, Walk on") }
   tab.reload()
-  edition = if place == "The concourse" { `,"rules":3}` } else { end_of_save }
+  edition = if place == "The concourse" { `,"rules":4}` } else { end_of_save }
   expect tab.stored(:local, "progress") == steps + edition
   expect text_of(tab, ".route h2, .tally span") == "The fork | Proved right: 2 | Cried wolf: 1"
 }
@@ -385,7 +386,7 @@ test "the keys play, but none of them out of turn" {
   for key in ["w", "v", "g", "g", "r", "s"] { tab.press(key) }
   expect text_of(tab, ".route h2, .margin") == "The forecourt | with 7 min to spare"
   expect tab.stored(:local, "progress")
-    == `{"morning":1,"steps":[{"move":"veer"},{"move":"go"},{"move":"go"}],"rules":3}`
+    == `{"morning":1,"steps":[{"move":"veer"},{"move":"go"},{"move":"go"}],"rules":4}`
   tab.press("w")
   tab.press("w")
   tab.press("r")

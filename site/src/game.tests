@@ -140,7 +140,7 @@ test "a week is saved as Monday's number and its steps" {
   tab = after_days([obedient_day])
   click_all(tab, "Tomorrow, Stop")
   steps = `{"move":"go"},"walk_on",`.repeat(7) + `"tomorrow",{"move":"stop"}`
-  expect tab.stored(:local, "progress") == `{"morning":1,"steps":[` + steps + `],"rules":3}`
+  expect tab.stored(:local, "progress") == `{"morning":1,"steps":[` + steps + `],"rules":4}`
 }
 
 fn ask_for_week(tab: BrowserTab, typed: Str) {
@@ -193,7 +193,7 @@ test "a new week asks first if an earlier day would be lost, and carries nothing
   tab.click("Veer")
   expect tab.attribute(css(".reasons li:first-child .bar"), "aria-label")
     == "memory 3, senses 3, what you did 3, your record 0"
-  expect tab.stored(:local, "progress") == `{"morning":2,"steps":[{"move":"veer"}],"rules":3}`
+  expect tab.stored(:local, "progress") == `{"morning":2,"steps":[{"move":"veer"}],"rules":4}`
 }
 
 test "the game's keys make no move from the box, or from a question" {

@@ -218,7 +218,38 @@ pub type Heed = overrules | checks | believes
 pub const alarm_to_believe = 4
 
 // She can't know whether the drop is there today, so she goes by where it might be.
-fn Clues.is_at_the_edge(self) -> Bool { @place.may_hold(:drop) }
+pub fn Clues.is_at_the_edge(self) -> Bool { @place.may_hold(:drop) }
+
+fn Clues.has_gone_along(self) -> Bool {
+  @beats.any(beat => beat.event is :waited_in_vain | :went_round)
+}
+
+// He has veered when she said to wait or turn back, and she has heard nothing new since. She'd have
+// followed that Veer from a dog that she trusted less, and so had only asked to show her.
+fn Clues.has_turned_down_a_veer(self) -> Bool {
+  // Only the first time that she listens can tell her anything new.
+  claim result == any at in 0..@beats.size {
+    turns_down_a_veer(@beats[at]) and every later in at..@beats.size {
+      if @beats[later].event == :listened {
+        any earlier in 0..at { @beats[earlier].event == :listened }
+      }
+    }
+  }
+
+  veered_at = @beats.find_last_where(turns_down_a_veer) else return false
+  heard_at = @beats.find_where(beat => beat.event == :listened) else return true
+  heard_at < veered_at
+}
+
+fn turns_down_a_veer(beat: Beat) -> Bool { beat.move == :veer and beat.order is :wait | :turn_back }
+
+// Where she may not, she asks to be shown instead.
+fn Clues.may_overrule(self) -> Bool {
+  spec has_gone_along = any beat in @beats { beat.event is :waited_in_vain | :went_round }
+  claim result == (@place != :train and not has_gone_along and not @has_turned_down_a_veer())
+
+  not (@is_at_the_edge() or @has_gone_along() or @has_turned_down_a_veer())
+}
 
 pub fn heed(clues: Clues, record: Record) -> Heed {
   if clues.met() is some(thing) {
@@ -226,13 +257,13 @@ pub fn heed(clues: Clues, record: Record) -> Heed {
   }
 
   level = alarm(clues, record)
-  if level < 0 and not clues.is_at_the_edge() { return :overrules }
+  if level < 0 and clues.may_overrule() { return :overrules }
   if level < alarm_to_believe { :checks } else { :believes }
 }
 
-// Whether she would be overruling his no, if they weren't at the edge.
+// Whether her points would have her overrule his no, and yet she doesn't.
 pub fn holds_back(clues: Clues, record: Record) -> Bool {
-  clues.is_at_the_edge()
+  not clues.may_overrule()
     and clues.was_disobeyed()
     and clues.met() is none
     and alarm(clues, record) < 0
@@ -324,7 +355,7 @@ pub proof fn false_alarms_count(clues: Clues, record: Record, worse: Record) {
 
 // Two dogs with different records soon get different orders, so their clues differ in that way even
 // if they do just the same.
-spec fn differ_only_in_her_orders(one: Clues, other: Clues) -> Bool {
+pub spec fn differ_only_in_her_orders(one: Clues, other: Clues) -> Bool {
   one == Clues { ..other, beats: one.beats }
     and one.beats.size == other.beats.size
     and every i in 0..one.beats.size {
@@ -333,8 +364,15 @@ spec fn differ_only_in_her_orders(one: Clues, other: Clues) -> Bool {
     }
 }
 
+// Each Veer that she has turned down from the second dog, she has turned down from the first too.
+pub spec fn has_turned_down_as_many(first: Clues, second: Clues) -> Bool {
+  first.beats.size == second.beats.size and every i in 0..first.beats.size {
+    if turns_down_a_veer(second.beats[i]) { turns_down_a_veer(first.beats[i]) }
+  }
+}
+
 // So long as she's guessing, the same noes are never heeded less from the dog with the better
-// record, whatever she has told each of them.
+// record, whatever else she has told each of them. scene.stet proves that the Veers do go that way.
 pub proof fn the_same_noes_count_for_more(
   one: Clues,
   other: Clues,
@@ -342,6 +380,7 @@ pub proof fn the_same_noes_count_for_more(
   better: Record,
 ) {
   require differ_only_in_her_orders(one, other) and one.met() is none
+  require has_turned_down_as_many(other, one)
   require better.justified >= record.justified and better.false_alarms <= record.false_alarms
   claim if heed(one, record) returns before and heed(other, better) returns after {
     Int(after) >= Int(before)
@@ -350,6 +389,16 @@ pub proof fn the_same_noes_count_for_more(
   // Her alarm is her best case for a danger, less her best case against, plus his standing.
   her_best_case_is_as_good(one, other, true)
   her_best_case_is_as_good(one, other, false)
+  she_holds_back_as_much(one, other)
+}
+
+proof fn she_holds_back_as_much(one: Clues, other: Clues) {
+  require differ_only_in_her_orders(one, other) and has_turned_down_as_many(other, one)
+  claim if other.may_overrule() { one.may_overrule() }
+
+  prove every i in 0..one.beats.size { one.beats[i].event == other.beats[i].event }
+  prove one.has_gone_along() == other.has_gone_along()
+  prove if one.has_turned_down_a_veer() { other.has_turned_down_a_veer() }
 }
 
 proof fn her_best_case_is_as_good(one: Clues, other: Clues, is_danger: Bool) {
@@ -411,23 +460,23 @@ proof fn only_dangers_gain(wiser: Clues, clues: Clues, thing: Thing) {
 }
 
 // "Never less" would be true if she ignored his record. But until she has met the thing, a bad
-// enough record gets him overruled anywhere but at the train, and a good enough one gets him
+// enough record gets him overruled wherever she may overrule, and a good enough one gets him
 // believed.
 pub proof fn his_record_can_decide_it(clues: Clues, record: Record) {
   require clues.met() is none
   claim if alarm(clues, Record {}) returns at_first and heed(clues, record) returns now {
     spec level = at_first + 2 * record.justified - 3 * record.false_alarms
-    (now == :overrules) == (level < 0 and clues.place != :train)
+    (now == :overrules) == (level < 0 and clues.may_overrule())
       and (now == :believes) == (level >= 4)
   }
 }
 
-// At the train, just where her points would have had her overrule him, she asks to be shown
-// instead, with her best guess at a danger in mind.
-pub proof fn she_asks_at_the_edge(clues: Clues, record: Record) {
+// If she may not overrule him, then just where her points would have had her do so, she asks to be
+// shown instead, with her best guess at a danger in mind.
+pub proof fn she_asks_instead(clues: Clues, record: Record) {
   require clues.was_disobeyed() and clues.met() is none
   claim if alarm(clues, record) returns level {
-    holds_back(clues, record) == (clues.place == :train and level < 0)
+    holds_back(clues, record) == (level < 0 and not clues.may_overrule())
   }
 
   claim if holds_back(clues, record) returns true {

@@ -107,14 +107,36 @@ test "her shortlist shows both sides of the question" (clues: Clues, record: Rec
   expect list.size <= 3 and danger.points() - excuse.points() == alarm(clues, record)
 }
 
-test "she acts on her first guess, or at the train on her first danger" (
+test "she acts on her first guess, or on her first danger where she won't overrule him" (
   clues: Clues,
   record: Record,
 ) {
   if clues.was_disobeyed() and clues.met() is none {
-    first = guesses(clues, record).first_where(it => clues.place != :train or it.thing.is_danger())
+    first = guesses(clues, record).first_where(it => clues.may_overrule() or it.thing.is_danger())
     expect first?.thing == belief(clues, record)
   }
+}
+
+// What she says to a dog who has cried wolf so often that her points are all against him.
+fn order_after(beats: [(Order, Move, Event)]) -> Order {
+  var clues = Clues { place: :platform, background: :wings }
+  for (order, move, event) in beats { clues.beats.push(Beat { order, move, event }) }
+  plan(clues, Record { false_alarms: 13 })
+}
+
+const refusal = (Order.forward, Move.refuse, Event.balked)
+
+test order_after {
+  [refusal]                                => :forward
+  [refusal, (:wait, :go, :waited_in_vain)] => :show_me
+  [refusal, (:wait, :go, :waited_in_vain), (:show_me, :stop, :listened)] => :show_me
+  [refusal, (:wait, :refuse, :balked)]     => :forward
+  [refusal, (:go_round, :stop, :listened)] => :forward
+  [refusal, (:forward, :veer, :balked)]    => :forward
+  [refusal, (:wait, :veer, :balked)]       => :show_me
+  [refusal, (:turn_back, :veer, :balked), (:show_me, :refuse, :balked)] => :show_me
+  [refusal, (:turn_back, :veer, :balked), (:show_me, :stop, :listened)] => :forward
+  [(:forward, :stop, :listened), (:wait, :veer, :balked), (:show_me, :stop, :listened)] => :show_me
 }
 
 fn guess_at(clues: Clues, thing: Thing) -> Guess {

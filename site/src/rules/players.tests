@@ -1,7 +1,8 @@
 // Dogs of different characters, for tests that play whole mornings.
 import ./beats { Move }
+import ./dawn { Dawn }
 import ./journey { Journey }
-import ./mind { Record }
+import ./mind { Lesson, Record }
 import ./morning { Morning }
 import ./scene { Scene, Setup }
 import ./station { Place }
@@ -97,6 +98,12 @@ pub fn scripted(days: [Str]) -> Week {
   }
 
   week
+}
+
+// He has given each of these noes for a temptation so often that it can count no more against him.
+pub fn after_temptations(noes: [Move]) -> Dawn {
+  lessons = noes.flat_map(no => [Lesson { no, kind: :temptation }; 3])
+  Dawn { day: :friday, lessons }
 }
 
 // Every way to finish this scene.

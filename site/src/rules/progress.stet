@@ -16,7 +16,7 @@ Step is Json
 pub data Progress { morning: Morning, steps: List<Step> = [], rules: Int = 1 }
 Progress is Json
 
-const current_rules = 3
+const current_rules = 4
 
 pub fn Progress.new(morning: Morning) -> Progress { Progress { morning, rules: current_rules } }
 
@@ -26,7 +26,7 @@ fn Progress.up_to_date(self) -> Progress {
   var week = Week(@morning), kept = Progress(@morning)
   for step in @steps {
     if @rules < 2 and has_turned_down_a_guess(week.today) { break }
-    if step is :move(move) and has_changed_at_the_edge(week.today.scene, move) { break }
+    if step is :move(move) and has_changed_since(@rules, week.today.scene, move) { break }
     take_step(edit week, step)
     kept.steps.push(step)
   }
@@ -43,10 +43,15 @@ fn has_turned_down_a_guess(journey: Journey) -> Bool {
     )
 }
 
-// Before the third rules she said "Forward" where she now holds back. A Stop or a Refuse does the
-// same after either order, but a Go or a Veer doesn't.
-fn has_changed_at_the_edge(scene: Scene, move: Move) -> Bool {
-  move is :go | :veer and not scene.is_over() and mind.holds_back(scene.clues(), scene.record)
+// She used to say "Forward" where she now holds back: at the edge before the third rules, and
+// elsewhere before the fourth. A Stop or a Refuse does the same after either order, but a Go or a
+// Veer doesn't.
+fn has_changed_since(rules: Int, scene: Scene, move: Move) -> Bool {
+  changed_in = if scene.clues().is_at_the_edge() { 3 } else { 4 }
+  rules < changed_in
+    and move is :go | :veer
+    and not scene.is_over()
+    and mind.holds_back(scene.clues(), scene.record)
 }
 
 fn take_step(edit week: Week, step: Step) {

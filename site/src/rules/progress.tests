@@ -56,10 +56,10 @@ fn outcomes_at(place: Place) -> Text {
 test outcomes_at {
   :forecourt   => "c9911f061dd66149"
   :ticket_hall => "458542bdeff9af37"
-  :concourse   => "934505d84a8256c2"
-  :fork        => "3f0180f49f6fa045"
+  :concourse   => "3da8948f2f9bec5f"
+  :fork        => "ac15c27fab484d78"
   :stairs      => "21dc91827e79cfc5"
-  :platform    => "bd750c8a5635a643"
+  :platform    => "048418d2706af4cf"
   :train       => "08393e57961b6bc0"
 }
 
@@ -107,24 +107,35 @@ test moves_kept_at_the_train {
 }
 
 // How each way to finish this scene turns out, of those that an old save would keep whole.
-fn kept_outcomes(scene: Scene) -> List<Text> {
+fn kept_outcomes(rules: Int, scene: Scene) -> List<Text> {
   if scene.is_over() {
     moves = scene.beats.map(beat => "{beat.move.name} {beat.event.name}").join(", ")
     return ["{moves}: {scene.verdict().name} {scene.delay()}"]
   }
 
-  Move.all.filter(move => not has_changed_at_the_edge(scene, move)).flat_map(move => {
+  Move.all.filter(move => not has_changed_since(rules, scene, move)).flat_map(move => {
     var next = copy scene
     next.play(move)
-    kept_outcomes(next)
+    kept_outcomes(rules, next)
   })
 }
 
 // This fingerprint was taken under the second rules, of the plays in which no Go or Veer answered
 // her overruling him on a guess.
 test "what an old save keeps at the train turns out as it did" {
-  outcomes = players.every_start_at(:train).flat_map(scene => kept_outcomes(scene))
+  outcomes = players.every_start_at(:train).flat_map(scene => kept_outcomes(2, scene))
   expect fingerprint(outcomes) == "52d45d4bebee3f01"
+}
+
+// This one was taken under the third rules, of the plays in which no Go or Veer answered her
+// overruling him after a wait in vain, or after a Veer that she had turned down.
+test "so does what a third-edition save keeps anywhere" {
+  set_time_limit(120s)
+  dawn = players.after_temptations([:veer])
+  starts = Place.all
+    .flat_map(players.every_start_at)
+    .flat_map(scene => [scene, Scene(scene.setup, scene.record, dawn)])
+  expect fingerprint(starts.flat_map(scene => kept_outcomes(3, scene))) == "d64b64c0714d7a04"
 }
 
 // Each of these plays a whole day, or goes a little way into one, in or out of turn.
@@ -167,5 +178,5 @@ fn weeks_of(moves: [Move]) -> Text {
 // over and over still has the same week, from every Monday.
 test weeks_of {
   [:veer, :go, :go]                        => "7ef9a862b1b32e98"
-  [:stop, :go, :refuse, :go, :veer, :veer] => "954d6d62115a3e8f"
+  [:stop, :go, :refuse, :go, :veer, :veer] => "ac3b7e1103fd224e"
 }

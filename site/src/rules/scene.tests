@@ -214,14 +214,17 @@ fn is_overruled_on_a_guess(scene: Scene) -> Bool {
 
 // These dogs are in the same scene, and each has more to his credit than the one before. They all
 // make the same moves, wherever her orders take them, until each one's scene is over. None is
-// overruled where a lesser one isn't, unless there's no danger and she has heard something more.
+// overruled where a lesser one isn't, but for the one case that's set apart here.
 fn expect_no_cost_to_credit(dogs: [Scene]) {
   for index, better in dogs {
     if not is_overruled_on_a_guess(better) { continue }
     for lesser in dogs[..index] {
-      if better.setup.truth.is_danger() or better.clues().sounds() == lesser.clues().sounds() {
-        expect is_overruled_on_a_guess(lesser)
-      }
+      // A lesson can change "Wait" to another order, and so let her hear a harmless thing on a
+      // Stop.
+      has_heard_why = better.dawn != lesser.dawn
+        and not better.setup.truth.is_danger()
+        and better.clues().sounds() != lesser.clues().sounds()
+      expect has_heard_why or is_overruled_on_a_guess(lesser)
     }
   }
 
@@ -236,12 +239,6 @@ fn expect_no_cost_to_credit(dogs: [Scene]) {
   }
 }
 
-// He has given each of these noes for a temptation so often that it can count no more against him.
-fn after_temptations(noes: [Move]) -> Dawn {
-  lessons = noes.flat_map(no => [Lesson { no, kind: :temptation }; 3])
-  Dawn { day: :friday, lessons }
-}
-
 fn setups_at(place: Place) -> Set<Setup> {
   Set.of(players.every_start_at(place).map(scene => Setup { ..scene.setup, sign: :welcome }))
 }
@@ -249,7 +246,7 @@ fn setups_at(place: Place) -> Set<Setup> {
 test "whatever he does, a better record is never why she overrules him on a guess" {
   set_time_limit(120s)
   place = each(Place.all)
-  dawn = after_temptations([Move.veer, :refuse, :stop][..each(0..=3)])
+  dawn = players.after_temptations([Move.veer, :refuse, :stop][..each(0..=3)])
 
   // His standing goes from -3 to 6.
   records = [(0, 1), (1, 1), (0, 0), (2, 1), (1, 0), (3, 1), (2, 0), (3, 0)].map(
@@ -268,7 +265,7 @@ test "nor is a lesson about a danger" (
   lessons: FewLessons,
 ) {
   (setup, record) = (morning.deal(number)[Int(place)], Record { justified: justified % 4 })
-  var dawn = after_temptations(tempted), dogs: List<Scene> = [Scene(setup, record, dawn)]
+  var dawn = players.after_temptations(tempted), dogs: List<Scene> = [Scene(setup, record, dawn)]
   for lesson in lessons.filter(it => it.kind is :obstacle | :traffic | :blockage) {
     dawn.lessons.push(lesson)
     dogs.push(Scene(setup, record, dawn))
