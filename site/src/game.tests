@@ -492,6 +492,46 @@ test "so does Friday's ending" {
   expect not tab.overflows_horizontally(css(".summary"))
 }
 
+const sideways_phones = [(740, 360), (667, 375), (844, 390)]
+
+// Each of these is wholly on the screen, and none covers another.
+fn expect_in_sight(tab: BrowserTab, screen: (Int, Int), parts: [Str]) {
+  boxes = parts.map(part => tab.bounding_box(css(part)))
+  for index, box in boxes {
+    (right, bottom) = (box.x + box.width, box.y + box.height)
+    expect box.width > 0.0 and box.x >= 0.0 and right <= F64(screen.0)
+    expect box.height > 0.0 and box.y >= 0.0 and bottom <= F64(screen.1)
+    for other in boxes[..index] {
+      expect other.x >= right
+        or other.y >= bottom
+        or other.x + other.width <= box.x
+        or other.y + other.height <= box.y
+    }
+  }
+
+  expect not tab.overflows_horizontally(css("html"))
+}
+
+const his_side_and_the_moves = [".masthead", ".seen", ".dog .passage", ".command q", ".moves"]
+
+test "on a phone held sideways, he sees the wet floor before he has to move" {
+  set_time_limit(120s)
+  screen = each(sideways_phones)
+  tab = start()
+  tab.resize(screen.0, screen.1)
+  click_all(tab, "Veer, Go, Go, Walk on")
+  wait(2s)
+  expect tab.is_visible(css(".seen .wet_floor")) and tab.is_visible(css(".seen .dobson"))
+  expect text_of(tab, ".command q") == "Dobson, forward."
+  expect_in_sight(tab, screen, his_side_and_the_moves)
+
+  // The rest is a scroll away, and can be brought clear of the moves.
+  for part in [".imagined", ".her .passage", ".reasons", ".standing"] {
+    tab.scroll_by("html", 0.0, tab.bounding_box(css(part)).y - 4.0)
+    expect_in_sight(tab, screen, [part, ".controls"])
+  }
+}
+
 test "all the way through a later day, the page shows what the rules have worked out" {
   (count, moves) = each((1, "Veer, Go"), (4, "Stop, Refuse, Go"))
   days = good_week[..count]
