@@ -2,8 +2,12 @@
 import json
 import test_tabs { BrowserTab, css, open_tab, wait }
 import ./app { click_all, expect_her_side, expect_his_side, start, text_of }
+import ./rules/dawn { Dawn }
 import ./rules/days { Day }
+import ./rules/mind { Record }
 import ./rules/players { good_week, obedient_day }
+import ./rules/scene { Scene, Setup }
+import ./rules/station { Place }
 import ./voices/dog
 
 with test_tabs
@@ -529,6 +533,39 @@ test "on a phone held sideways, he sees the wet floor before he has to move" {
   for part in [".imagined", ".her .passage", ".reasons", ".standing"] {
     tab.scroll_by("html", 0.0, tab.bounding_box(css(part)).y - 4.0)
     expect_in_sight(tab, screen, [part, ".controls"])
+  }
+}
+
+// A dog who only goes, as he arrives at this place on the morning when he has the most to say
+// there.
+fn wordiest_arrival(day: Day, place: Place, mornings: [List<Setup>]) -> Progress {
+  sizes = mornings.map(
+    setups => dog.tell(Scene(setups[Int(place)], Record {}, Dawn { day }).glimpse())[0].size
+  )
+  at = sizes.find(sizes.max() else 0) else panic("there are no mornings")
+  go_on = [Step.move(:go), :walk_on]
+  whole_day = Place.all.flat_map(_ => go_on) + [Step.tomorrow]
+  Progress {
+    ..Progress((at - Int(day)).floor_mod(mornings.size) + 1),
+    steps: Day.all[..Int(day)].flat_map(_ => whole_day)
+      + Place.all[..Int(place)].flat_map(_ => go_on),
+  }
+}
+
+test "every scene opens with his side and the moves in sight, however the phone is held" {
+  set_time_limit(120s)
+  today = each(Day.all)
+  var mornings = List<List<Setup>>()
+  for number in 1..=morning.mornings_in_all { mornings.push(morning.deal_day(number, today)) }
+  tab = start()
+  for place in Place.all {
+    tab.store(:local, "progress", json.encode(wordiest_arrival(today, place, mornings)))
+    wait(1s)
+    expect text_of(tab, ".day strong, .route h2") == "{today.title} | {place.title}"
+    for screen in sideways_phones[..] + [(390, 760), (360, 740)][..] {
+      tab.resize(screen.0, screen.1)
+      expect_in_sight(tab, screen, his_side_and_the_moves)
+    }
   }
 }
 
