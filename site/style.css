@@ -9,6 +9,7 @@
 @import "./styles/ending.css";
 @import "./styles/welcome.css";
 @import "./styles/learned.css";
+@import "./styles/sideways.css";
 
 @palette { color: #33245a; gray: warm }
 

@@ -530,10 +530,14 @@ test "on a phone held sideways, he sees the wet floor before he has to move" {
   expect_in_sight(tab, screen, his_side_and_the_moves)
 
   // The rest is a scroll away, and can be brought clear of the moves.
-  for part in [".imagined", ".her .passage", ".reasons", ".standing"] {
-    tab.scroll_by("html", 0.0, tab.bounding_box(css(part)).y - 4.0)
+  for part in [".imagined", ".her .passage", ".reasons", ".footing.standing"] {
+    tab.scroll_by(css(".controls"), 0.0, tab.bounding_box(css(part)).y - 4.0)
     expect_in_sight(tab, screen, [part, ".controls"])
   }
+
+  click_all(tab, "Go, Walk on")
+  wait(2s)
+  expect_in_sight(tab, screen, his_side_and_the_moves)
 }
 
 // A dog who only goes, as he arrives at this place on the morning when he has the most to say
