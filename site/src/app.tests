@@ -367,18 +367,20 @@ test "the game goes on when nothing can be saved" {
 test "a newcomer gets the title screen, where the keys do nothing" {
   tab = open_tab("/")
   tab.press("g")
-  expect text_of(tab, ".imagined .label") == "dropped food?"
+  expect text_of(tab, ".imagined .label") == "dropped food?" and not tab.is_visible(css(".notice"))
   tab.click("Put on the harness")
   tab.reload()
   expect text_of(tab, ".clock, .route h2") == "The forecourt | 9:00"
 }
 
-test "saved text that makes no sense leads to the title screen" {
+test "saved text that makes no sense leads to the title screen, which says so" {
   tab = start()
-  tab.store(:local, "progress", each("dog", `{"morning":0,"steps":[]}`))
+  text = each("dog", `{"morning":0,"steps":[]}`, new_save.first_bytes(60))
+  tab.store(:local, "progress", text)
   tab.reload()
+  expect text_of(tab, ".notice") == "Your saved week can't be read, so you'll have to start again."
   tab.click("Put on the harness")
-  expect text_of(tab, ".route h2") == "The forecourt"
+  expect text_of(tab, ".route h2") == "The forecourt" and not tab.is_visible(css(".notice"))
 }
 
 test "the keys play, but none of them out of turn" {

@@ -17,6 +17,28 @@ fn play_day(tab: BrowserTab, day: Str) {
   click_all(tab, "{day.replace(" /", ", Walk on,")}, Board the train")
 }
 
+// The steps that the page saves for these days. The last of them is left as its last move leaves
+// it.
+fn steps_of(days: [Str]) -> List<Step> {
+  var steps = List<Step>()
+  for index, day in days {
+    if index > 0 { steps.extend([:walk_on, :tomorrow]) }
+    for at, moves in day.split('/').list() {
+      if at > 0 { steps.push(:walk_on) }
+      for move in players.moves_in(moves) { steps.push(:move(move)) }
+    }
+  }
+
+  steps
+}
+
+fn open_save(kept: Progress) -> BrowserTab {
+  tab = start()
+  tab.store(:local, "progress", json.encode(kept))
+  tab.reload()
+  tab
+}
+
 // Opens the page after these days. The last of them may be unfinished.
 fn after_days(days: [Str], monday: Morning = 1) -> BrowserTab {
   var kept = Progress(monday)
@@ -571,6 +593,58 @@ test "every scene opens with his side and the moves in sight, however the phone 
       expect_in_sight(tab, screen, his_side_and_the_moves)
     }
   }
+}
+
+fn notice_of(reached: Str) -> Text {
+  "The rules have changed, so this week goes on from here. It had reached {reached}."
+}
+
+// A finished week, which today's rules cut short at Monday's train.
+fn second_edition_week() -> Progress {
+  steps =
+    steps_of(["{six_goes} / Stop, Go", obedient_day, obedient_day, obedient_day, obedient_day])
+  Progress { morning: 1, steps: steps + [Step.walk_on], rules: 2 }
+}
+
+test "a save that's cut short says so, and how far it had got, until the next move" {
+  tab = open_save(second_edition_week())
+  for _ in 0..2 {
+    expect text_of(tab, ".day, .route h2") == "Monday, morning 1 | The train"
+    expect text_of(tab, ".dog .passage").starts_with("I stop. Every hair")
+    expect text_of(tab, ".notice") == notice_of("Friday's ending")
+    click_all(tab, "How to play, Back to the station")
+    tab.press("w")
+    tab.reload()
+  }
+
+  tab.click("Go")
+  expect not tab.is_visible(css(".notice"))
+  tab.reload()
+  expect not tab.is_visible(css(".notice")) and text_of(tab, ".command strong") == "Turn back."
+}
+
+test "the notice of a cut is in sight, and covers nothing, on any screen" {
+  set_time_limit(120s)
+  tab = open_save(second_edition_week())
+  wait(2s)
+  for screen in sideways_phones[..] + [(390, 760), (360, 740), (1280, 720)][..] {
+    tab.resize(screen.0, screen.1)
+    expect_in_sight(tab, screen, his_side_and_the_moves[..] + [".notice"][..])
+  }
+}
+
+test "a save in which she overruled him after a wait in vain goes on from the wait" {
+  steps = steps_of([cart_monday, "Go / Go / Go / Go / Go / Refuse, Go, Go / Go"])
+  tab = open_save(Progress { morning: 154, steps, rules: 3 })
+  expect text_of(tab, ".day, .route h2") == "Tuesday, morning 155 | The platform"
+  expect text_of(tab, ".her .passage").starts_with("Nothing comes.")
+  expect text_of(tab, ".notice") == notice_of("Tuesday's train")
+}
+
+test "an old save that's kept whole says nothing" {
+  tab = open_save(Progress { morning: 1, steps: steps_of(["Veer, Go, Go"]), rules: each(1..=3) })
+  expect text_of(tab, ".route h2, .tally span") == "The forecourt | Proved right: 1 | Cried wolf: 0"
+  expect tab.is_visible("Walk on") and not tab.is_visible(css(".notice"))
 }
 
 test "all the way through a later day, the page shows what the rules have worked out" {
