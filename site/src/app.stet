@@ -1,6 +1,7 @@
 import widgets/dialog
 import widgets/shortcuts
 import ./game
+import ./rules/progress { Reach }
 import ./views/controls { Controls }
 import ./views/ending { Ending }
 import ./views/learned { Learned }
@@ -41,10 +42,20 @@ view Page() {
 
 view Playing() {
   <main class="playing">
+    if game.reached_before_cut is some(reach) { <CutShort reach={reach}/> }
     <div class="panels">
       <DogPanel glimpse={game.glimpse} record={game.journey.record()}/>
       <HerPanel clues={game.clues} record={game.scene.record}/>
     </div>
     <Controls/>
   </main>
+}
+
+view CutShort(reach: Reach) {
+  live spot = reach.place.map(place => place.name.replace("_", " ")) else "ending"
+
+  <p class="notice alert" role="status">
+    "The rules have changed, so this week goes on from here. "
+    "It had reached {reach.day.title}'s {@spot}."
+  </p>
 }

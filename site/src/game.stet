@@ -7,6 +7,11 @@ live saved = storage.slot("progress", Progress(1))
 
 // Someone who has never played has nothing saved, and gets the title screen.
 pub live has_begun = @saved.found is not none
+pub live is_unreadable = @saved.is_unreadable
+
+// An older save isn't rewritten until the player acts, so this lasts through reloads till then.
+pub live reached_before_cut = @saved.value.reached_before_cut()
+
 pub live week = @saved.value.replay()
 pub live number = @week.number
 pub live journey = @week.today

@@ -64,6 +64,8 @@ h1 em { color: #b8402a; }
   font: 700 1.25rem ui-monospace, "DejaVu Sans Mono", monospace;
 }
 
+.notice { margin-bottom: 0.3rem; padding: 0.2rem 0.7rem; background: var(--gold); font-size: 0.85rem; line-height: 1.3; }
+
 @media (min-width: 1600px) and (min-height: 900px) {
   :root { font-size: 115%; }
 }

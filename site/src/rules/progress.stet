@@ -2,10 +2,12 @@
 // kept, and no saved text can make a week that the rules wouldn't.
 import json { Json }
 import ./beats { Move }
+import ./days { Day }
 import ./journey { Journey }
 import ./mind
 import ./morning { Morning }
 import ./scene { Scene }
+import ./station { Place }
 import ./week { Week }
 
 pub type Step = move(Move) | walk_on | tomorrow
@@ -62,7 +64,34 @@ fn take_step(edit week: Week, step: Step) {
   }
 }
 
+// How far a week had got. With no place, it had come to that day's ending.
+pub data Reach { day: Day, place: Place? }
+
+// Where an older save had reached, if it has to be cut short. The lost steps can't be replayed by
+// today's rules, but the page saves only steps that are in turn, so it's enough to count them.
+pub fn Progress.reached_before_cut(self) -> Reach? {
+  claim never panics
+  claim (result is none) == (@up_to_date().steps == @steps)
+
+  if @up_to_date().steps == @steps { return none }
+  var day = Day.monday, crossed = 0, has_moved = false
+  for step in @steps {
+    match step {
+      :move(_) => has_moved = true
+      :walk_on if has_moved => (crossed, has_moved) = (crossed + 1, false)
+      :tomorrow if crossed >= Place.all.size and day.tomorrow() is some(next) =>
+        (day, crossed, has_moved) = (next, 0, false)
+      else => {}
+    }
+  }
+
+  Reach { day, place: Place.all.get(crossed) }
+}
+
 pub fn Progress.add(edit self, step: Step) {
+  // It loses no step, unless there was a cut to tell of.
+  claim if (old self).reached_before_cut() is none { @steps == old @steps + [step] }
+
   self = @up_to_date()
   @steps.push(step)
 }

@@ -138,6 +138,20 @@ test "so does what a third-edition save keeps anywhere" {
   expect fingerprint(starts.flat_map(scene => kept_outcomes(3, scene))) == "d64b64c0714d7a04"
 }
 
+fn reach_after(steps: [Step]) -> Reach? {
+  to_the_cut = Place.all[..6].flat_map(_ => [Step.move(:go), :walk_on]) + [Step.move(:stop)]
+  Progress { morning: 1, steps: to_the_cut + steps, rules: 2 }.reached_before_cut()
+}
+
+// Two tabs can save the same step twice, and the second got the week no farther.
+test reach_after {
+  []                               => none
+  [:move(:go)]                     => Reach { day: :monday, place: :train }
+  [:move(:go), :walk_on, :walk_on] => Reach { day: :monday, place: none }
+  [:move(:go), :walk_on, :tomorrow, :tomorrow] => Reach { day: :tuesday, place: :forecourt }
+  [:move(:go), :walk_on, :tomorrow, :move(:go), :walk_on, :walk_on] => Reach { day: :tuesday, place: :ticket_hall }
+}
+
 // Each of these plays a whole day, or goes a little way into one, in or out of turn.
 type Stretch = whole_day(Move) | one(Step)
 

@@ -23,6 +23,11 @@ pub view Welcome() {
 
   <main class="welcome">
     <h1>"The Dog Says " <em>"No"</em></h1>
+    if game.is_unreadable {
+      <p class="notice alert" role="status">
+        "Your saved week can't be read, so you'll have to start again."
+      </p>
+    }
     <p class="premise">
       "Mira knows the timetable, understands the announcements, and has an interview at ten. "
       "You can see the floor. You are her guide dog, and sometimes you'll have to disobey."
