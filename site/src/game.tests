@@ -433,6 +433,23 @@ test "she still overrules him on the platform" {
   expect text_of(tab, ".reasons h4, .command strong") == "She overrules you | Forward."
 }
 
+test "where nothing is in the way at the train, her hand finds its door" {
+  tab = after_days([six_goes], monday: 32)
+  click_all(tab, "Stop, Go")
+  expect text_of(tab, ".her .passage")
+    == "I reach out, and my hand finds the train's door, just where it should be."
+  expect text_of(tab, ".command q") == "The door's right there. Forward."
+  click_all(tab, "Go, Board the train")
+  expect time_lost_at_the_train(tab) == "1 min" and tab.texts(css(".verdict"))[6] == "Cried wolf"
+}
+
+test "or her cane does" {
+  tab = after_days([six_goes], monday: 32)
+  click_all(tab, "Refuse, Refuse, Refuse, Refuse")
+  expect tab.has_text(css(".her .passage"), "The cane finds the train's door")
+  expect not tab.has_text(css(".her .passage"), "empty air")
+}
+
 test "the help tells of the drop" {
   tab = start()
   tab.click("How to play")
