@@ -1,4 +1,4 @@
-import ../rules/beats { Order }
+import ../rules/beats { Event, Order }
 import ../rules/dawn { Dawn, Meeting }
 import ../rules/days { Day }
 import ../rules/mind { Lesson }
@@ -260,6 +260,36 @@ test "at the edge, she doesn't credit his record with an asking that any dog wou
   expect told(edge, Record { justified: 1 }, [:refuse])[1].ends_with(guess)
   expect told(edge, Record { false_alarms: each(0, 2) }, [:refuse])[1]
     .ends_with("{guess} But I don't argue with him at the edge of a platform.")
+}
+
+// At the edge, finding nothing is how she knows the drop.
+test "however the train's scene goes, only a drop is empty air, and she finds a door to send him to" {
+  set_time_limit(120s)
+  for scene in players.every_play_at(:train) {
+    passages = tell(scene.clues(), scene.record)
+    for index, beat in scene.beats {
+      passage = passages[index + 1]
+      has_found_nothing = beat.cue == some(:met(:nothing))
+      expect passage.contains("finds the train's door") == has_found_nothing
+      expect passage.contains("my hand finds the") == (has_found_nothing and beat.event == :shown)
+      expect scene.setup.truth == :drop or not passage.contains(" air")
+
+      before = Clues { ..scene.clues(), beats: copy scene.beats[..index] }
+      if index > 0 and beat.order == :forward {
+        expect speech(before, scene.record).0 == "The door's right there."
+      }
+    }
+  }
+}
+
+test "anywhere else, finding nothing is empty air" {
+  (place, event) = (each(Place.all[..6]), each(Event.shown, :used_cane))
+  no = Beat { order: :forward, move: :refuse, event: :balked }
+  look = Beat { order: :show_me, move: :go, event, cue: :met(:nothing) }
+  clues = Clues { place, background: :wings, beats: [no, look] }
+  expect tell(clues, Record {})[2]
+    .contains("I sweep a foot and then a hand through a good deal of empty air.")
+  expect speech(clues, Record {}) == ("There's nothing there.", "Forward.")
 }
 
 test "she opens no place in the same words on two days" {
