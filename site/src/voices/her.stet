@@ -46,15 +46,22 @@ fn account(clues: Clues, record: Record, beat: Beat) -> Text {
   match beat.event {
     :listened | :balked => sentences([sensation(clues, beat, thing), reasoning(clues, record)])
     :waited_in_vain => "Nothing comes. So it isn't a cart. {reasoning(clues, record)}"
-    :shown | :let_pass => her_lines.finding(thing)
-    :dead_end => "He casts left and right, and finds no way round. {her_lines.finding(thing)}"
+    :shown | :let_pass => discovery(clues, beat, thing)
+    :dead_end => "He casts left and right, and finds no way round. {discovery(clues, beat, thing)}"
     :walked_on => "He leans into the harness, and we walk. The way is clear."
     :blundered => "He goes, so I go. {her_lines.mishap(thing, clues.day)}"
     :went_round => "He draws a neat curve, and I follow it."
     :indulged => her_lines.betrayal(thing)
     :turned_back => her_lines.detour(clues.place).1
-    :used_cane => "We're getting nowhere, so I get out my cane and ask the floor myself. {her_lines.finding(thing)}"
+    :used_cane => "We're getting nowhere, so I get out my cane and ask the floor myself. {discovery(clues, beat, thing)}"
   }
+}
+
+fn has_found_the_door(clues: Clues) -> Bool { clues.place == :train and clues.met() == :nothing }
+
+fn discovery(clues: Clues, beat: Beat, thing: Thing) -> Text {
+  if not has_found_the_door(clues) { return her_lines.finding(thing) }
+  if beat.event == :used_cane { her_lines.door_by_cane } else { her_lines.door_by_hand }
 }
 
 fn sensation(clues: Clues, beat: Beat, belief: Thing) -> Text {
@@ -194,6 +201,7 @@ pub fn speech(clues: Clues, record: Record) -> (Text, Text) {
   is_tempted = mind.belief(clues, record).nature == :temptation
   match mind.plan(clues, record) {
     :forward if clues.beats.is_empty() => ("Dobson,", "forward.")
+    :forward if has_found_the_door(clues) => ("The door's right there.", "Forward.")
     :forward if is_tempted => ("I know what you're up to.", "Forward.")
     :forward => ("There's nothing there.", "Forward.")
     :show_me if clues.beats.any(beat => beat.order is not :forward) =>

@@ -133,8 +133,11 @@ test "she tells of just the sounds, the things and the mishaps that she has come
   }
 
   has_found = scene.beats.any(beat => beat.event is :shown | :dead_end | :let_pass | :used_cane)
+  is_a_door = setup.place == :train and setup.truth == :nothing
+  expect story.contains("finds the train's door") == (has_found and is_a_door)
   for thing in Thing.all {
-    expect story.contains(her_lines.finding(thing)) == (has_found and thing == setup.truth)
+    expect story.contains(her_lines.finding(thing))
+      == (has_found and thing == setup.truth and not is_a_door)
   }
 
   expect story.contains(her_lines.mishap(setup.truth, dawn.day))

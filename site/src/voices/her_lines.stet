@@ -138,6 +138,10 @@ pub table finding(thing: Thing) -> Str {
   :drop      => "I reach for the door, and go on reaching. The train has stopped farther up. There's nothing here but air."
 }
 
+// At the train, empty air would be the drop. So a clear way there is told by its door.
+pub const door_by_hand = "I reach out, and my hand finds the train's door, just where it should be."
+pub const door_by_cane = "The cane finds the train's door, and a good solid step inside it."
+
 pub table mishap(thing: Thing, day: Day) -> Str {
   :wet_floor | :monday => "Then the floor leaves. I land on my hip, in my interview suit, and three strangers try to pick me up in three directions."
   :wet_floor | _       => "Then the floor leaves. I land on my hip, in my work clothes, and three strangers try to pick me up in three directions."
