@@ -2,14 +2,12 @@
 import json
 import test_tabs { BrowserTab, css, open_tab, wait }
 import ./app { click_all, expect_her_side, expect_his_side, start, text_of }
-import ./rules/beats { Move }
 import ./rules/dawn { Dawn }
 import ./rules/days { Day }
 import ./rules/mind { Record }
 import ./rules/players { good_week, obedient_day }
 import ./rules/scene { Scene, Setup }
 import ./rules/station { Place }
-import ./rules/week { Week }
 import ./voices/dog
 
 with test_tabs
@@ -666,30 +664,18 @@ test "an old save that's kept whole says nothing" {
   expect tab.is_visible("Walk on") and not tab.is_visible(css(".notice"))
 }
 
-type OldEdition = Int where 1 <= it <= 3
-
-fn steps_in(played: Week) -> List<Step> {
-  played.days().flat_map(it => it.scenes()).flat_map(it => {
-    onward = if it.setup.place == :train {
-      [Step.walk_on, :tomorrow][..]
-    } else {
-      [Step.walk_on][..]
-    }
-
-    it.beats.map(beat => Step.move(beat.move)) + onward
-  })
-}
-
 // A week is played by today's rules, and then passed off as an older one, which may get it cut.
-test "no saved step is ever lost without the page saying where the week had reached" (
-  monday: Morning,
-  moves: [Move],
-  rules: OldEdition,
-  unplayed: u8,
-) {
-  set_time_limit(120s)
-  whole = steps_in(players.finished_week_by(monday, moves + [Move.stop, :go]))
-  steps = whole[..whole.size - 1 - unplayed % (whole.size - 1)]
+// progress.tests draws many more of these.
+test "no saved step is lost without the page saying where the week had reached" {
+  (monday, moves, rules, count) = each(
+    (1, "Stop, Go", 1, 500),
+    (1, "Stop, Go", 2, 29),
+    (1, "Stop, Go", 3, 500),
+    (40, "Refuse, Refuse, Go", 1, 44),
+    (200, "Veer, Go, Stop", 1, 61),
+    (365, "Go", 1, 30),
+  )
+  steps = players.first_steps(monday, players.moves_in(moves), count)
   tab = open_save(Progress { ..Progress(monday), steps })
   place = tab.texts(css(".route h2")).first()?.replace("The ", "") else "ending"
   reached = "{text_of(tab, ".day strong")}'s {place}"

@@ -4,6 +4,7 @@ import ./dawn { Dawn }
 import ./journey { Journey }
 import ./mind { Lesson, Record }
 import ./morning { Morning }
+import ./progress { Step }
 import ./scene { Scene, Setup }
 import ./station { Place }
 import ./week { Week }
@@ -61,6 +62,20 @@ pub fn finished_week_by(monday: Morning, moves: [Move]) -> Week {
     turn += 1
     if moves.is_empty() { :go } else { moves[turn % moves.size] }
   })
+}
+
+// What the page would save of that week, if he stopped after so many steps.
+pub fn first_steps(monday: Morning, moves: [Move], count: Size) -> List<Step> {
+  var steps = List<Step>()
+  for day in finished_week_by(monday, moves).days() {
+    if day.day() != :monday { steps.push(:tomorrow) }
+    for scene in day.scenes() {
+      for beat in scene.beats { steps.push(:move(beat.move)) }
+      steps.push(:walk_on)
+    }
+  }
+
+  steps[..min(count, steps.size)]
 }
 
 // The moves of a good week from morning 1, a day to each line. A slash means walking on.

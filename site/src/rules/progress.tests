@@ -138,6 +138,28 @@ test "so does what a third-edition save keeps anywhere" {
   expect fingerprint(starts.flat_map(scene => kept_outcomes(3, scene))) == "d64b64c0714d7a04"
 }
 
+type OldEdition = Int where 1 <= it < current_rules
+
+// A week is played by today's rules, and then passed off as an older one, which may get it cut.
+test "a move loses saved steps just when there's a cut to tell of, which has the week's reach" (
+  monday: Morning,
+  moves: [Move],
+  rules: OldEdition,
+  unplayed: u8,
+) {
+  whole = players.first_steps(monday, moves + [Move.stop, :go], 500)
+  steps = whole[..whole.size - unplayed % whole.size]
+  today = Progress { ..Progress(monday), steps }.replay().today
+  place = if today.has_boarded { none } else { some(today.scene.setup.place) }
+
+  var older = Progress { morning: monday, steps, rules }
+  told = older.reached_before_cut()
+  older.add(:move(:go))
+  is_whole = older.steps[..older.steps.size - 1] == steps
+  expect told == if is_whole { none } else { some(Reach { day: today.day(), place }) }
+  expect older.reached_before_cut() is none
+}
+
 fn reach_after(steps: [Step]) -> Reach? {
   to_the_cut = Place.all[..6].flat_map(_ => [Step.move(:go), :walk_on]) + [Step.move(:stop)]
   Progress { morning: 1, steps: to_the_cut + steps, rules: 2 }.reached_before_cut()
