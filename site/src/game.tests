@@ -337,6 +337,41 @@ test "Friday's ending goes by the whole week, and not just by Friday" {
   expect tab.has_text(css(".panel.dog"), "still two animals")
 }
 
+fn needed_his_no(tab: BrowserTab) -> Bool {
+  tab.has_text(css(".panel.her"), "I needed his no more often")
+}
+
+const one_no = "Go / Go / Go / Veer, Go / Go / Go / Go"
+
+test "a dog who seldom says no has too few noes, by Monday's scenes and then by the week's" {
+  (first_day, interview) =
+    each((one_no, "Too few noes"), (good_week[0][..], "Two of you, one opinion"))
+  tab = after_days([first_day])
+  expect text_of(tab, ".bond") == interview and needed_his_no(tab) == (first_day == one_no)
+  for _ in 0..4 {
+    tab.click("Tomorrow")
+    play_day(tab, obedient_day)
+  }
+
+  expect text_of(tab, ".bond") == "Too few noes" and needed_his_no(tab)
+}
+
+test "with as many noes as mishaps, or with none, the interview goes by his record" {
+  (first_day, interview) = each(
+    (
+      "Veer, Go, Go / Go / Veer, Veer / Go / Go / Go / Refuse, Go, Go",
+      "A reliable witness, mostly",
+    ),
+    (
+      "Veer, Go, Go / Go / Veer, Veer / Stop, Go / Go / Go / Refuse, Go, Go",
+      "The dog who cried wolf",
+    ),
+    (obedient_day, "The dog said yes"),
+  )
+  tab = after_days([first_day])
+  expect text_of(tab, ".bond") == interview and not needed_his_no(tab)
+}
+
 test "the help explains the week" {
   tab = start()
   tab.click("How to play")
