@@ -1,5 +1,8 @@
+import ../rules/beats { Move }
 import ../rules/journey { Journey }
+import ../rules/morning { Morning }
 import ../rules/players
+import ../rules/scene { Scene }
 
 fn her_ending(journey: Journey) -> List<Text> {
   tell(journey.her_side(), journey.record(), journey.train())
@@ -30,6 +33,35 @@ test "the bond follows his record" {
   expect bond(disobeyed, Record { justified: 3, false_alarms: 2 }) == :haggling
   expect bond(disobeyed, Record { justified: 1, false_alarms: 1 }) == :doubted
   expect bond(disobeyed, Record {}) == :on_faith
+}
+
+// Her first order is always "Forward", so his first move tells whether he said no in a scene.
+fn has_too_few_noes(scenes: [Scene]) -> Bool {
+  noes = scenes.count(scene => scene.beats[0].move != :go)
+  falls = scenes.count(scene => scene.beats[0].move == :go and scene.setup.truth.is_danger())
+  1 <= noes < falls
+}
+
+// He makes these moves in the chosen scenes, and only goes in the others.
+test "she says that he had too few noes just when he did, on Monday and on Friday" (
+  monday: Morning,
+  chosen: [u8],
+  moves: [Move],
+) {
+  week = players.finished_week(monday, scene => {
+    is_chosen = chosen.any(it => it % 35 == 7 * Int(scene.dawn.day) + Int(scene.setup.place))
+    if is_chosen { moves.get(scene.beats.size) else Move.refuse } else { Move.go }
+  })
+
+  interview = week.past[0]
+  is_quiet = has_too_few_noes(interview.scenes())
+  expect (bond(interview.her_side(), interview.record()).title == "Too few noes") == is_quiet
+  expect her_ending(interview)[2].contains("I needed his no more often") == is_quiet
+
+  was_quiet = has_too_few_noes(week.days().flat_map(day => day.scenes()))
+  her_week = week.days().flat_map(day => day.her_side())
+  expect (bond_of_week(her_week).title == "Too few noes") == was_quiet
+  expect on_friday(her_week, false)[1].contains("I needed his no more often") == was_quiet
 }
 
 fn tuesday_at_work(moves: Str) -> Text {
