@@ -333,8 +333,20 @@ test "a week of nothing but Go has her trial extended" {
 test "Friday's ending goes by the whole week, and not just by Friday" {
   tab = after_days([players.sausage_monday][..] + [obedient_day; 4][..])
   expect summary(tab)[0] == "Monday | 9:35, late | The sausage | Proved right 2, cried wolf 1"
-  expect text_of(tab, ".bond") == "A reliable witness, mostly"
+  expect text_of(tab, ".bond") == "Too few noes"
   expect tab.has_text(css(".panel.dog"), "still two animals")
+}
+
+test "so does its judgment of his record" {
+  // He's honest all week, but for Monday's sausage.
+  played = players.finished_week(1, scene => {
+    is_tempted = scene.dawn.day == :monday and scene.setup.truth == :sausage
+    if is_tempted { :veer } else { players.honest(scene) }
+  })
+
+  tab = open_save(Progress { ..Progress(1), steps: players.steps_in(played) })
+  expect summary(tab)[4].ends_with("cried wolf 0")
+  expect text_of(tab, ".bond") == "A reliable witness, mostly"
 }
 
 fn needed_his_no(tab: BrowserTab) -> Bool {
@@ -710,7 +722,8 @@ test "no saved step is lost without the page saying where the week had reached" 
     (200, "Veer, Go, Stop", 1, 61),
     (365, "Go", 1, 30),
   )
-  steps = players.first_steps(monday, players.moves_in(moves), count)
+  whole = players.steps_in(players.finished_week_by(monday, players.moves_in(moves)))
+  steps = whole[..min(count, whole.size)]
   tab = open_save(Progress { ..Progress(monday), steps })
   place = tab.texts(css(".route h2")).first()?.replace("The ", "") else "ending"
   reached = "{text_of(tab, ".day strong")}'s {place}"

@@ -64,10 +64,10 @@ pub fn finished_week_by(monday: Morning, moves: [Move]) -> Week {
   })
 }
 
-// What the page would save of that week, if he stopped after so many steps.
-pub fn first_steps(monday: Morning, moves: [Move], count: Size) -> List<Step> {
+// What the page would save of a finished week.
+pub fn steps_in(week: Week) -> List<Step> {
   var steps = List<Step>()
-  for day in finished_week_by(monday, moves).days() {
+  for day in week.days() {
     if day.day() != :monday { steps.push(:tomorrow) }
     for scene in day.scenes() {
       for beat in scene.beats { steps.push(:move(beat.move)) }
@@ -75,7 +75,7 @@ pub fn first_steps(monday: Morning, moves: [Move], count: Size) -> List<Step> {
     }
   }
 
-  steps[..min(count, steps.size)]
+  steps
 }
 
 // The moves of a good week from morning 1, a day to each line. A slash means walking on.

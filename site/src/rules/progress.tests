@@ -147,7 +147,7 @@ test "a move loses saved steps just when there's a cut to tell of, which has the
   rules: OldEdition,
   unplayed: u8,
 ) {
-  whole = players.first_steps(monday, moves + [Move.stop, :go], 500)
+  whole = players.steps_in(players.finished_week_by(monday, moves + [Move.stop, :go]))
   steps = whole[..whole.size - unplayed % whole.size]
   today = Progress { ..Progress(monday), steps }.replay().today
   place = if today.has_boarded { none } else { some(today.scene.setup.place) }
