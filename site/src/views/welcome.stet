@@ -74,8 +74,7 @@ pub view Help(on.close) {
       "She may overrule you, ask to be shown, or believe you. You can say no again, but arguing is "
       "slow, and at the fourth standstill she gets out her cane, which takes three minutes. "
       "At the train, where there may be a drop, she asks to be shown rather than overrule you. "
-      "So she does once she has waited for you in vain, or if you veer when she says to wait or "
-      "turn back."
+      "She does the same after waiting in vain, or if you veer when she says to wait or turn back."
     </p>
     <p>
       "Showing her a danger takes time, and earns trust that saves time later. Veering instead is "
