@@ -350,7 +350,7 @@ test "so does its judgment of his record" {
 }
 
 fn needed_his_no(tab: BrowserTab) -> Bool {
-  tab.has_text(css(".panel.her"), "I needed his no more often")
+  tab.has_text(css(".panel.her"), "I needed his no much more often")
 }
 
 const one_no = "Go / Go / Go / Veer, Go / Go / Go / Go"

@@ -67,7 +67,7 @@ table what_we_are(bond: Bond) -> Str {
   :haggling => "In five days we've become an old married couple. He has his reasons, I have my doubts, and most mornings we meet in the middle."
   :on_faith => "I have never once found out why he said no. We've become a pair who take things on trust, and I'd still like to be told."
   :doubted  => "We've become an argument with six legs. I know his no by now, and I don't know when to believe it. But it's still his handle that I reach for."
-  :quiet    => "We've become a pair with lovely manners and a list of accidents. I needed his no more often than it came. He has the word, and I'd like him to wear it out."
+  :quiet    => "We've become a pair with lovely manners and a list of accidents. I needed his no much more often than it came. He has the word, and I'd like him to wear it out."
   :silent   => "Five days, and not one no. We've become a woman who gives orders and a dog who takes them, and I had hoped for a partner."
 }
 
@@ -125,6 +125,6 @@ table moral(bond: Bond) -> Str {
   :haggling => "He isn't always right, and he has interests of his own. I've learned to weigh a no, and not just to count it."
   :on_faith => "This morning. I never did find out what about. I followed him anyway, and here I am."
   :doubted  => "He disagrees with me a good deal, and too often it's over nothing. The hard part is to go on listening."
-  :quiet    => "He does disagree with me, but not enough. I needed his no more often than I got it, and I found that out the hard way."
+  :quiet    => "He does disagree with me, but not enough. I needed his no much more often than I got it, and I found that out the hard way."
   :silent   => "I wish that he would. He did everything I asked this morning, and I have never felt so much on my own."
 }

@@ -56,12 +56,12 @@ test "she says that he had too few noes just when he did, on Monday and on Frida
   interview = week.past[0]
   is_quiet = has_too_few_noes(interview.scenes())
   expect (bond(interview.her_side(), interview.record()).title == "Too few noes") == is_quiet
-  expect her_ending(interview)[2].contains("I needed his no more often") == is_quiet
+  expect her_ending(interview)[2].contains("I needed his no much more often") == is_quiet
 
   was_quiet = has_too_few_noes(week.days().flat_map(day => day.scenes()))
   her_week = week.days().flat_map(day => day.her_side())
   expect (bond_of_week(her_week).title == "Too few noes") == was_quiet
-  expect on_friday(her_week, false)[1].contains("I needed his no more often") == was_quiet
+  expect on_friday(her_week, false)[1].contains("I needed his no much more often") == was_quiet
 }
 
 fn tuesday_at_work(moves: Str) -> Text {
