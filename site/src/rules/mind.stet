@@ -395,10 +395,6 @@ pub proof fn the_same_noes_count_for_more(
 proof fn she_holds_back_as_much(one: Clues, other: Clues) {
   require differ_only_in_her_orders(one, other) and has_turned_down_as_many(other, one)
   claim if other.may_overrule() { one.may_overrule() }
-
-  prove every i in 0..one.beats.size { one.beats[i].event == other.beats[i].event }
-  prove one.has_gone_along() == other.has_gone_along()
-  prove if one.has_turned_down_a_veer() { other.has_turned_down_a_veer() }
 }
 
 proof fn her_best_case_is_as_good(one: Clues, other: Clues, is_danger: Bool) {
