@@ -1,10 +1,13 @@
-import json
 import test_tabs { BrowserTab, css, open_tab, wait }
+import ./page_tests/page {
+  bars, click_all, open_after, open_saved_text, play, put_save, saved_text, start, text_of,
+}
 import ./rules/beats { Move }
 import ./rules/journey { Journey }
 import ./rules/mind { Heed }
-import ./rules/progress { Progress }
+import ./rules/morning { Morning }
 import ./rules/scene { Scene, Setup }
+import ./rules/scripts { obeying_until, save_of }
 import ./rules/station { Place }
 import ./voices/dog
 import ./voices/her
@@ -12,18 +15,6 @@ import ./voices/her_ending
 import ./voices/her_lines
 
 with test_tabs
-
-pub fn start() -> BrowserTab {
-  tab = open_tab("/")
-  tab.click("Put on the harness")
-  tab
-}
-
-pub fn click_all(tab: BrowserTab, labels: Str) {
-  for label in labels.split(',') { tab.click(label.trim()) }
-}
-
-pub fn text_of(tab: BrowserTab, selector: Str) -> Text { tab.texts(css(selector)).join(" | ") }
 
 test "a scene is told in both voices, and ends with a way on" {
   tab = start()
@@ -45,23 +36,23 @@ test "the clock counts each delay, and the train slips when they've lost too lon
   tab = start()
   expect text_of(tab, ".clock, .timing strong, .margin")
     == "9:00 | Making the 9:15 | with 8 min to spare"
-  click_all(tab, "Veer, Go, Go")
+  play(tab, "Veer, Go, Go")
   expect text_of(tab, ".clock, .margin") == "9:02 | with 7 min to spare"
 
   // Two blunders cost seven minutes, and the barrier needs a two-minute detour as well.
-  click_all(tab, "Walk on, Go, Walk on, Go, Walk on, Go, Walk on, Go")
+  play(tab, "/ Go / Go / Go / Go")
   expect text_of(tab, ".clock, .timing strong, .margin")
     == "9:15 | Making the 9:20 | with 3 min to spare"
-  click_all(tab, "Walk on, Go")
+  play(tab, "/ Go")
   expect text_of(tab, ".timing strong, .margin") == "Making the 9:35 | too late for ten"
 }
 
 test "his picture shows what's really there, until it has been eaten" {
   tab = start()
   expect tab.count(css(".seen .thing.luggage")) == 1
-  click_all(tab, "Veer, Go, Go, Walk on")
+  play(tab, "Veer, Go, Go /")
   expect tab.count(css(".seen .thing.wet_floor")) == 1 and tab.count(css(".seen .loudspeaker")) == 0
-  click_all(tab, "Stop, Go, Go, Walk on, Veer")
+  play(tab, "Stop, Go, Go / Veer")
   expect text_of(tab, ".seen text") == "BING-BONG wah wah | mm mm ROUND"
   expect tab.count(css(".seen .sausage")) == 1 and tab.count(css(".seen .gone")) == 0
   tab.click("Veer")
@@ -70,7 +61,7 @@ test "his picture shows what's really there, until it has been eaten" {
 
 test "her picture has her guess, right or wrong, until she touches the thing" {
   tab = start()
-  click_all(tab, "Veer, Go, Go, Walk on")
+  play(tab, "Veer, Go, Go /")
   expect tab.count(css(".imagined .thing.nothing")) == 1
   expect text_of(tab, ".imagined text") == "a sizzle, onions"
   tab.click("Veer")
@@ -86,16 +77,15 @@ test "her picture has her guess, right or wrong, until she touches the thing" {
 test "the bars add up her reasons, with his record among them" {
   tab = start()
   expect text_of(tab, ".reasons h4") == "She suspects nothing"
-  click_all(tab, "Veer, Go, Go, Walk on, Veer")
+  play(tab, "Veer, Go, Go / Veer")
   expect text_of(tab, ".tally span") == "Proved right: 1 | Cried wolf: 0"
   expect text_of(tab, ".reasons h4") == "She overrules you"
-  expect text_of(tab, ".reasons :is(.name, b)")
-    == "dropped food | 9 | a wet floor | 8 | luggage | 8"
+  expect bars(tab) == "dropped food | 9 | a wet floor | 8 | luggage | 8"
   wet_floor = ".reasons li:nth-child(2) .bar"
   expect tab.attribute(css(wet_floor), "aria-label")
     == "memory 2, senses 0, what you did 4, your record 2"
   expect (tab.attribute(css("{wet_floor} .behavior"), "style") else "").contains("20%")
-  click_all(tab, "Stop, Go, Go, Walk on, Veer")
+  play(tab, "Stop, Go, Go / Veer")
   expect text_of(tab, ".reasons h4") == "She believes you"
   tab.click("Veer")
   expect text_of(tab, ".tally span") == "Proved right: 2 | Cried wolf: 1"
@@ -104,7 +94,7 @@ test "the bars add up her reasons, with his record among them" {
 
 test "an announcement's words reach her side only, and only after his move" {
   tab = start()
-  click_all(tab, "Go, Walk on, Go, Walk on, Go, Walk on")
+  play(tab, "Go / Go / Go /")
   expect not tab.screen().contains("platform four")
   tab.click("Veer")
   expect tab.has_text(css(".her .passage"), "platform four")
@@ -112,13 +102,11 @@ test "an announcement's words reach her side only, and only after his move" {
   expect not tab.has_text(css(".panel.dog"), "platform")
 }
 
-// Puts the page at a place that he has come to by obeying, and returns what's there.
-fn jump_to(tab: BrowserTab, number: Int, place: Place, moves: [Move]) -> Setup {
-  var saved = Progress(number)
-  for _ in 0..Int(place) { saved.steps.extend([:move(:go), :walk_on]) }
-  for move in moves { saved.steps.push(:move(move)) }
-  tab.store(:local, "progress", json.encode(saved))
-  saved.replay().today.scene.setup
+// Moves the page on to this point in a Monday, and returns what's there.
+fn show(tab: BrowserTab, number: Morning, script: Str) -> Setup {
+  save = save_of([script], monday: number)
+  put_save(tab, save)
+  save.replay().today.scene.setup
 }
 
 // A panel's words, and how much of what is drawn in it.
@@ -128,11 +116,11 @@ fn panel_of(tab: BrowserTab, panel: Str) -> Text {
 }
 
 test "her side of the page is the same whatever is there, until she senses it" {
-  (place, move) = (each(Place.all), each(Move.veer, :refuse))
+  (place, move) = (each(Place.all), each("Veer", "Refuse"))
   tab = start()
   var shown = Map<Setup, Text>(), truths = Map<Setup, Set<Text>>()
   for number in 1..=20 {
-    setup = jump_to(tab, number, place, [move])
+    setup = show(tab, number, obeying_until(place, move))
     her_part = Setup { ..setup, truth: :nothing, sign: :welcome }
     page = "{panel_of(tab, ".panel.her")} | {text_of(tab, ".controls")}"
     expect shown.get_or_insert(her_part, page) == page
@@ -148,7 +136,7 @@ test "his side of the page is the same whatever the notices say" {
   tab = start()
   var shown = Map<Setup, Text>(), setups = Set<Setup>()
   for number in 1..=30 {
-    setup = Setup { ..jump_to(tab, number, place, []), background: :wheels }
+    setup = Setup { ..show(tab, number, obeying_until(place)), background: :wheels }
     his_part = Setup { ..setup, sign: :welcome, announcement: setup.announcement.map(_ => :works) }
     page = panel_of(tab, ".panel.dog")
     expect shown.get_or_insert(his_part, page) == page
@@ -208,8 +196,7 @@ fn expect_ending(tab: BrowserTab, journey: Journey) {
 // The dog presses these keys over and over, and so is sometimes right and sometimes cries wolf.
 test "all the way through a morning, the page shows what the rules have worked out" {
   (number, keys) = each((1, "vgg"), (2, "rg"), (3, "sgv"), (4, "vv"), (5, "rsgg"), (365, "vg"))
-  tab = start()
-  _ = jump_to(tab, number, :forecourt, [])
+  tab = open_after([""], monday: number)
   var journey = Journey(number), turn = 0
   while not journey.has_boarded {
     expect_her_side(tab, journey.scene)
@@ -231,12 +218,11 @@ test "all the way through a morning, the page shows what the rules have worked o
 
 // He shows her the luggage and the floor, steals the sausage, and walks her into the barrier.
 const mixed_morning =
-  "Veer, Go, Go, Walk on, Stop, Go, Go, Walk on, Veer, Veer, Walk on, Go, Walk on, "
-    + "Go, Walk on, Stop, Go, Walk on, Refuse, Go, Go, Board the train"
+  "Veer, Go, Go / Stop, Go, Go / Veer, Veer / Go / Go / Stop, Go / Refuse, Go, Go /"
 
 test "the ending sets what was there beside what she thinks" {
   tab = start()
-  click_all(tab, mixed_morning)
+  play(tab, mixed_morning)
   expect text_of(tab, ".bond") == "A reliable witness, mostly"
   expect tab.texts(css(".truth")) == [
     "luggage", "a wet floor", "dropped food", "force of habit", "a barrier", "a service cart",
@@ -258,7 +244,8 @@ test "the ending sets what was there beside what she thinks" {
 
 test "the whole story has both voices, for every arrival and every move" {
   tab = start()
-  click_all(tab, "{mixed_morning}, The whole story")
+  play(tab, mixed_morning)
+  tab.click("The whole story")
   expect tab.count(css(".story .his")) == 7 + 15 and tab.count(css(".story .hers")) == 7 + 15
   expect tab.texts(css(".story p"))[2].starts_with("Dobson I swing wide")
   expect tab.texts(css(".story p"))[3].starts_with("Mira The handle swings")
@@ -267,22 +254,22 @@ test "the whole story has both voices, for every arrival and every move" {
 test "Monday starts again with a clean record and clock" {
   tab = start()
   first_sight = text_of(tab, ".dog .passage")
-  click_all(tab, "{mixed_morning}, This morning again, Restart")
+  play(tab, mixed_morning)
+  click_all(tab, "This morning again, Restart")
   expect text_of(tab, ".clock, .tally span") == "9:00 | Proved right: 0 | Cried wolf: 0"
   expect text_of(tab, ".dog .passage") == first_sight
 }
 
 test "starting again keeps to the same morning, when that isn't the first" {
-  tab = start()
-  _ = jump_to(tab, 7, :train, [:go])
+  tab = open_after([obeying_until(:train, "Go")], monday: 7)
   click_all(tab, each("Board the train, This morning again", "How to play, Restart morning 7"))
   tab.click("Restart")
-  expect tab.stored(:local, "progress") == `{"morning":7,"steps":[],"rules":4}`
+  expect saved_text(tab) == `{"morning":7,"steps":[],"rules":4}`
 }
 
 test "a reload in the middle of a scene loses nothing" {
   tab = start()
-  click_all(tab, "Veer, Go, Go, Walk on, Veer")
+  play(tab, "Veer, Go, Go / Veer")
   before = text_of(tab, ".clock, .passage, .tally span, .command")
   tab.reload()
   expect text_of(tab, ".clock, .passage, .tally span, .command") == before
@@ -299,22 +286,19 @@ const third_save = `{` + saved_fields + `,"rules":3}`
 const new_save = `{` + saved_fields + `,"rules":4}`
 
 test "a journey that was saved on a dealt morning comes back as itself" {
-  tab = start()
-  tab.store(:local, "progress", each(old_save, second_save, third_save, new_save))
-  tab.reload()
+  tab = open_saved_text(each(old_save, second_save, third_save, new_save))
   expect text_of(tab, ".route h2, .clock, .margin, .tally span, .command strong")
     == "The fork | 9:05 | with 6 min to spare | Proved right: 1 | Cried wolf: 0 | show me."
-  click_all(tab, "Go, Go, Walk on, Go, Walk on, Go, Walk on, Go, Board the train")
+  play(tab, "Go, Go / Go / Go / Go /")
   expect text_of(tab, ".truth")
     == "nothing at all | dropped food | a service cart | force of habit | "
       + "a wet floor | something overhead | a sheer drop"
 }
 
 test "a Monday is saved as its number and its steps" {
-  tab = start()
-  _ = jump_to(tab, 2, :forecourt, [])
-  click_all(tab, "Go, Walk on, Go, Walk on, Stop, Go, Walk on, Veer, Refuse")
-  expect tab.stored(:local, "progress") == new_save
+  tab = open_after([""], monday: 2)
+  play(tab, "Go / Go / Stop, Go / Veer, Refuse")
+  expect saved_text(tab) == new_save
 }
 
 test "an old save goes on from the first no to her remedy, and a later one is kept whole" {
@@ -324,24 +308,20 @@ test "an old save goes on from the first no to her remedy, and a later one is ke
     + `{"move":"veer"},{"move":"refuse"},{"move":"veer"},"walk_on"]`
   (end_of_save, place) =
     each((`}`, "The concourse"), (`,"rules":2}`, "The fork"), (`,"rules":3}`, "The fork"))
-  tab = start()
-  tab.store(:local, "progress", steps + end_of_save)
-  tab.reload()
+  tab = open_saved_text(steps + end_of_save)
   expect text_of(tab, ".route h2") == place
 
   // Once it has been played on, it's a new save.
-  if place == "The concourse" { click_all(tab, "Veer, Walk on") }
+  if place == "The concourse" { play(tab, "Veer /") }
   tab.reload()
   edition = if place == "The concourse" { `,"rules":4}` } else { end_of_save }
-  expect tab.stored(:local, "progress") == steps + edition
+  expect saved_text(tab) == steps + edition
   expect text_of(tab, ".route h2, .tally span") == "The fork | Proved right: 2 | Cried wolf: 1"
 }
 
 test "steps that were saved out of turn change nothing" {
-  tab = start()
   steps = `"walk_on",{"move":"go"},{"move":"refuse"},"walk_on","walk_on"`
-  tab.store(:local, "progress", `{"morning":1,"steps":[` + steps + "]}")
-  tab.reload()
+  tab = open_saved_text(`{"morning":1,"steps":[` + steps + "]}")
   expect text_of(tab, ".route h2, .margin, .tally span")
     == "The ticket hall | with 4 min 30 s to spare | Proved right: 0 | Cried wolf: 0"
 }
@@ -360,7 +340,7 @@ test "two tabs take turns at the same journey" {
 test "the game goes on when nothing can be saved" {
   tab = start()
   tab.set_storage_full(true)
-  click_all(tab, "Veer, Go, Go, Walk on")
+  play(tab, "Veer, Go, Go /")
   expect text_of(tab, ".route h2") == "The ticket hall"
 }
 
@@ -374,10 +354,7 @@ test "a newcomer gets the title screen, where the keys do nothing" {
 }
 
 test "saved text that makes no sense leads to the title screen, which says so" {
-  tab = start()
-  text = each("dog", `{"morning":0,"steps":[]}`, new_save.first_bytes(60))
-  tab.store(:local, "progress", text)
-  tab.reload()
+  tab = open_saved_text(each("dog", `{"morning":0,"steps":[]}`, new_save.first_bytes(60)))
   expect text_of(tab, ".notice") == "Your saved week can't be read, so you'll have to start again."
   tab.click("Put on the harness")
   expect text_of(tab, ".route h2") == "The forecourt" and not tab.is_visible(css(".notice"))
@@ -387,7 +364,7 @@ test "the keys play, but none of them out of turn" {
   tab = start()
   for key in ["w", "v", "g", "g", "r", "s"] { tab.press(key) }
   expect text_of(tab, ".route h2, .margin") == "The forecourt | with 7 min to spare"
-  expect tab.stored(:local, "progress")
+  expect saved_text(tab)
     == `{"morning":1,"steps":[{"move":"veer"},{"move":"go"},{"move":"go"}],"rules":4}`
   tab.press("w")
   tab.press("w")
@@ -418,7 +395,7 @@ test "the help leaves the journey alone, unless it's asked to restart it" {
 
 test "the fourth standstill brings out the cane, and costs three minutes, as the help says" {
   tab = start()
-  click_all(tab, "Refuse, Refuse, Refuse")
+  play(tab, "Refuse, Refuse, Refuse")
   expect text_of(tab, ".margin") == "with 6 min 15 s to spare"
   tab.click("Refuse")
   expect tab.has_text(css(".her .passage"), "I get out my cane")
@@ -439,7 +416,7 @@ test "on a phone, both voices and the moves are on the first screen" {
   controls = tab.bounding_box(css(".controls"))
   expect tab.bounding_box(css(".dog .passage")).y < hers.y and hers.y + hers.height <= controls.y
   expect controls.y + controls.height <= 761.0
-  click_all(tab, mixed_morning)
+  play(tab, mixed_morning)
   expect not tab.overflows_horizontally(css("html"))
 }
 
@@ -448,8 +425,7 @@ test "on a phone, the first Veer shows all three bars, with the rest of the scen
   tab.resize(390, 760)
   tab.click("Veer")
   wait(2s)
-  expect text_of(tab, ".reasons :is(.name, b)")
-    == "luggage | 8 | something overhead | 6 | a pigeon | 6"
+  expect bars(tab) == "luggage | 8 | something overhead | 6 | a pigeon | 6"
 
   // Each of these is on the screen, and wholly below the one before.
   var bottom = 0.0
@@ -485,16 +461,16 @@ test "the buttons' hints follow her order" {
 
 test "she closes a scene by the record that he brought to it" {
   tab = start()
-  click_all(tab, "Veer, Go, Go")
+  play(tab, "Veer, Go, Go")
   expect text_of(tab, ".her .passage").ends_with("I'll remember how it felt.")
   expect text_of(tab, ".tally span") == "Proved right: 1 | Cried wolf: 0"
 }
 
 test "at the edge, a dog who has earned it is believed at once, and her train vanishes" {
   tab = start()
-  click_all(tab, "Veer, Go, Go, Walk on, Stop, Go, Go, Walk on, Go, Walk on, Go, Walk on")
+  play(tab, "Veer, Go, Go / Stop, Go, Go / Go / Go /")
   expect tab.count(css(".stops .passed")) == 4
-  click_all(tab, "Refuse, Go, Walk on, Stop, Go, Walk on")
+  play(tab, "Refuse, Go / Stop, Go /")
   expect tab.count(css(".imagined .remembered")) == 1 and tab.count(css(".seen .drop")) == 1
   tab.click("Refuse")
   expect tab.has_text(css(".her .passage"), "he's been right 3 times since")
@@ -506,8 +482,7 @@ test "at the edge, a dog who has earned it is believed at once, and her train va
 }
 
 test "a pigeon that she can still hear hasn't flown off" {
-  tab = start()
-  _ = jump_to(tab, 21, :forecourt, [:veer, :go])
+  tab = open_after(["Veer, Go"], monday: 21)
   has_left = tab.has_text(css(".dog .passage"), "It leaves")
   tab.click("Stop")
   expect tab.has_text(css(".her .passage"), "croo")
@@ -515,15 +490,14 @@ test "a pigeon that she can still hear hasn't flown off" {
 }
 
 test "a cart that hums past her cane drives out of both pictures" {
-  tab = start()
-  _ = jump_to(tab, 1, :platform, [:refuse; 4])
+  tab = open_after([obeying_until(:platform, "Refuse, Refuse, Refuse, Refuse")])
   expect tab.has_text(css(".her .passage"), "A service cart hums across")
   expect tab.count(css(".thing.cart.gone")) == 2
 }
 
 test "a dog who says no again at the edge stays on the platform" {
-  tab = start()
-  _ = jump_to(tab, 1, :train, [:refuse, :refuse, :go, each(Move.stop, :veer, :refuse)])
+  no = each("Stop", "Veer", "Refuse")
+  tab = open_after([obeying_until(:train, "Refuse, Refuse, Go, {no}")])
   wait(3s)
   expect text_of(tab, ".imagined .label") == "a sheer drop!"
   dog = tab.bounding_box(css(".seen .dobson"))
@@ -532,7 +506,7 @@ test "a dog who says no again at the edge stays on the platform" {
 
 test "the help doesn't promise the cane at a fourth no that gets them somewhere" {
   tab = start()
-  click_all(tab, "Refuse, Refuse, Refuse, Veer")
+  play(tab, "Refuse, Refuse, Refuse, Veer")
   expect tab.has_text(css(".her .passage"), "He draws a neat curve")
   tab.click("How to play")
   expect tab.has_text(css(".help"), "cane") and not tab.has_text(css(".help"), "fourth no")

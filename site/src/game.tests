@@ -1,59 +1,23 @@
 // The week, as it's played on the page. One day's tests are in app.tests.
 import json
 import test_tabs { BrowserTab, css, open_tab, wait }
-import ./app { click_all, expect_her_side, expect_his_side, start, text_of }
+import ./app { expect_her_side, expect_his_side }
+import ./page_tests/page {
+  bars, click_all, open_after, open_save, open_saved_text, play, put_save, saved_text, start,
+  text_of,
+}
 import ./rules/dawn { Dawn }
 import ./rules/days { Day }
 import ./rules/mind { Record }
-import ./rules/players { good_week, obedient_day }
+import ./rules/players
 import ./rules/scene { Scene, Setup }
+import ./rules/scripts {
+  cart_monday, good_week, moves_in, obedient_day, obeying_until, sausage_monday, save_of, scripted,
+}
 import ./rules/station { Place }
 import ./voices/dog
 
 with test_tabs
-
-// Plays a whole day, up to its ending.
-fn play_day(tab: BrowserTab, day: Str) {
-  click_all(tab, "{day.replace(" /", ", Walk on,")}, Board the train")
-}
-
-// The steps that the page saves for these days. The last of them is left as its last move leaves
-// it.
-fn steps_of(days: [Str]) -> List<Step> {
-  var steps = List<Step>()
-  for index, day in days {
-    if index > 0 { steps.extend([:walk_on, :tomorrow]) }
-    for at, moves in day.split('/').list() {
-      if at > 0 { steps.push(:walk_on) }
-      for move in players.moves_in(moves) { steps.push(:move(move)) }
-    }
-  }
-
-  steps
-}
-
-fn open_save(kept: Progress) -> BrowserTab {
-  tab = start()
-  tab.store(:local, "progress", json.encode(kept))
-  tab.reload()
-  tab
-}
-
-// Opens the page after these days. The last of them may be unfinished.
-fn after_days(days: [Str], monday: Morning = 1) -> BrowserTab {
-  var kept = Progress(monday)
-  for index, day in days {
-    if index > 0 { kept.add(:tomorrow) }
-    for moves in day.split('/') {
-      for move in players.moves_in(moves) { kept.add(:move(move)) }
-      kept.add(:walk_on)
-    }
-  }
-
-  tab = start()
-  tab.store(:local, "progress", json.encode(kept))
-  tab
-}
 
 const masthead_and_record = ".day, .route h2, .margin, .tally span"
 
@@ -63,7 +27,7 @@ const tuesday_dawn = "Tuesday, morning 2 | The forecourt | with 7 min 30 s to sp
 test "Tomorrow opens Tuesday with what she has kept, and a reload changes nothing" {
   tab = start()
   expect text_of(tab, ".day") == "Monday, morning 1"
-  play_day(tab, good_week[0])
+  play(tab, good_week[0])
   expect text_of(tab, ".day") == "Monday, morning 1"
   tab.click("Tomorrow")
   expect text_of(tab, masthead_and_record) == tuesday_dawn
@@ -72,8 +36,7 @@ test "Tomorrow opens Tuesday with what she has kept, and a reload changes nothin
   expect text_of(tab, ".standing .note") == "She's inclined to listen."
   tab.click("Veer")
   for _ in 0..2 {
-    expect text_of(tab, ".reasons :is(.name, b)")
-      == "luggage | 12 | something overhead | 10 | a pigeon | 9"
+    expect bars(tab) == "luggage | 12 | something overhead | 10 | a pigeon | 9"
     expect tab.attribute(css(".reasons li:first-child .bar"), "aria-label")
       == "memory 4, senses 0, what you did 6, your record 2"
     expect text_of(tab, ".day, .command strong") == "Tuesday, morning 2 | Show me."
@@ -82,8 +45,9 @@ test "Tomorrow opens Tuesday with what she has kept, and a reload changes nothin
 }
 
 test "Monday's barrier is on Tuesday's stairs, where she takes it for a wet floor" {
-  tab = after_days(good_week[..1])
-  click_all(tab, "Tomorrow, Go, Walk on, Go, Walk on, Stop, Go, Walk on, Go, Walk on, Refuse")
+  tab = open_after(good_week[..1])
+  tab.click("Tomorrow")
+  play(tab, "Go / Go / Stop, Go / Go / Refuse")
   expect tab.count(css(".seen .thing.barrier")) == 1
   expect tab.texts(css(".reasons :is(.name, b)"))[..4] == ["a wet floor", "12", "a barrier", "11"]
   expect text_of(tab, ".command strong") == "Find a way round."
@@ -91,7 +55,7 @@ test "Monday's barrier is on Tuesday's stairs, where she takes it for a wet floo
 
 test "every ending but Friday's has a tomorrow" {
   count = each(1..=5)
-  tab = after_days(good_week[..count])
+  tab = open_after(good_week[..count])
   expect tab.is_visible("Tomorrow") == (count < 5) and tab.is_visible("This morning again")
   expect tab.is_visible("New week") and tab.is_visible(css(".decision, .summary")) == (count == 5)
   expect text_of(tab, ".earned strong")
@@ -100,18 +64,18 @@ test "every ending but Friday's has a tomorrow" {
 }
 
 test "restarting a day asks first, and then returns to its dawn" {
-  tab = after_days(good_week[..2])
-  before = tab.stored(:local, "progress")
+  tab = open_after(good_week[..2])
+  before = saved_text(tab)
   tab.click("This morning again")
   expect tab.is_visible("Restart Tuesday?")
   tab.click("Cancel")
-  expect tab.stored(:local, "progress") == before and tab.is_visible("Tomorrow")
+  expect saved_text(tab) == before and tab.is_visible("Tomorrow")
   click_all(tab, "This morning again, Restart")
   expect text_of(tab, masthead_and_record) == tuesday_dawn
 }
 
 test "restarting doesn't ask when today has no move to lose" {
-  tab = after_days(good_week[..1])
+  tab = open_after(good_week[..1])
   click_all(tab, "Tomorrow, How to play, Restart morning 2")
   expect text_of(tab, masthead_and_record) == tuesday_dawn and tab.count(css("dialog")) == 0
   click_all(tab, "Go, Walk on, How to play, Restart morning 2")
@@ -119,7 +83,7 @@ test "restarting doesn't ask when today has no move to lose" {
 }
 
 test "a yes to restarting one day doesn't restart the next, if another tab has gone on to it" {
-  tab = after_days(good_week[..1])
+  tab = open_after(good_week[..1])
   other = open_tab("/")
   click_all(tab, "How to play, Restart morning 1")
   click_all(other, "Tomorrow, Veer")
@@ -129,27 +93,22 @@ test "a yes to restarting one day doesn't restart the next, if another tab has g
 
 test "a save from before there were weeks comes back as a Monday" {
   steps = `{"move":"go"},"walk_on",`.repeat(3) + `{"move":"stop"}`
-  tab = start()
-  tab.store(:local, "progress", `{"morning":40,"steps":[` + steps + each(`]}`, `],"rules":2}`))
-  tab.reload()
+  tab = open_saved_text(`{"morning":40,"steps":[` + steps + each(`]}`, `],"rules":2}`))
   expect text_of(tab, ".day, .route h2, .clock, .margin, .command strong")
     == "Monday, morning 40 | The fork | 9:10 | with 30 s to spare | Forward."
-  play_day(tab, "Go / Go / Go / Go")
+  play(tab, "Go / Go / Go / Go /")
   tab.click("Tomorrow")
   expect text_of(tab, ".day") == "Tuesday, morning 41"
 }
 
-// Opens a save from the second rules, in which Monday ended with these steps at the train.
-fn tuesday_saved_after(at_the_train: Str) -> BrowserTab {
+// The text of a second-edition save, in which Monday ended with these steps at the train.
+fn second_edition_text(at_the_train: Str) -> Text {
   steps = `{"move":"go"},"walk_on",`.repeat(6) + at_the_train + `,"walk_on","tomorrow"`
-  tab = start()
-  tab.store(:local, "progress", `{"morning":1,"steps":[` + steps + `],"rules":2}`)
-  tab.reload()
-  tab
+  `{"morning":1,"steps":[` + steps + `],"rules":2}`
 }
 
 test "a save in which she ordered him over the edge goes on from his no" {
-  tab = tuesday_saved_after(`{"move":"stop"},{"move":"go"}`)
+  tab = open_saved_text(second_edition_text(`{"move":"stop"},{"move":"go"}`))
   expect text_of(tab, ".day, .route h2, .command strong")
     == "Monday, morning 1 | The train | Show me."
   click_all(tab, "Go, Go, Board the train, Tomorrow")
@@ -158,15 +117,17 @@ test "a save in which she ordered him over the edge goes on from his no" {
 }
 
 test "a save in which he talked her round at the edge is kept whole" {
-  tab = tuesday_saved_after(`{"move":"refuse"},{"move":"refuse"},{"move":"go"},{"move":"go"}`)
+  tab = open_saved_text(
+    second_edition_text(`{"move":"refuse"},{"move":"refuse"},{"move":"go"},{"move":"go"}`)
+  )
   expect text_of(tab, ".day, .route h2") == "Tuesday, morning 2 | The forecourt"
 }
 
 test "a week is saved as Monday's number and its steps" {
-  tab = after_days([obedient_day])
+  tab = open_after([obedient_day])
   click_all(tab, "Tomorrow, Stop")
   steps = `{"move":"go"},"walk_on",`.repeat(7) + `"tomorrow",{"move":"stop"}`
-  expect tab.stored(:local, "progress") == `{"morning":1,"steps":[` + steps + `],"rules":4}`
+  expect saved_text(tab) == `{"morning":1,"steps":[` + steps + `],"rules":4}`
 }
 
 fn ask_for_week(tab: BrowserTab, typed: Str) {
@@ -176,7 +137,7 @@ fn ask_for_week(tab: BrowserTab, typed: Str) {
 
 // Obeys her all day, and returns what was in each place.
 fn things_today(tab: BrowserTab) -> List<Text> {
-  play_day(tab, obedient_day)
+  play(tab, obedient_day)
   tab.texts(css(".truth"))
 }
 
@@ -196,18 +157,18 @@ test "a week can start at 365, and its works stay for a day" {
 }
 
 test "any other number is refused with a sentence, and the week stays as it was" {
-  tab = after_days(good_week[..2])
-  before = tab.stored(:local, "progress")
+  tab = open_after(good_week[..2])
+  before = saved_text(tab)
   for typed in ["0", "366", "2.5", "two", ""] {
     tab.reload()
     ask_for_week(tab, typed)
     expect text_of(tab, ".new-week p") == "Monday's number has to be a whole number from 1 to 365."
-    expect tab.stored(:local, "progress") == before and tab.count(css("dialog")) == 0
+    expect saved_text(tab) == before and tab.count(css("dialog")) == 0
   }
 }
 
 test "a new week asks first if an earlier day would be lost, and carries nothing over" {
-  tab = after_days(good_week[..1])
+  tab = open_after(good_week[..1])
   click_all(tab, "Tomorrow, How to play")
   ask_for_week(tab, "2")
   expect tab.is_visible("Start a new week at morning 2?")
@@ -219,17 +180,17 @@ test "a new week asks first if an earlier day would be lost, and carries nothing
   tab.click("Veer")
   expect tab.attribute(css(".reasons li:first-child .bar"), "aria-label")
     == "memory 3, senses 3, what you did 3, your record 0"
-  expect tab.stored(:local, "progress") == `{"morning":2,"steps":[{"move":"veer"}],"rules":4}`
+  expect saved_text(tab) == `{"morning":2,"steps":[{"move":"veer"}],"rules":4}`
 }
 
 test "the game's keys make no move from the box, or from a question" {
   tab = start()
   click_all(tab, "Veer, How to play")
-  before = tab.stored(:local, "progress")
+  before = saved_text(tab)
   tab.press_in("Monday's number", "g")
   ask_for_week(tab, "9")
   tab.press("g")
-  expect tab.is_visible("Start") and tab.stored(:local, "progress") == before
+  expect tab.is_visible("Start") and saved_text(tab) == before
 }
 
 fn learned(tab: BrowserTab) -> List<Text> {
@@ -249,12 +210,12 @@ const learned_on_monday: List<Text> = [
 ]
 
 test "she tells what she brought to today, and it's the same all day" {
-  tab = after_days(good_week[..1])
+  tab = open_after(good_week[..1])
   expect learned(tab).all(line => line.contains("nothing yet") or line.contains("Ask me tomorrow"))
   tab.click("Tomorrow")
   expect learned(tab) == learned_on_monday
   tab.reload()
-  play_day(tab, good_week[1])
+  play(tab, good_week[1])
   expect learned(tab) == learned_on_monday
   tab.click("Tomorrow")
   wednesday = learned(tab)
@@ -263,16 +224,16 @@ test "she tells what she brought to today, and it's the same all day" {
 }
 
 test "she keeps nothing from a try that was abandoned" {
-  tab = after_days(good_week[..2])
+  tab = open_after(good_week[..2])
   click_all(tab, "This morning again, Restart")
   expect learned(tab) == learned_on_monday
-  play_day(tab, obedient_day)
+  play(tab, obedient_day)
   tab.click("Tomorrow")
   expect learned(tab)[..3] == learned_on_monday[..3]
 }
 
 test "she has learned that a veer can mean a sausage" {
-  tab = after_days([players.sausage_monday])
+  tab = open_after([sausage_monday])
   tab.click("Tomorrow")
   expect learned(tab)[1]
     == "When he veers, it has meant something to go round (twice) and a temptation (once)."
@@ -284,7 +245,7 @@ test "the middle of the week ends at work, in both voices, with the look back" {
     (3, "Wednesday, at work", "guard her feet", "three connections"),
     (4, "Thursday, at work", "a blanket", "Tomorrow they decide"),
   )
-  tab = after_days(good_week[..count])
+  tab = open_after(good_week[..count])
   expect text_of(tab, ".bond") == title and tab.count(css(".findings li")) == 7
   expect tab.has_text(css(".panel.dog"), his_word) and tab.has_text(css(".panel.her"), her_word)
   expect tab.has_text(css(".panel.her"), "We catch the 9:15, and I'm at my desk at 9:45")
@@ -294,7 +255,7 @@ test "the middle of the week ends at work, in both voices, with the look back" {
 }
 
 test "the interview ends with the offer of a trial" {
-  tab = after_days(good_week[..1])
+  tab = open_after(good_week[..1])
   expect text_of(tab, ".bond") == "Two of you, one opinion"
   expect text_of(tab, ".offer").contains("four days' trial")
 }
@@ -304,7 +265,7 @@ fn summary(tab: BrowserTab) -> List<Text> {
 }
 
 test "Friday's ending tells what they have become, lists the week, and gives her the job" {
-  tab = after_days(good_week)
+  tab = open_after(good_week)
   tab.reload()
   honors = "Not a scratch, There by ten, Time for tea, Understood"
   expect summary(tab) == [
@@ -322,7 +283,7 @@ test "Friday's ending tells what they have become, lists the week, and gives her
 }
 
 test "a week of nothing but Go has her trial extended" {
-  tab = after_days([obedient_day; 5])
+  tab = open_after([obedient_day; 5])
   expect summary(tab)
     == Day.all.map(it => "{it.title} | 9:35, late | None | Proved right 0, cried wolf 0")
   expect text_of(tab, ".bond, .decision") == "The dog said yes | Her trial is extended."
@@ -331,7 +292,7 @@ test "a week of nothing but Go has her trial extended" {
 }
 
 test "Friday's ending goes by the whole week, and not just by Friday" {
-  tab = after_days([players.sausage_monday][..] + [obedient_day; 4][..])
+  tab = open_after([sausage_monday][..] + [obedient_day; 4][..])
   expect summary(tab)[0] == "Monday | 9:35, late | The sausage | Proved right 2, cried wolf 1"
   expect text_of(tab, ".bond") == "Too few noes"
   expect tab.has_text(css(".panel.dog"), "still two animals")
@@ -353,16 +314,16 @@ fn needed_his_no(tab: BrowserTab) -> Bool {
   tab.has_text(css(".panel.her"), "I needed his no much more often")
 }
 
-const one_no = "Go / Go / Go / Veer, Go / Go / Go / Go"
+const one_no = "Go / Go / Go / Veer, Go / Go / Go / Go /"
 
 test "a dog who seldom says no has too few noes, by Monday's scenes and then by the week's" {
   (first_day, interview) =
     each((one_no, "Too few noes"), (good_week[0][..], "Two of you, one opinion"))
-  tab = after_days([first_day])
+  tab = open_after([first_day])
   expect text_of(tab, ".bond") == interview and needed_his_no(tab) == (first_day == one_no)
   for _ in 0..4 {
     tab.click("Tomorrow")
-    play_day(tab, obedient_day)
+    play(tab, obedient_day)
   }
 
   expect text_of(tab, ".bond") == "Too few noes" and needed_his_no(tab)
@@ -371,16 +332,16 @@ test "a dog who seldom says no has too few noes, by Monday's scenes and then by 
 test "with as many noes as mishaps, or with none, the interview goes by his record" {
   (first_day, interview) = each(
     (
-      "Veer, Go, Go / Go / Veer, Veer / Go / Go / Go / Refuse, Go, Go",
+      "Veer, Go, Go / Go / Veer, Veer / Go / Go / Go / Refuse, Go, Go /",
       "A reliable witness, mostly",
     ),
     (
-      "Veer, Go, Go / Go / Veer, Veer / Stop, Go / Go / Go / Refuse, Go, Go",
+      "Veer, Go, Go / Go / Veer, Veer / Stop, Go / Go / Go / Refuse, Go, Go /",
       "The dog who cried wolf",
     ),
     (obedient_day, "The dog said yes"),
   )
-  tab = after_days([first_day])
+  tab = open_after([first_day])
   expect text_of(tab, ".bond") == interview and not needed_his_no(tab)
 }
 
@@ -393,10 +354,6 @@ test "the help explains the week" {
 
   expect tab.is_focused("Back to the station")
 }
-
-const six_goes = "Go / Go / Go / Go / Go / Go"
-
-fn bars(tab: BrowserTab) -> Text { text_of(tab, ".reasons :is(.name, b)") }
 
 fn holds_back(tab: BrowserTab) -> Bool {
   tab.has_text(css(".her .passage"), "But I don't argue with him at the edge of a platform.")
@@ -411,7 +368,7 @@ fn expect_asking(tab: BrowserTab, guess: Str) {
 fn time_lost_at_the_train(tab: BrowserTab) -> Text { tab.texts(css(".lost"))[6] }
 
 test "a Stop at the drop has her ask to be shown, and she finds it unhurt" {
-  tab = after_days([six_goes])
+  tab = open_after([obeying_until(:train)])
   tab.click("Stop")
   expect bars(tab) == "nothing at all | 9 | a sheer drop | 7 | luggage | 4"
   expect_asking(tab, "a sheer drop")
@@ -426,7 +383,7 @@ test "a Stop at the drop has her ask to be shown, and she finds it unhurt" {
 }
 
 test "after a Veer at the drop, her best guess at a danger is luggage" {
-  tab = after_days([six_goes])
+  tab = open_after([obeying_until(:train)])
   tab.click("Veer")
   expect bars(tab) == "nothing at all | 8 | luggage | 6 | a sheer drop | 2"
   expect_asking(tab, "luggage")
@@ -434,7 +391,7 @@ test "after a Veer at the drop, her best guess at a danger is luggage" {
 }
 
 test "a second Refuse at the drop would have made her ask anyway" {
-  tab = after_days([six_goes])
+  tab = open_after([obeying_until(:train)])
   tab.click("Refuse")
   expect bars(tab).starts_with("nothing at all | 8 | a sheer drop | 6 |") and holds_back(tab)
   expect_asking(tab, "a sheer drop")
@@ -445,27 +402,27 @@ test "a second Refuse at the drop would have made her ask anyway" {
 }
 
 test "she doesn't argue at the drop with a dog who has cried wolf twice" {
-  tab = after_days(["Go / Go / Veer, Veer / Stop, Go / Go / Go / Refuse"])
+  tab = open_after(["Go / Go / Veer, Veer / Stop, Go / Go / Go / Refuse"])
   expect text_of(tab, ".tally span") == "Proved right: 0 | Cried wolf: 2"
   expect bars(tab).starts_with("nothing at all | 14 | a sheer drop | 6 |") and holds_back(tab)
   expect_asking(tab, "a sheer drop")
 }
 
 test "a dog who just goes still leads her to the brink" {
-  tab = after_days([obedient_day])
+  tab = open_after([obedient_day])
   expect time_lost_at_the_train(tab) == "4 min 15 s"
   tab.click("The whole story")
   expect tab.has_text(css(".story"), "I feel the last row of studs")
 }
 
 test "she doesn't argue at the drop on a Tuesday either" {
-  tab = after_days([obedient_day, "Stop, Go / Go / Go / Stop, Go / Go / Go / Refuse"])
+  tab = open_after([obedient_day, "Stop, Go / Go / Go / Stop, Go / Go / Go / Refuse"])
   expect bars(tab).starts_with("nothing at all | 14 | a sheer drop | 11 |") and holds_back(tab)
   expect_asking(tab, "a sheer drop")
 }
 
 test "a dog who has earned it is believed at the drop, as ever" {
-  tab = after_days([good_week[0].strip_suffix(", Go") else panic("Monday ends with a Go")])
+  tab = open_after([good_week[0].strip_suffix(", Go /") else panic("Monday ends with a Go")])
   expect bars(tab).starts_with("a sheer drop | 12 |") and not holds_back(tab)
   expect text_of(tab, ".reasons h4, .command strong") == "She believes you | Turn back."
   tab.click("Go")
@@ -473,24 +430,24 @@ test "a dog who has earned it is believed at the drop, as ever" {
 }
 
 test "she still overrules him on the platform" {
-  tab = after_days(["Go / Go / Go / Go / Go / Veer"])
+  tab = open_after(["Go / Go / Go / Go / Go / Veer"])
   expect bars(tab).starts_with("a pigeon | 9 | luggage | 7 |") and not holds_back(tab)
   expect text_of(tab, ".reasons h4, .command strong") == "She overrules you | Forward."
 }
 
 test "where nothing is in the way at the train, her hand finds its door" {
-  tab = after_days([six_goes], monday: 32)
-  click_all(tab, "Stop, Go")
+  tab = open_after([obeying_until(:train)], monday: 32)
+  play(tab, "Stop, Go")
   expect text_of(tab, ".her .passage")
     == "I reach out, and my hand finds the train's door, just where it should be."
   expect text_of(tab, ".command q") == "The door's right there. Forward."
-  click_all(tab, "Go, Board the train")
+  play(tab, "Go /")
   expect time_lost_at_the_train(tab) == "1 min" and tab.texts(css(".verdict"))[6] == "Cried wolf"
 }
 
 test "or her cane does" {
-  tab = after_days([six_goes], monday: 32)
-  click_all(tab, "Refuse, Refuse, Refuse, Refuse")
+  tab = open_after([obeying_until(:train)], monday: 32)
+  play(tab, "Refuse, Refuse, Refuse, Refuse")
   expect tab.has_text(css(".her .passage"), "The cane finds the train's door")
   expect not tab.has_text(css(".her .passage"), "empty air")
 }
@@ -501,11 +458,8 @@ test "the help tells of the drop" {
   expect tab.has_text(css(".help"), "a drop, she asks to be shown rather than overrule you.")
 }
 
-// In the week of morning 154, this proves him right about a cart on the platform.
-const cart_monday = "Go / Go / Go / Go / Go / Refuse, Go / Go"
-
 test "after waiting for a cart in vain, she asks to be shown" {
-  tab = after_days([cart_monday, "Go / Go / Go / Go / Go / Refuse"], monday: 154)
+  tab = open_after([cart_monday, "Go / Go / Go / Go / Go / Refuse"], monday: 154)
   expect bars(tab).starts_with("a service cart | 11 |")
   expect text_of(tab, ".command strong") == "Wait."
   tab.click("Go")
@@ -513,21 +467,21 @@ test "after waiting for a cart in vain, she asks to be shown" {
   expect bars(tab).starts_with("dropped food | 7 | luggage | 6 |")
   expect_asking(tab, "luggage")
   expect not tab.has_text(css(".her .passage"), "edge")
-  click_all(tab, "Go, Go")
+  play(tab, "Go, Go")
   expect tab.has_text(css(".dog .passage"), "I take her round the outside")
-  click_all(tab, "Walk on, Go, Board the train")
+  play(tab, "/ Go /")
   expect tab.texts(css(".lost"))[5] == "1 min 30 s"
   expect tab.texts(css(".verdict"))[5] == "Proved right"
 }
 
 test "once she has followed him round, she isn't sure, and has a danger in mind" {
-  tab = after_days([], monday: 13)
-  click_all(tab, "Refuse, Refuse, Veer")
+  tab = open_after([""], monday: 13)
+  play(tab, "Refuse, Refuse, Veer")
   expect bars(tab).starts_with("a pigeon | 13 | luggage | 12 |")
   expect text_of(tab, ".imagined .label, .reasons h4") == "luggage? | She isn't sure"
   expect text_of(tab, ".her .passage").ends_with("I'm calling it luggage.")
   tab.click("Walk on")
-  play_day(tab, six_goes)
+  play(tab, "Go / Go / Go / Go / Go / Go /")
   expect text_of(tab, ".findings li:first-child :is(.verdict, .belief, .lost)")
     == "Taken on trust | luggage | 1 min 15 s"
 }
@@ -535,14 +489,15 @@ test "once she has followed him round, she isn't sure, and has a danger in mind"
 // Monday teaches her three times over that a Veer means a temptation. On Tuesday's stairs, the dog
 // who has just cried wolf is asked to show her, and the other is believed.
 test "a Veer that she'd follow from a worse dog isn't overruled from a better one" {
-  monday = "Go / Veer, Veer / Veer, Veer / Veer, Veer, Veer, Veer / Go / Go / Go"
-  tab = after_days([monday, "Go / Go / Go / Refuse, Go / Refuse"], monday: 109)
+  monday = "Go / Veer, Veer / Veer, Veer / Veer, Veer, Veer, Veer / Go / Go / Go /"
+  tab = open_after([monday, "Go / Go / Go / Refuse, Go / Refuse"], monday: 109)
   expect text_of(tab, ".tally span, .command strong")
     == "Proved right: 0 | Cried wolf: 2 | Show me."
   tab.click("Veer")
   expect text_of(tab, ".imagined .label") == "a barrier!"
 
-  click_all(tab, "How to play, Restart morning 110, Restart, {"Go, Walk on, ".repeat(4)}Refuse")
+  click_all(tab, "How to play, Restart morning 110, Restart")
+  play(tab, obeying_until(:stairs, "Refuse"))
   expect text_of(tab, ".tally span, .command strong")
     == "Proved right: 0 | Cried wolf: 1 | Turn back."
   tab.click("Veer")
@@ -557,7 +512,7 @@ fn is_on_the_phone(tab: BrowserTab, selector: Str) -> Bool {
 
 test "on a phone, the day, both voices and the dialogs all fit" {
   set_time_limit(120s)
-  tab = after_days(good_week[..2])
+  tab = open_after(good_week[..2])
   tab.resize(360, 740)
   tab.click("Tomorrow")
   wait(2s)
@@ -575,7 +530,7 @@ test "on a phone, the day, both voices and the dialogs all fit" {
 }
 
 test "so does Friday's ending" {
-  tab = after_days(good_week)
+  tab = open_after(good_week)
   tab.resize(360, 740)
   wait(1s)
   expect not tab.overflows_horizontally(css("html"))
@@ -609,7 +564,7 @@ test "on a phone held sideways, he sees the wet floor before he has to move" {
   screen = each(sideways_phones)
   tab = start()
   tab.resize(screen.0, screen.1)
-  click_all(tab, "Veer, Go, Go, Walk on")
+  play(tab, "Veer, Go, Go /")
   wait(2s)
   expect tab.is_visible(css(".seen .wet_floor")) and tab.is_visible(css(".seen .dobson"))
   expect text_of(tab, ".command q") == "Dobson, forward."
@@ -621,25 +576,18 @@ test "on a phone held sideways, he sees the wet floor before he has to move" {
     expect_in_sight(tab, screen, [part, ".controls"])
   }
 
-  click_all(tab, "Go, Walk on")
+  play(tab, "Go /")
   wait(2s)
   expect_in_sight(tab, screen, his_side_and_the_moves)
 }
 
-// A dog who only goes, as he arrives at this place on the morning when he has the most to say
-// there.
-fn wordiest_arrival(day: Day, place: Place, mornings: [List<Setup>]) -> Progress {
+// The Monday of the week in which he has the most to say, on arriving at this place on this day.
+fn wordiest_week(day: Day, place: Place, mornings: [List<Setup>]) -> Morning {
   sizes = mornings.map(
     setups => dog.tell(Scene(setups[Int(place)], Record {}, Dawn { day }).glimpse())[0].size
   )
   at = sizes.find(sizes.max() else 0) else panic("there are no mornings")
-  go_on = [Step.move(:go), :walk_on]
-  whole_day = Place.all.flat_map(_ => go_on) + [Step.tomorrow]
-  Progress {
-    ..Progress((at - Int(day)).floor_mod(mornings.size) + 1),
-    steps: Day.all[..Int(day)].flat_map(_ => whole_day)
-      + Place.all[..Int(place)].flat_map(_ => go_on),
-  }
+  (at - Int(day)).floor_mod(mornings.size) + 1
 }
 
 test "every scene opens with his side and the moves in sight, however the phone is held" {
@@ -649,7 +597,8 @@ test "every scene opens with his side and the moves in sight, however the phone 
   for number in 1..=morning.mornings_in_all { mornings.push(morning.deal_day(number, today)) }
   tab = start()
   for place in Place.all {
-    tab.store(:local, "progress", json.encode(wordiest_arrival(today, place, mornings)))
+    days = List<Text>.filled(Int(today), obedient_day) + [obeying_until(place)]
+    put_save(tab, save_of(days, monday: wordiest_week(today, place, mornings)))
     wait(1s)
     expect text_of(tab, ".day strong, .route h2") == "{today.title} | {place.title}"
     for screen in sideways_phones[..] + [(390, 760), (360, 740)][..] {
@@ -665,9 +614,8 @@ fn notice_of(reached: Str) -> Text {
 
 // A finished week, which today's rules cut short at Monday's train.
 fn second_edition_week() -> Progress {
-  steps =
-    steps_of(["{six_goes} / Stop, Go", obedient_day, obedient_day, obedient_day, obedient_day])
-  Progress { morning: 1, steps: steps + [Step.walk_on], rules: 2 }
+  monday = obeying_until(:train, "Stop, Go /")
+  save_of([monday, obedient_day, obedient_day, obedient_day, obedient_day], rules: 2)
 }
 
 test "a save that's cut short says so, and how far it had got, until the next move" {
@@ -698,15 +646,15 @@ test "the notice of a cut is in sight, and covers nothing, on any screen" {
 }
 
 test "a save in which she overruled him after a wait in vain goes on from the wait" {
-  steps = steps_of([cart_monday, "Go / Go / Go / Go / Go / Refuse, Go, Go / Go"])
-  tab = open_save(Progress { morning: 154, steps, rules: 3 })
+  tuesday = obeying_until(:platform, "Refuse, Go, Go / Go")
+  tab = open_save(save_of([cart_monday, tuesday], monday: 154, rules: 3))
   expect text_of(tab, ".day, .route h2") == "Tuesday, morning 155 | The platform"
   expect text_of(tab, ".her .passage").starts_with("Nothing comes.")
   expect text_of(tab, ".notice") == notice_of("Tuesday's train")
 }
 
 test "an old save that's kept whole says nothing" {
-  tab = open_save(Progress { morning: 1, steps: steps_of(["Veer, Go, Go"]), rules: each(1..=3) })
+  tab = open_save(save_of(["Veer, Go, Go"], rules: each(1..=3)))
   expect text_of(tab, ".route h2, .tally span") == "The forecourt | Proved right: 1 | Cried wolf: 0"
   expect tab.is_visible("Walk on") and not tab.is_visible(css(".notice"))
 }
@@ -722,18 +670,18 @@ test "no saved step is lost without the page saying where the week had reached" 
     (200, "Veer, Go, Stop", 1, 61),
     (365, "Go", 1, 30),
   )
-  whole = players.steps_in(players.finished_week_by(monday, players.moves_in(moves)))
+  whole = players.steps_in(players.finished_week_by(monday, moves_in(moves)))
   steps = whole[..min(count, whole.size)]
   tab = open_save(Progress { ..Progress(monday), steps })
   place = tab.texts(css(".route h2")).first()?.replace("The ", "") else "ending"
   reached = "{text_of(tab, ".day strong")}'s {place}"
   expect not tab.is_visible(css(".notice"))
 
-  tab.store(:local, "progress", json.encode(Progress { morning: monday, steps, rules }))
+  put_save(tab, Progress { morning: monday, steps, rules })
   tab.reload()
   told = text_of(tab, ".notice")
   tab.press("g")
-  is_whole = json.decode<Progress>(tab.stored(:local, "progress") else "").steps.starts_with(steps)
+  is_whole = json.decode<Progress>(saved_text(tab) else "").steps.starts_with(steps)
   expect told == if is_whole { "" } else { notice_of(reached) }
   expect not tab.is_visible(css(".notice"))
 }
@@ -741,11 +689,11 @@ test "no saved step is lost without the page saying where the week had reached" 
 test "all the way through a later day, the page shows what the rules have worked out" {
   (count, moves) = each((1, "Veer, Go"), (4, "Stop, Refuse, Go"))
   days = good_week[..count]
-  tab = after_days(days)
-  var model = players.scripted(days), turn = 0
+  tab = open_after(days)
+  var model = scripted(days), turn = 0
   tab.click("Tomorrow")
   model.sleep()
-  cycle = players.moves_in(moves)
+  cycle = moves_in(moves)
   while not model.today.has_boarded {
     expect_her_side(tab, model.today.scene)
     expect_his_side(tab, model.today.scene)

@@ -4,6 +4,7 @@ import ./mind { Record }
 import ./morning { Morning }
 import ./players
 import ./scene { Setup }
+import ./scripts { good_week, scripted }
 import ./station { Place }
 
 fn earned(journey: Journey) -> List<Honor> { Honor.all.filter(honor => is_earned(honor, journey)) }
@@ -74,12 +75,7 @@ test "she hasn't understood a danger that she got round by the wrong name" {
 
 test "having his way over something else isn't getting the sausage" {
   // At the fork he takes her down the wrong tunnel.
-  var journey = Journey(1)
-  for moves in [[Move.veer, :go, :go], [:stop, :go, :go], [:go; 3], [:veer; 3]] {
-    for move in moves { journey.play(move) }
-    journey.walk_on()
-  }
-
+  journey = scripted(["Veer, Go, Go / Stop, Go, Go / Go / Veer, Veer /"]).today
   expect has_event(journey.past[3], :indulged) and not is_earned(:sausage, journey)
 }
 
@@ -98,7 +94,7 @@ test "from Tuesday, the wrong name will do, but the wrong kind won't" {
 }
 
 test "each day of a good week earns all but the sausage" {
-  for day in players.scripted(players.good_week).days() {
+  for day in scripted(good_week).days() {
     expect earned(day) == [:unhurt, :in_time, :fast_train, :understood]
   }
 }

@@ -1,5 +1,6 @@
 import ./beats { Order }
 import ./players
+import ./scripts { scripted }
 
 fn blunders(journey: Journey) -> Int {
   journey.scenes().count(scene => scene.beats.any(beat => beat.event == :blundered))
@@ -29,8 +30,7 @@ test "on the first morning, a dog who always obeys walks her into five things" {
 }
 
 test "his record goes with him to the next scene" {
-  var journey = Journey(1)
-  for move in [Move.veer, :go, :go] { journey.play(move) }
+  var journey = scripted(["Veer, Go, Go"]).today
   expect journey.scene.record == Record {} and journey.record() == Record { justified: 1 }
   journey.walk_on()
   expect journey.scene.setup.place == :ticket_hall
@@ -39,12 +39,8 @@ test "his record goes with him to the next scene" {
 }
 
 test "crying wolf costs him her ear at the next real danger" {
-  (at_the_fork, order) = each((Move.go, Order.turn_back), (Move.refuse, Order.show_me))
-  var journey = Journey(1)
-  for moves in [[Move.veer, :go, :go], [:stop, :go, :go], [:go; 3], [at_the_fork, :go, :go]] {
-    for move in moves { journey.play(move) }
-    journey.walk_on()
-  }
+  (at_the_fork, order) = each(("Go", Order.turn_back), ("Refuse, Go, Go", Order.show_me))
+  var journey = scripted(["Veer, Go, Go / Stop, Go, Go / Go / {at_the_fork} /"]).today
 
   // The barrier ties with force of habit, so his record decides it: 2 * 2, or 2 * 2 - 3.
   journey.play(:refuse)

@@ -78,43 +78,6 @@ pub fn steps_in(week: Week) -> List<Step> {
   steps
 }
 
-// The moves of a good week from morning 1, a day to each line. A slash means walking on.
-pub const good_week: List<Text> = [
-  "Veer, Go, Go / Veer, Veer, Go, Go / Go / Go / Refuse, Go / Stop, Go / Refuse, Go",
-  "Go / Go / Stop, Go / Go / Refuse, Refuse, Go / Veer, Go / Refuse, Go",
-  "Veer, Go / Go / Veer, Go, Go / Go / Refuse, Go / Go / Refuse, Go",
-  "Veer, Go / Go / Veer, Go / Stop, Go / Refuse, Go / Veer, Go / Refuse, Go, Go",
-  "Veer, Go / Go / Stop, Go / Go / Veer, Go / Go / Refuse, Go",
-]
-
-pub const obedient_day = "Go / Go / Go / Go / Go / Go / Go"
-pub const sausage_monday = "Veer, Go, Go / Veer, Veer, Go, Go / Veer, Veer / Go / Go / Go / Go"
-
-pub fn moves_in(labels: Str) -> List<Move> {
-  labels.split(',')
-    .list()
-    .map(it => Move.from_name(it.trim().lower_ascii()) else panic("no such move"))
-}
-
-// Plays these days from morning 1. The last of them may be unfinished.
-pub fn scripted(days: [Str]) -> Week {
-  var week = Week(1)
-  for index, day in days {
-    week.sleep()
-    expect week.past.size == index
-    for moves in day.split('/') {
-      for move in moves_in(moves) {
-        expect not week.today.scene.is_over()
-        week.play(move)
-      }
-
-      week.walk_on()
-    }
-  }
-
-  week
-}
-
 // He has given each of these noes for a temptation so often that it can count no more against him.
 pub fn after_temptations(noes: [Move]) -> Dawn {
   lessons = noes.flat_map(no => [Lesson { no, kind: :temptation }; 3])

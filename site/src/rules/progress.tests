@@ -5,6 +5,7 @@ import codec
 import sha256
 import ./players
 import ./scene { Setup }
+import ./scripts { obedient_day, obeying_until, save_of, steps_of }
 import ./station { Place }
 
 fn setup_text(setup: Setup) -> Text {
@@ -20,8 +21,7 @@ fn fingerprint(lines: [Text]) -> Text { codec.hex(sha256.sha256(lines.join("\n")
 
 // What's in each place, as a saved journey finds it.
 fn setups_on(number: Morning) -> List<Setup> {
-  steps = Place.all.flat_map(_ => [Step.move(:go), :walk_on])
-  Progress { ..Progress(number), steps }.replay().today.scenes().map(scene => scene.setup)
+  save_of([obedient_day], monday: number).replay().today.scenes().map(scene => scene.setup)
 }
 
 test "a dealt morning is the same as ever" {
@@ -63,17 +63,18 @@ test outcomes_at {
   :train       => "08393e57961b6bc0"
 }
 
-// He has been proved right twice, and has come to the stairs.
-const to_the_stairs: List<Step> = [
-  :move(:veer), :move(:go), :move(:go), :walk_on, :move(:stop), :move(:go), :move(:go), :walk_on,
-  :move(:go), :walk_on, :move(:go), :walk_on,
-]
-
-fn moves_kept_at_the_stairs(moves: [Move]) -> Int {
-  steps = to_the_stairs + moves.map(move => Step.move(move))
-  kept = Progress { morning: 1, steps, rules: 1 }.up_to_date().steps
+// How many of these moves an old save keeps, when they follow that script.
+fn moves_kept(rules: Int, script: Str, moves: [Move]) -> Int {
+  before = steps_of([script])
+  steps = before + moves.map(move => Step.move(move))
+  kept = Progress { morning: 1, steps, rules }.up_to_date().steps
   expect kept == steps[..kept.size]
-  kept.size - to_the_stairs.size
+  kept.size - before.size
+}
+
+// He has been proved right twice by then.
+fn moves_kept_at_the_stairs(moves: [Move]) -> Int {
+  moves_kept(1, "Veer, Go, Go / Stop, Go, Go / Go / Go /", moves)
 }
 
 // An old save is cut short only after a no to a remedy that she was guessing at.
@@ -87,11 +88,7 @@ test moves_kept_at_the_stairs {
 }
 
 fn moves_kept_at_the_train(rules: Int, moves: [Move]) -> Int {
-  to_the_train = Place.all[..6].flat_map(_ => [Step.move(:go), :walk_on])
-  steps = to_the_train + moves.map(move => Step.move(move))
-  kept = Progress { morning: 1, steps, rules }.up_to_date().steps
-  expect kept == steps[..kept.size]
-  kept.size - to_the_train.size
+  moves_kept(rules, obeying_until(:train), moves)
 }
 
 // Or just before a Go or a Veer with which he answered being overruled at the train.
@@ -161,7 +158,7 @@ test "a move loses saved steps just when there's a cut to tell of, which has the
 }
 
 fn reach_after(steps: [Step]) -> Reach? {
-  to_the_cut = Place.all[..6].flat_map(_ => [Step.move(:go), :walk_on]) + [Step.move(:stop)]
+  to_the_cut = steps_of([obeying_until(:train, "Stop")])
   Progress { morning: 1, steps: to_the_cut + steps, rules: 2 }.reached_before_cut()
 }
 
@@ -177,7 +174,7 @@ test reach_after {
 // Each of these plays a whole day, or goes a little way into one, in or out of turn.
 type Stretch = whole_day(Move) | one(Step)
 
-fn steps_of(stretch: Stretch) -> List<Step> {
+fn steps_for(stretch: Stretch) -> List<Step> {
   match stretch {
     :whole_day(move) => Place.all.flat_map(_ => [Step.move(move); 6][..] + [Step.walk_on])
     :one(step) => [step]
@@ -188,7 +185,7 @@ test "restarting returns to today's dawn, and leaves the earlier days alone" (
   morning: Morning,
   stretches: List<Stretch>,
 ) {
-  var progress = Progress { ..Progress(morning), steps: stretches.flat_map(steps_of) }
+  var progress = Progress { ..Progress(morning), steps: stretches.flat_map(steps_for) }
   before = progress.replay()
   progress.restart_day()
   after = progress.replay()

@@ -1,5 +1,6 @@
 import ./mind { Guess, Lesson, Record }
-import ./players { good_week, obedient_day, sausage_monday, scripted }
+import ./players
+import ./scripts { good_week, obedient_day, obeying_until, sausage_monday, scripted }
 import ./station { Thing }
 
 fn is_unhurt(journey: Journey) -> Bool {
@@ -75,8 +76,7 @@ test "each day starts 30 seconds later, on the next morning" {
 }
 
 test "nobody sleeps before boarding the train" {
-  var week = scripted(["Go / Go / Go / Go / Go / Go"])
-  week.play(:go)
+  var week = scripted([obeying_until(:train, "Go")])
   week.sleep()
   expect week.past.is_empty()
 }

@@ -3,8 +3,9 @@ import ../rules/dawn { Dawn, Meeting }
 import ../rules/days { Day }
 import ../rules/mind { Lesson }
 import ../rules/morning { Morning }
-import ../rules/players { good_week, obedient_day }
+import ../rules/players
 import ../rules/scene { Scene, Setup }
+import ../rules/scripts { good_week, obedient_day, scripted }
 import ../rules/station { Place }
 import ./dog
 
@@ -156,7 +157,7 @@ test "she closes a scene with her verdict on it" {
 fn latest_passage(scene: Scene) -> Text { tell(scene.clues(), scene.record)[scene.beats.size] }
 
 fn passage_after(monday: Str, tuesday: Str) -> Text {
-  latest_passage(players.scripted([monday, tuesday]).today.scene)
+  latest_passage(scripted([monday, tuesday]).today.scene)
 }
 
 test "she says when what she met yesterday has changed her mind" {

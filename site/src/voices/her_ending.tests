@@ -3,6 +3,7 @@ import ../rules/journey { Journey }
 import ../rules/morning { Morning }
 import ../rules/players
 import ../rules/scene { Scene }
+import ../rules/scripts { good_week, obedient_day, scripted }
 
 fn her_ending(journey: Journey) -> List<Text> {
   tell(journey.her_side(), journey.record(), journey.train())
@@ -65,17 +66,17 @@ test "she says that he had too few noes just when he did, on Monday and on Frida
 }
 
 fn tuesday_at_work(moves: Str) -> Text {
-  tuesday = players.scripted([players.good_week[0], moves]).today
+  tuesday = scripted([good_week[0], moves]).today
   at_work(tuesday.her_side(), tuesday.train(), :tuesday).join(" ")
 }
 
 test "at work, she tells of today's train and today's noes" {
-  expect tuesday_at_work(players.good_week[1])
+  expect tuesday_at_work(good_week[1])
     .ends_with("the one who knew about a service cart on the concourse.")
-  expect tuesday_at_work("Veer, Go, Go / Go / Go / Go / Go / Go / Go")
+  expect tuesday_at_work("Veer, Go, Go / Go / Go / Go / Go / Go / Go /")
     .contains("cried wolf this morning")
-  expect tuesday_at_work("Go / Go / Go / Go / Go / Veer, Go / Go").contains("I took his word")
-  obeyed = tuesday_at_work(players.obedient_day)
+  expect tuesday_at_work("Go / Go / Go / Go / Go / Veer, Go / Go /").contains("I took his word")
+  obeyed = tuesday_at_work(obedient_day)
   expect obeyed.starts_with("We catch the 9:35, and I'm at my desk at 10:09. Nobody mentions it")
   expect obeyed.contains("shaken") and obeyed.contains("didn't say no once")
 }
