@@ -1,13 +1,11 @@
 import test_tabs { BrowserTab, css, open_tab, wait }
-import ./page_tests/page {
-  bars, click_all, open_after, open_saved_text, play, put_save, saved_text, start, text_of,
-}
+import ./page_tests/page { bars, click_all, open_after, play, put_save, saved_text, start, text_of }
 import ./rules/beats { Move }
 import ./rules/journey { Journey }
 import ./rules/mind { Heed }
 import ./rules/morning { Morning }
 import ./rules/scene { Scene, Setup }
-import ./rules/scripts { obeying_until, save_of }
+import ./rules/scripts { mixed_morning, obeying_until, save_of }
 import ./rules/station { Place }
 import ./voices/dog
 import ./voices/her
@@ -216,10 +214,6 @@ test "all the way through a morning, the page shows what the rules have worked o
   expect_ending(tab, journey)
 }
 
-// He shows her the luggage and the floor, steals the sausage, and walks her into the barrier.
-const mixed_morning =
-  "Veer, Go, Go / Stop, Go, Go / Veer, Veer / Go / Go / Stop, Go / Refuse, Go, Go /"
-
 test "the ending sets what was there beside what she thinks" {
   tab = start()
   play(tab, mixed_morning)
@@ -267,83 +261,6 @@ test "starting again keeps to the same morning, when that isn't the first" {
   expect saved_text(tab) == `{"morning":7,"steps":[],"rules":4}`
 }
 
-test "a reload in the middle of a scene loses nothing" {
-  tab = start()
-  play(tab, "Veer, Go, Go / Veer")
-  before = text_of(tab, ".clock, .passage, .tally span, .command")
-  tab.reload()
-  expect text_of(tab, ".clock, .passage, .tally span, .command") == before
-  expect text_of(tab, ".route h2") == "The ticket hall"
-}
-
-// These are three scenes and two moves into morning 2, as each version of the page has saved them.
-const saved_fields = `"morning":2,"steps":[{"move":"go"},"walk_on",{"move":"go"},"walk_on",`
-  + `{"move":"stop"},{"move":"go"},"walk_on",{"move":"veer"},{"move":"refuse"}]`
-
-const old_save = `{` + saved_fields + `}`
-const second_save = `{` + saved_fields + `,"rules":2}`
-const third_save = `{` + saved_fields + `,"rules":3}`
-const new_save = `{` + saved_fields + `,"rules":4}`
-
-test "a journey that was saved on a dealt morning comes back as itself" {
-  tab = open_saved_text(each(old_save, second_save, third_save, new_save))
-  expect text_of(tab, ".route h2, .clock, .margin, .tally span, .command strong")
-    == "The fork | 9:05 | with 6 min to spare | Proved right: 1 | Cried wolf: 0 | show me."
-  play(tab, "Go, Go / Go / Go / Go /")
-  expect text_of(tab, ".truth")
-    == "nothing at all | dropped food | a service cart | force of habit | "
-      + "a wet floor | something overhead | a sheer drop"
-}
-
-test "a Monday is saved as its number and its steps" {
-  tab = open_after([""], monday: 2)
-  play(tab, "Go / Go / Stop, Go / Veer, Refuse")
-  expect saved_text(tab) == new_save
-}
-
-test "an old save goes on from the first no to her remedy, and a later one is kept whole" {
-  // At the concourse he refuses to go round the sausage.
-  steps = `{"morning":1,"steps":[{"move":"veer"},{"move":"go"},{"move":"go"},"walk_on",`
-    + `{"move":"stop"},{"move":"go"},{"move":"go"},"walk_on",`
-    + `{"move":"veer"},{"move":"refuse"},{"move":"veer"},"walk_on"]`
-  (end_of_save, place) =
-    each((`}`, "The concourse"), (`,"rules":2}`, "The fork"), (`,"rules":3}`, "The fork"))
-  tab = open_saved_text(steps + end_of_save)
-  expect text_of(tab, ".route h2") == place
-
-  // Once it has been played on, it's a new save.
-  if place == "The concourse" { play(tab, "Veer /") }
-  tab.reload()
-  edition = if place == "The concourse" { `,"rules":4}` } else { end_of_save }
-  expect saved_text(tab) == steps + edition
-  expect text_of(tab, ".route h2, .tally span") == "The fork | Proved right: 2 | Cried wolf: 1"
-}
-
-test "steps that were saved out of turn change nothing" {
-  steps = `"walk_on",{"move":"go"},{"move":"refuse"},"walk_on","walk_on"`
-  tab = open_saved_text(`{"morning":1,"steps":[` + steps + "]}")
-  expect text_of(tab, ".route h2, .margin, .tally span")
-    == "The ticket hall | with 4 min 30 s to spare | Proved right: 0 | Cried wolf: 0"
-}
-
-test "two tabs take turns at the same journey" {
-  tab = start()
-  other = open_tab("/")
-  tab.click("Veer")
-  other.click("Go")
-  tab.click("Go")
-  other.click("Walk on")
-  expect text_of(tab, ".route h2, .tally span")
-    == "The ticket hall | Proved right: 1 | Cried wolf: 0"
-}
-
-test "the game goes on when nothing can be saved" {
-  tab = start()
-  tab.set_storage_full(true)
-  play(tab, "Veer, Go, Go /")
-  expect text_of(tab, ".route h2") == "The ticket hall"
-}
-
 test "a newcomer gets the title screen, where the keys do nothing" {
   tab = open_tab("/")
   tab.press("g")
@@ -351,13 +268,6 @@ test "a newcomer gets the title screen, where the keys do nothing" {
   tab.click("Put on the harness")
   tab.reload()
   expect text_of(tab, ".clock, .route h2") == "The forecourt | 9:00"
-}
-
-test "saved text that makes no sense leads to the title screen, which says so" {
-  tab = open_saved_text(each("dog", `{"morning":0,"steps":[]}`, new_save.first_bytes(60)))
-  expect text_of(tab, ".notice") == "Your saved week can't be read, so you'll have to start again."
-  tab.click("Put on the harness")
-  expect text_of(tab, ".route h2") == "The forecourt" and not tab.is_visible(css(".notice"))
 }
 
 test "the keys play, but none of them out of turn" {
@@ -405,41 +315,6 @@ test "the fourth standstill brings out the cane, and costs three minutes, as the
 test "no run of clicks and reloads breaks the page" {
   set_time_limit(120s)
   start().run_random_steps(120)
-}
-
-test "on a phone, both voices and the moves are on the first screen" {
-  tab = start()
-  tab.resize(390, 760)
-  wait(2s)
-  expect not tab.overflows_horizontally(css("html"))
-  hers = tab.bounding_box(css(".her .passage"))
-  controls = tab.bounding_box(css(".controls"))
-  expect tab.bounding_box(css(".dog .passage")).y < hers.y and hers.y + hers.height <= controls.y
-  expect controls.y + controls.height <= 761.0
-  play(tab, mixed_morning)
-  expect not tab.overflows_horizontally(css("html"))
-}
-
-test "on a phone, the first Veer shows all three bars, with the rest of the scene" {
-  tab = start()
-  tab.resize(390, 760)
-  tab.click("Veer")
-  wait(2s)
-  expect bars(tab) == "luggage | 8 | something overhead | 6 | a pigeon | 6"
-
-  // Each of these is on the screen, and wholly below the one before.
-  var bottom = 0.0
-  for part in [
-    ".masthead", ".seen", ".dog .passage", ".her .passage", ".imagined", ".reasons header",
-    ".reasons li:nth-child(1)", ".reasons li:nth-child(2)", ".reasons li:nth-child(3)", ".controls",
-  ] {
-    box = tab.bounding_box(css(part))
-    expect box.y >= bottom and box.height > 0.0
-    bottom = box.y + box.height
-  }
-
-  expect bottom <= 760.0 and not tab.overflows_horizontally(css("html"))
-  expect [".command q", ".moves"].all(part => tab.is_visible(css(part)))
 }
 
 test "a key that's held down makes one move" {

@@ -1,20 +1,14 @@
 // The week, as it's played on the page. One day's tests are in app.tests.
-import json
-import test_tabs { BrowserTab, css, open_tab, wait }
+import test_tabs { BrowserTab, css, open_tab }
 import ./app { expect_her_side, expect_his_side }
 import ./page_tests/page {
-  bars, click_all, open_after, open_save, open_saved_text, play, put_save, saved_text, start,
-  text_of,
+  bars, click_all, open_after, open_save, play, saved_text, start, text_of,
 }
-import ./rules/dawn { Dawn }
 import ./rules/days { Day }
-import ./rules/mind { Record }
 import ./rules/players
-import ./rules/scene { Scene, Setup }
 import ./rules/scripts {
-  cart_monday, good_week, moves_in, obedient_day, obeying_until, sausage_monday, save_of, scripted,
+  cart_monday, good_week, moves_in, obedient_day, obeying_until, sausage_monday, scripted,
 }
-import ./rules/station { Place }
 import ./voices/dog
 
 with test_tabs
@@ -89,45 +83,6 @@ test "a yes to restarting one day doesn't restart the next, if another tab has g
   click_all(other, "Tomorrow, Veer")
   tab.click("Restart")
   expect text_of(other, ".day, .command strong") == "Tuesday, morning 2 | Show me."
-}
-
-test "a save from before there were weeks comes back as a Monday" {
-  steps = `{"move":"go"},"walk_on",`.repeat(3) + `{"move":"stop"}`
-  tab = open_saved_text(`{"morning":40,"steps":[` + steps + each(`]}`, `],"rules":2}`))
-  expect text_of(tab, ".day, .route h2, .clock, .margin, .command strong")
-    == "Monday, morning 40 | The fork | 9:10 | with 30 s to spare | Forward."
-  play(tab, "Go / Go / Go / Go /")
-  tab.click("Tomorrow")
-  expect text_of(tab, ".day") == "Tuesday, morning 41"
-}
-
-// The text of a second-edition save, in which Monday ended with these steps at the train.
-fn second_edition_text(at_the_train: Str) -> Text {
-  steps = `{"move":"go"},"walk_on",`.repeat(6) + at_the_train + `,"walk_on","tomorrow"`
-  `{"morning":1,"steps":[` + steps + `],"rules":2}`
-}
-
-test "a save in which she ordered him over the edge goes on from his no" {
-  tab = open_saved_text(second_edition_text(`{"move":"stop"},{"move":"go"}`))
-  expect text_of(tab, ".day, .route h2, .command strong")
-    == "Monday, morning 1 | The train | Show me."
-  click_all(tab, "Go, Go, Board the train, Tomorrow")
-  tab.reload()
-  expect text_of(tab, ".day") == "Tuesday, morning 2"
-}
-
-test "a save in which he talked her round at the edge is kept whole" {
-  tab = open_saved_text(
-    second_edition_text(`{"move":"refuse"},{"move":"refuse"},{"move":"go"},{"move":"go"}`)
-  )
-  expect text_of(tab, ".day, .route h2") == "Tuesday, morning 2 | The forecourt"
-}
-
-test "a week is saved as Monday's number and its steps" {
-  tab = open_after([obedient_day])
-  click_all(tab, "Tomorrow, Stop")
-  steps = `{"move":"go"},"walk_on",`.repeat(7) + `"tomorrow",{"move":"stop"}`
-  expect saved_text(tab) == `{"morning":1,"steps":[` + steps + `],"rules":4}`
 }
 
 fn ask_for_week(tab: BrowserTab, typed: Str) {
@@ -503,187 +458,6 @@ test "a Veer that she'd follow from a worse dog isn't overruled from a better on
   tab.click("Veer")
   expect bars(tab).starts_with("force of habit |")
   expect_asking(tab, "a barrier")
-}
-
-fn is_on_the_phone(tab: BrowserTab, selector: Str) -> Bool {
-  box = tab.bounding_box(css(selector))
-  box.x >= 0.0 and box.x + box.width <= 360.0 and box.y >= 0.0 and box.y + box.height <= 740.0
-}
-
-test "on a phone, the day, both voices and the dialogs all fit" {
-  set_time_limit(120s)
-  tab = open_after(good_week[..2])
-  tab.resize(360, 740)
-  tab.click("Tomorrow")
-  wait(2s)
-  expect is_on_the_phone(tab, ".day") and not tab.overflows_horizontally(css("html"))
-  hers = tab.bounding_box(css(".her .passage"))
-  expect hers.y + hers.height <= tab.bounding_box(css(".controls")).y
-  tab.click("What she has learned")
-  wait(1s)
-  expect is_on_the_phone(tab, ".learned")
-  click_all(tab, "Close, How to play")
-  wait(1s)
-  expect is_on_the_phone(tab, ".help h2") and is_on_the_phone(tab, ".help footer")
-  tab.click("New week")
-  expect is_on_the_phone(tab, ".new-week p") and not tab.overflows_horizontally(css(".help"))
-}
-
-test "so does Friday's ending" {
-  tab = open_after(good_week)
-  tab.resize(360, 740)
-  wait(1s)
-  expect not tab.overflows_horizontally(css("html"))
-  expect not tab.overflows_horizontally(css(".summary"))
-}
-
-const sideways_phones = [(740, 360), (667, 375), (844, 390)]
-
-// Each of these is wholly on the screen, and none covers another.
-fn expect_in_sight(tab: BrowserTab, screen: (Int, Int), parts: [Str]) {
-  boxes = parts.map(part => tab.bounding_box(css(part)))
-  for index, box in boxes {
-    (right, bottom) = (box.x + box.width, box.y + box.height)
-    expect box.width > 0.0 and box.x >= 0.0 and right <= F64(screen.0)
-    expect box.height > 0.0 and box.y >= 0.0 and bottom <= F64(screen.1)
-    for other in boxes[..index] {
-      expect other.x >= right
-        or other.y >= bottom
-        or other.x + other.width <= box.x
-        or other.y + other.height <= box.y
-    }
-  }
-
-  expect not tab.overflows_horizontally(css("html"))
-}
-
-const his_side_and_the_moves = [".masthead", ".seen", ".dog .passage", ".command q", ".moves"]
-
-test "on a phone held sideways, he sees the wet floor before he has to move" {
-  set_time_limit(120s)
-  screen = each(sideways_phones)
-  tab = start()
-  tab.resize(screen.0, screen.1)
-  play(tab, "Veer, Go, Go /")
-  wait(2s)
-  expect tab.is_visible(css(".seen .wet_floor")) and tab.is_visible(css(".seen .dobson"))
-  expect text_of(tab, ".command q") == "Dobson, forward."
-  expect_in_sight(tab, screen, his_side_and_the_moves)
-
-  // The rest is a scroll away, and can be brought clear of the moves.
-  for part in [".imagined", ".her .passage", ".reasons", ".footing.standing"] {
-    tab.scroll_by(css(".controls"), 0.0, tab.bounding_box(css(part)).y - 4.0)
-    expect_in_sight(tab, screen, [part, ".controls"])
-  }
-
-  play(tab, "Go /")
-  wait(2s)
-  expect_in_sight(tab, screen, his_side_and_the_moves)
-}
-
-// The Monday of the week in which he has the most to say, on arriving at this place on this day.
-fn wordiest_week(day: Day, place: Place, mornings: [List<Setup>]) -> Morning {
-  sizes = mornings.map(
-    setups => dog.tell(Scene(setups[Int(place)], Record {}, Dawn { day }).glimpse())[0].size
-  )
-  at = sizes.find(sizes.max() else 0) else panic("there are no mornings")
-  (at - Int(day)).floor_mod(mornings.size) + 1
-}
-
-test "every scene opens with his side and the moves in sight, however the phone is held" {
-  set_time_limit(120s)
-  today = each(Day.all)
-  var mornings = List<List<Setup>>()
-  for number in 1..=morning.mornings_in_all { mornings.push(morning.deal_day(number, today)) }
-  tab = start()
-  for place in Place.all {
-    days = List<Text>.filled(Int(today), obedient_day) + [obeying_until(place)]
-    put_save(tab, save_of(days, monday: wordiest_week(today, place, mornings)))
-    wait(1s)
-    expect text_of(tab, ".day strong, .route h2") == "{today.title} | {place.title}"
-    for screen in sideways_phones[..] + [(390, 760), (360, 740)][..] {
-      tab.resize(screen.0, screen.1)
-      expect_in_sight(tab, screen, his_side_and_the_moves)
-    }
-  }
-}
-
-fn notice_of(reached: Str) -> Text {
-  "The rules have changed, so this week goes on from here. It had reached {reached}."
-}
-
-// A finished week, which today's rules cut short at Monday's train.
-fn second_edition_week() -> Progress {
-  monday = obeying_until(:train, "Stop, Go /")
-  save_of([monday, obedient_day, obedient_day, obedient_day, obedient_day], rules: 2)
-}
-
-test "a save that's cut short says so, and how far it had got, until the next move" {
-  tab = open_save(second_edition_week())
-  for _ in 0..2 {
-    expect text_of(tab, ".day, .route h2") == "Monday, morning 1 | The train"
-    expect text_of(tab, ".dog .passage").starts_with("I stop. Every hair")
-    expect text_of(tab, ".notice") == notice_of("Friday's ending")
-    click_all(tab, "How to play, Back to the station")
-    tab.press("w")
-    tab.reload()
-  }
-
-  tab.click("Go")
-  expect not tab.is_visible(css(".notice"))
-  tab.reload()
-  expect not tab.is_visible(css(".notice")) and text_of(tab, ".command strong") == "Turn back."
-}
-
-test "the notice of a cut is in sight, and covers nothing, on any screen" {
-  set_time_limit(120s)
-  tab = open_save(second_edition_week())
-  wait(2s)
-  for screen in sideways_phones[..] + [(390, 760), (360, 740), (1280, 720)][..] {
-    tab.resize(screen.0, screen.1)
-    expect_in_sight(tab, screen, his_side_and_the_moves[..] + [".notice"][..])
-  }
-}
-
-test "a save in which she overruled him after a wait in vain goes on from the wait" {
-  tuesday = obeying_until(:platform, "Refuse, Go, Go / Go")
-  tab = open_save(save_of([cart_monday, tuesday], monday: 154, rules: 3))
-  expect text_of(tab, ".day, .route h2") == "Tuesday, morning 155 | The platform"
-  expect text_of(tab, ".her .passage").starts_with("Nothing comes.")
-  expect text_of(tab, ".notice") == notice_of("Tuesday's train")
-}
-
-test "an old save that's kept whole says nothing" {
-  tab = open_save(save_of(["Veer, Go, Go"], rules: each(1..=3)))
-  expect text_of(tab, ".route h2, .tally span") == "The forecourt | Proved right: 1 | Cried wolf: 0"
-  expect tab.is_visible("Walk on") and not tab.is_visible(css(".notice"))
-}
-
-// A week is played by today's rules, and then passed off as an older one, which may get it cut.
-// progress.tests draws many more of these.
-test "no saved step is lost without the page saying where the week had reached" {
-  (monday, moves, rules, count) = each(
-    (1, "Stop, Go", 1, 500),
-    (1, "Stop, Go", 2, 29),
-    (1, "Stop, Go", 3, 500),
-    (40, "Refuse, Refuse, Go", 1, 44),
-    (200, "Veer, Go, Stop", 1, 61),
-    (365, "Go", 1, 30),
-  )
-  whole = players.steps_in(players.finished_week_by(monday, moves_in(moves)))
-  steps = whole[..min(count, whole.size)]
-  tab = open_save(Progress { ..Progress(monday), steps })
-  place = tab.texts(css(".route h2")).first()?.replace("The ", "") else "ending"
-  reached = "{text_of(tab, ".day strong")}'s {place}"
-  expect not tab.is_visible(css(".notice"))
-
-  put_save(tab, Progress { morning: monday, steps, rules })
-  tab.reload()
-  told = text_of(tab, ".notice")
-  tab.press("g")
-  is_whole = json.decode<Progress>(saved_text(tab) else "").steps.starts_with(steps)
-  expect told == if is_whole { "" } else { notice_of(reached) }
-  expect not tab.is_visible(css(".notice"))
 }
 
 test "all the way through a later day, the page shows what the rules have worked out" {

@@ -18,11 +18,21 @@ pub const good_week: List<Text> = [
 pub const obedient_day = "Go / Go / Go / Go / Go / Go / Go /"
 pub const sausage_monday = "Veer, Go, Go / Veer, Veer, Go, Go / Veer, Veer / Go / Go / Go / Go /"
 
+// He shows her the luggage and the floor, steals the sausage, and walks her into the barrier.
+pub const mixed_morning =
+  "Veer, Go, Go / Stop, Go, Go / Veer, Veer / Go / Go / Stop, Go / Refuse, Go, Go /"
+
 // In the week of morning 154, this proves him right about a cart on the platform.
 pub const cart_monday = "Go / Go / Go / Go / Go / Refuse, Go / Go /"
 
 // He only goes until he comes to this place, and then plays the script.
 pub fn obeying_until(place: Place, script: Str = "") -> Text { "Go / ".repeat(Int(place)) + script }
+
+// A finished week, which today's rules cut short at Monday's train.
+pub fn second_edition_week() -> Progress {
+  monday = obeying_until(:train, "Stop, Go /")
+  save_of([monday, obedient_day, obedient_day, obedient_day, obedient_day], rules: 2)
+}
 
 pub fn moves_in(labels: Str) -> List<Move> {
   labels.split(',')
