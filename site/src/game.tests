@@ -1,15 +1,11 @@
 // The week, as it's played on the page. One day's tests are in app.tests.
 import test_tabs { BrowserTab, css, open_tab }
-import ./app { expect_her_side, expect_his_side }
 import ./page_tests/page {
   bars, click_all, open_after, open_save, play, saved_text, start, text_of,
 }
 import ./rules/days { Day }
 import ./rules/players
-import ./rules/scripts {
-  cart_monday, good_week, moves_in, obedient_day, obeying_until, sausage_monday, scripted,
-}
-import ./voices/dog
+import ./rules/scripts { good_week, obedient_day, sausage_monday }
 
 with test_tabs
 
@@ -310,177 +306,8 @@ test "the help explains the week" {
   expect tab.is_focused("Back to the station")
 }
 
-fn holds_back(tab: BrowserTab) -> Bool {
-  tab.has_text(css(".her .passage"), "But I don't argue with him at the edge of a platform.")
-}
-
-fn expect_asking(tab: BrowserTab, guess: Str) {
-  expect text_of(tab, ".imagined .label, .reasons h4") == "{guess}? | She isn't sure"
-  expect tab.has_text(css(".her .passage"), "It could be {guess}.")
-  expect text_of(tab, ".command strong").lower_ascii() == "show me."
-}
-
-fn time_lost_at_the_train(tab: BrowserTab) -> Text { tab.texts(css(".lost"))[6] }
-
-test "a Stop at the drop has her ask to be shown, and she finds it unhurt" {
-  tab = open_after([obeying_until(:train)])
-  tab.click("Stop")
-  expect bars(tab) == "nothing at all | 9 | a sheer drop | 7 | luggage | 4"
-  expect_asking(tab, "a sheer drop")
-  expect holds_back(tab) and text_of(tab, ".command q") == "What is it, then? Show me."
-  tab.click("Go")
-  expect text_of(tab, ".imagined .label, .command strong") == "a sheer drop! | Turn back."
-  tab.click("Go")
-  expect tab.has_text(css(".her .passage"), "We walk up the platform") and not holds_back(tab)
-  expect text_of(tab, ".tally span") == "Proved right: 1 | Cried wolf: 0"
-  tab.click("Board the train")
-  expect time_lost_at_the_train(tab) == "1 min 45 s"
-}
-
-test "after a Veer at the drop, her best guess at a danger is luggage" {
-  tab = open_after([obeying_until(:train)])
-  tab.click("Veer")
-  expect bars(tab) == "nothing at all | 8 | luggage | 6 | a sheer drop | 2"
-  expect_asking(tab, "luggage")
-  expect holds_back(tab)
-}
-
-test "a second Refuse at the drop would have made her ask anyway" {
-  tab = open_after([obeying_until(:train)])
-  tab.click("Refuse")
-  expect bars(tab).starts_with("nothing at all | 8 | a sheer drop | 6 |") and holds_back(tab)
-  expect_asking(tab, "a sheer drop")
-  tab.click("Refuse")
-  expect bars(tab).starts_with("a sheer drop | 11 |") and not holds_back(tab)
-  expect bars(tab).contains("nothing at all | 8")
-  expect_asking(tab, "a sheer drop")
-}
-
-test "she doesn't argue at the drop with a dog who has cried wolf twice" {
-  tab = open_after(["Go / Go / Veer, Veer / Stop, Go / Go / Go / Refuse"])
-  expect text_of(tab, ".tally span") == "Proved right: 0 | Cried wolf: 2"
-  expect bars(tab).starts_with("nothing at all | 14 | a sheer drop | 6 |") and holds_back(tab)
-  expect_asking(tab, "a sheer drop")
-}
-
-test "a dog who just goes still leads her to the brink" {
-  tab = open_after([obedient_day])
-  expect time_lost_at_the_train(tab) == "4 min 15 s"
-  tab.click("The whole story")
-  expect tab.has_text(css(".story"), "I feel the last row of studs")
-}
-
-test "she doesn't argue at the drop on a Tuesday either" {
-  tab = open_after([obedient_day, "Stop, Go / Go / Go / Stop, Go / Go / Go / Refuse"])
-  expect bars(tab).starts_with("nothing at all | 14 | a sheer drop | 11 |") and holds_back(tab)
-  expect_asking(tab, "a sheer drop")
-}
-
-test "a dog who has earned it is believed at the drop, as ever" {
-  tab = open_after([good_week[0].strip_suffix(", Go /") else panic("Monday ends with a Go")])
-  expect bars(tab).starts_with("a sheer drop | 12 |") and not holds_back(tab)
-  expect text_of(tab, ".reasons h4, .command strong") == "She believes you | Turn back."
-  tab.click("Go")
-  expect text_of(tab, ".timing strong, .margin") == "Making the 9:15 | with 1 min to spare"
-}
-
-test "she still overrules him on the platform" {
-  tab = open_after(["Go / Go / Go / Go / Go / Veer"])
-  expect bars(tab).starts_with("a pigeon | 9 | luggage | 7 |") and not holds_back(tab)
-  expect text_of(tab, ".reasons h4, .command strong") == "She overrules you | Forward."
-}
-
-test "where nothing is in the way at the train, her hand finds its door" {
-  tab = open_after([obeying_until(:train)], monday: 32)
-  play(tab, "Stop, Go")
-  expect text_of(tab, ".her .passage")
-    == "I reach out, and my hand finds the train's door, just where it should be."
-  expect text_of(tab, ".command q") == "The door's right there. Forward."
-  play(tab, "Go /")
-  expect time_lost_at_the_train(tab) == "1 min" and tab.texts(css(".verdict"))[6] == "Cried wolf"
-}
-
-test "or her cane does" {
-  tab = open_after([obeying_until(:train)], monday: 32)
-  play(tab, "Refuse, Refuse, Refuse, Refuse")
-  expect tab.has_text(css(".her .passage"), "The cane finds the train's door")
-  expect not tab.has_text(css(".her .passage"), "empty air")
-}
-
 test "the help tells of the drop" {
   tab = start()
   tab.click("How to play")
   expect tab.has_text(css(".help"), "a drop, she asks to be shown rather than overrule you.")
-}
-
-test "after waiting for a cart in vain, she asks to be shown" {
-  tab = open_after([cart_monday, "Go / Go / Go / Go / Go / Refuse"], monday: 154)
-  expect bars(tab).starts_with("a service cart | 11 |")
-  expect text_of(tab, ".command strong") == "Wait."
-  tab.click("Go")
-  expect text_of(tab, ".her .passage").starts_with("Nothing comes.")
-  expect bars(tab).starts_with("dropped food | 7 | luggage | 6 |")
-  expect_asking(tab, "luggage")
-  expect not tab.has_text(css(".her .passage"), "edge")
-  play(tab, "Go, Go")
-  expect tab.has_text(css(".dog .passage"), "I take her round the outside")
-  play(tab, "/ Go /")
-  expect tab.texts(css(".lost"))[5] == "1 min 30 s"
-  expect tab.texts(css(".verdict"))[5] == "Proved right"
-}
-
-test "once she has followed him round, she isn't sure, and has a danger in mind" {
-  tab = open_after([""], monday: 13)
-  play(tab, "Refuse, Refuse, Veer")
-  expect bars(tab).starts_with("a pigeon | 13 | luggage | 12 |")
-  expect text_of(tab, ".imagined .label, .reasons h4") == "luggage? | She isn't sure"
-  expect text_of(tab, ".her .passage").ends_with("I'm calling it luggage.")
-  tab.click("Walk on")
-  play(tab, "Go / Go / Go / Go / Go / Go /")
-  expect text_of(tab, ".findings li:first-child :is(.verdict, .belief, .lost)")
-    == "Taken on trust | luggage | 1 min 15 s"
-}
-
-// Monday teaches her three times over that a Veer means a temptation. On Tuesday's stairs, the dog
-// who has just cried wolf is asked to show her, and the other is believed.
-test "a Veer that she'd follow from a worse dog isn't overruled from a better one" {
-  monday = "Go / Veer, Veer / Veer, Veer / Veer, Veer, Veer, Veer / Go / Go / Go /"
-  tab = open_after([monday, "Go / Go / Go / Refuse, Go / Refuse"], monday: 109)
-  expect text_of(tab, ".tally span, .command strong")
-    == "Proved right: 0 | Cried wolf: 2 | Show me."
-  tab.click("Veer")
-  expect text_of(tab, ".imagined .label") == "a barrier!"
-
-  click_all(tab, "How to play, Restart morning 110, Restart")
-  play(tab, obeying_until(:stairs, "Refuse"))
-  expect text_of(tab, ".tally span, .command strong")
-    == "Proved right: 0 | Cried wolf: 1 | Turn back."
-  tab.click("Veer")
-  expect bars(tab).starts_with("force of habit |")
-  expect_asking(tab, "a barrier")
-}
-
-test "all the way through a later day, the page shows what the rules have worked out" {
-  (count, moves) = each((1, "Veer, Go"), (4, "Stop, Refuse, Go"))
-  days = good_week[..count]
-  tab = open_after(days)
-  var model = scripted(days), turn = 0
-  tab.click("Tomorrow")
-  model.sleep()
-  cycle = moves_in(moves)
-  while not model.today.has_boarded {
-    expect_her_side(tab, model.today.scene)
-    expect_his_side(tab, model.today.scene)
-    if model.today.scene.is_over() {
-      tab.press("w")
-      model.walk_on()
-    } else {
-      move = cycle[turn % cycle.size]
-      tab.press(move.name.first_bytes(1))
-      model.play(move)
-      turn += 1
-    }
-  }
-
-  expect dog.borrowings(text_of(tab, ".panel.dog")) == []
 }

@@ -1,0 +1,88 @@
+// Playing a scene: the two voices, the clock, her bars and the cane.
+import test_tabs { css }
+import ../rules/scripts { obeying_until }
+import ./page { bars, open_after, play, start, text_of }
+
+with test_tabs
+
+test "a scene is told in both voices, and ends with a way on" {
+  tab = start()
+  expect text_of(tab, ".dog .passage").contains("a heap of boxes")
+  expect text_of(tab, ".her .passage").contains("Forty paces")
+  expect text_of(tab, ".command q") == "Dobson, forward."
+  tab.click("Veer")
+  expect text_of(tab, ".her .passage").contains("It could be luggage.")
+  expect text_of(tab, ".command q") == "What is it, then? Show me."
+  tab.click("Go")
+  expect text_of(tab, ".command q") == "Good boy. Find a way round."
+  tab.click("Go")
+  expect ["Go", "Stop", "Veer", "Refuse"].all(move => tab.is_disabled(move))
+  tab.click("Walk on")
+  expect text_of(tab, ".route h2") == "The ticket hall" and not tab.is_disabled("Go")
+}
+
+test "the clock counts each delay, and the train slips when they've lost too long" {
+  tab = start()
+  expect text_of(tab, ".clock, .timing strong, .margin")
+    == "9:00 | Making the 9:15 | with 8 min to spare"
+  play(tab, "Veer, Go, Go")
+  expect text_of(tab, ".clock, .margin") == "9:02 | with 7 min to spare"
+
+  // Two blunders cost seven minutes, and the barrier needs a two-minute detour as well.
+  play(tab, "/ Go / Go / Go / Go")
+  expect text_of(tab, ".clock, .timing strong, .margin")
+    == "9:15 | Making the 9:20 | with 3 min to spare"
+  play(tab, "/ Go")
+  expect text_of(tab, ".timing strong, .margin") == "Making the 9:35 | too late for ten"
+}
+
+test "the bars add up her reasons, with his record among them" {
+  tab = start()
+  expect text_of(tab, ".reasons h4") == "She suspects nothing"
+  play(tab, "Veer, Go, Go / Veer")
+  expect text_of(tab, ".tally span") == "Proved right: 1 | Cried wolf: 0"
+  expect text_of(tab, ".reasons h4") == "She overrules you"
+  expect bars(tab) == "dropped food | 9 | a wet floor | 8 | luggage | 8"
+  wet_floor = ".reasons li:nth-child(2) .bar"
+  expect tab.attribute(css(wet_floor), "aria-label")
+    == "memory 2, senses 0, what you did 4, your record 2"
+  expect (tab.attribute(css("{wet_floor} .behavior"), "style") else "").contains("20%")
+  play(tab, "Stop, Go, Go / Veer")
+  expect text_of(tab, ".reasons h4") == "She believes you"
+  tab.click("Veer")
+  expect text_of(tab, ".tally span") == "Proved right: 2 | Cried wolf: 1"
+  expect text_of(tab, ".standing .note") == "She's beginning to listen."
+}
+
+test "she closes a scene by the record that he brought to it" {
+  tab = start()
+  play(tab, "Veer, Go, Go")
+  expect text_of(tab, ".her .passage").ends_with("I'll remember how it felt.")
+  expect text_of(tab, ".tally span") == "Proved right: 1 | Cried wolf: 0"
+}
+
+test "the fourth standstill brings out the cane, and costs three minutes, as the help says" {
+  tab = start()
+  play(tab, "Refuse, Refuse, Refuse")
+  expect text_of(tab, ".margin") == "with 6 min 15 s to spare"
+  tab.click("Refuse")
+  expect tab.has_text(css(".her .passage"), "I get out my cane")
+  expect text_of(tab, ".margin") == "with 3 min 15 s to spare"
+}
+
+test "where nothing is in the way at the train, her hand finds its door" {
+  tab = open_after([obeying_until(:train)], monday: 32)
+  play(tab, "Stop, Go")
+  expect text_of(tab, ".her .passage")
+    == "I reach out, and my hand finds the train's door, just where it should be."
+  expect text_of(tab, ".command q") == "The door's right there. Forward."
+  play(tab, "Go /")
+  expect tab.texts(css(".lost"))[6] == "1 min" and tab.texts(css(".verdict"))[6] == "Cried wolf"
+}
+
+test "where nothing is in the way at the train, her cane finds its door" {
+  tab = open_after([obeying_until(:train)], monday: 32)
+  play(tab, "Refuse, Refuse, Refuse, Refuse")
+  expect tab.has_text(css(".her .passage"), "The cane finds the train's door")
+  expect not tab.has_text(css(".her .passage"), "empty air")
+}
