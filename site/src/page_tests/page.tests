@@ -51,6 +51,11 @@ pub fn play(tab: BrowserTab, script: Str) {
   }
 }
 
+pub fn ask_for_week(tab: BrowserTab, typed: Str) {
+  tab.type("Monday's number", typed)
+  tab.click("New week")
+}
+
 pub fn text_of(tab: BrowserTab, selector: Str) -> Text { tab.texts(css(selector)).join(" | ") }
 
 pub fn bars(tab: BrowserTab) -> Text { text_of(tab, ".reasons :is(.name, b)") }
