@@ -121,6 +121,25 @@ test "Friday's ending judges his record by the whole week, with nothing halved" 
   expect text_of(tab, ".bond") == "A reliable witness, mostly"
 }
 
+test "a week of nothing but Refuse leaves her unhurt and late, and them an old married couple" {
+  stubborn_day = "Refuse, Refuse, Refuse, Refuse /".repeat(7)
+  tab = start()
+  play(tab, stubborn_day.strip_suffix("/") else panic("the day ends with boarding"))
+  expect text_of(tab, ".clock, .timing strong") == "9:43 | Making the 10:05"
+  expect text_of(tab, ".tally span, .standing .note")
+    == "Proved right: 5 | Cried wolf: 2 | She takes your no seriously."
+  tab.click("Board the train")
+  expect tab.has_text(css(".panel.her"), "I'm at reception at 10:39")
+  for _ in 0..4 {
+    tab.click("Tomorrow")
+    play(tab, stubborn_day)
+  }
+
+  expect text_of(tab, ".bond, .decision") == "A reliable witness, mostly | Her trial is extended."
+  expect tab.has_text(css(".panel.her"), "In five days we've become an old married couple.")
+  expect summary(tab)[4] == "Friday | 10:05, late | Not a scratch | Proved right 8, cried wolf 4"
+}
+
 fn needed_his_no(tab: BrowserTab) -> Bool {
   tab.has_text(css(".panel.her"), "I needed his no much more often")
 }
@@ -154,4 +173,13 @@ test "with as many noes as mishaps, or with none, the interview goes by his reco
   )
   tab = open_after([first_day])
   expect text_of(tab, ".bond") == interview and not needed_his_no(tab)
+}
+
+test "with two noes taken on trust, and two mishaps without one, the interview is Taken on trust" {
+  tab = open_after([""], monday: 318)
+  play(tab, "Go / Go / Veer, Veer / Go / Go / Veer, Veer / Go /")
+  expect tab.texts(css(".verdict")).filter(it => it != "You obeyed") == ["Taken on trust"; 2]
+  expect text_of(tab, ".bond") == "Taken on trust"
+  expect tab.has_text(css(".panel.her"), "I never did find out what about.")
+  expect text_of(tab, ".earned strong") == "There by ten"
 }

@@ -36,6 +36,33 @@ test "the clock counts each delay, and the train slips when they've lost too lon
   expect text_of(tab, ".timing strong, .margin") == "Making the 9:35 | too late for ten"
 }
 
+test "they make the 9:15 if they reach its door just as it leaves" {
+  tab = start()
+  play(tab, "Stop, Go / Stop, Go, Veer / Go / Go / Stop, Stop, Go, Go / Stop, Go / Refuse, Go")
+  expect text_of(tab, ".clock, .timing strong, .margin")
+    == "9:15 | Making the 9:15 | with nothing to spare"
+  expect text_of(tab, ".tally span, .standing .note")
+    == "Proved right: 3 | Cried wolf: 0 | Your no is as good as her own."
+  tab.click("Board the train")
+  expect text_of(tab, ".earned strong")
+    == "Not a scratch | There by ten | Time for tea | Understood"
+}
+
+test "they miss the 9:15 by 15 seconds, though the clock still says 9:15" {
+  tab = start()
+  play(
+    tab,
+    "Stop, Go / Stop, Refuse, Veer / Go / Go / Refuse, Stop, Go / Stop, Go / Refuse, Refuse, Go",
+  )
+  expect text_of(tab, ".clock, .timing strong, .margin")
+    == "9:15 | Making the 9:20 | with 4 min 45 s to spare"
+  expect tab.texts(css(".tally span"))[0] == "Proved right: 1"
+  tab.click("Board the train")
+  expect text_of(tab, ".bond") == "The start of a language"
+  expect tab.has_text(css(".panel.her"), "We haven't many words yet.")
+  expect text_of(tab, ".earned strong") == "Not a scratch | There by ten | Understood"
+}
+
 test "the bars add up her reasons, with his record among them" {
   tab = start()
   expect text_of(tab, ".reasons h4") == "She suspects nothing"
@@ -59,6 +86,21 @@ test "she closes a scene by the record that he brought to it" {
   play(tab, "Veer, Go, Go")
   expect text_of(tab, ".her .passage").ends_with("I'll remember how it felt.")
   expect text_of(tab, ".tally span") == "Proved right: 1 | Cried wolf: 0"
+}
+
+test "once she has met the barrier, another Veer costs time and her plan stands" {
+  tab = start()
+  play(tab, "Veer, Go, Go / Veer, Veer, Go, Go / Go / Go / Veer, Veer")
+  expect text_of(tab, ".her .passage")
+    .starts_with("He casts left and right, and finds no way round.")
+  expect text_of(tab, ".margin, .imagined .label, .command strong")
+    == "with 4 min 15 s to spare | a barrier! | Turn back."
+  tab.click("Veer")
+  expect tab.has_text(
+    css(".her .passage"),
+    "But I know what this is. It's a barrier, and my plan stands.",
+  )
+  expect text_of(tab, ".margin, .command strong") == "with 3 min 30 s to spare | Turn back."
 }
 
 test "the fourth standstill brings out the cane, and costs three minutes, as the help says" {

@@ -168,6 +168,19 @@ test "a save that's cut short says so, and how far it had got, until the next mo
   expect not tab.is_visible(css(".notice")) and text_of(tab, ".command strong") == "Turn back."
 }
 
+test "the notice of a cut outlasts a restart that's canceled, and goes with one that's accepted" {
+  tab = open_saved_text(second_edition_text(`{"move":"stop"},{"move":"go"}`))
+  expect text_of(tab, ".day, .route h2") == "Monday, morning 1 | The train"
+  expect text_of(tab, ".notice") == notice_of("Tuesday's forecourt")
+  click_all(tab, "How to play, Restart morning 1, Cancel")
+  expect text_of(tab, ".notice") == notice_of("Tuesday's forecourt")
+  click_all(tab, "Restart morning 1, Restart")
+  tab.reload()
+  expect text_of(tab, ".day, .route h2, .margin")
+    == "Monday, morning 1 | The forecourt | with 8 min to spare"
+  expect not tab.is_visible(css(".notice"))
+}
+
 // A week is played by today's rules, and then passed off as an older one, which may get it cut.
 // progress.tests draws many more of these.
 test "no saved step is lost without the page saying where the week had reached" {

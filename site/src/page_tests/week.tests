@@ -76,6 +76,16 @@ test "she has learned that a veer can mean a sausage" {
     == "When he veers, it has meant something to go round (twice) and a temptation (once)."
 }
 
+test "she has learned that a Stop can mean nothing, and remembers checking at the train" {
+  tab = open_after([""], monday: 32)
+  play(tab, obeying_until(:train, "Stop, Go, Go /"))
+  tab.click("Tomorrow")
+  lines = learned(tab)
+  expect lines[0] == "When he stops, it has meant nothing at all (once)."
+  expect lines[3..8].all(line => line.starts_with("I met "))
+  expect lines[8..] == ["I checked at the train, and found nothing at all."]
+}
+
 test "Monday starts again with a clean record and clock" {
   tab = start()
   first_sight = text_of(tab, ".dog .passage")
