@@ -1,6 +1,6 @@
 // The title screen, the buttons, the keys and the help.
 import test_tabs { css, open_tab }
-import ./page { ask_for_week, click_all, play, saved_text, start, text_of }
+import ../app { ask_for_week, click_all, play, saved_text, start, text_of }
 
 with test_tabs
 

@@ -1,11 +1,11 @@
 // The end of each day: the two voices, the honors, the look back, and Friday's table.
 import test_tabs { BrowserTab, css }
+import ../app { open_after, open_save, play, start, text_of }
 import ../rules/days { Day }
 import ../rules/players
 import ../rules/progress { Progress }
 import ../rules/scene
 import ../rules/scripts { good_week, mixed_morning, obedient_day, sausage_monday }
-import ./page { open_after, open_save, play, start, text_of }
 
 with test_tabs
 

@@ -1,7 +1,7 @@
 // Where she asks to be shown though her points would have her overrule him, and where she doesn't.
 import test_tabs { BrowserTab, css }
+import ../app { bars, click_all, open_after, play, text_of }
 import ../rules/scripts { cart_monday, good_week, obedient_day, obeying_until }
-import ./page { bars, click_all, open_after, play, text_of }
 
 with test_tabs
 

@@ -1,5 +1,6 @@
 // What fits on a phone's screen, upright and sideways. These run in Chromium, which has layout.
 import test_tabs { BrowserTab, css, wait }
+import ../app { bars, click_all, open_after, open_save, play, put_save, start, text_of }
 import ../rules/dawn { Dawn }
 import ../rules/days { Day }
 import ../rules/mind { Record }
@@ -8,7 +9,6 @@ import ../rules/scene { Scene, Setup }
 import ../rules/scripts { good_week, mixed_morning, obedient_day, obeying_until, save_of }
 import ../rules/station { Place }
 import ../voices/dog
-import ./page { bars, click_all, open_after, open_save, play, put_save, start, text_of }
 
 with test_tabs
 

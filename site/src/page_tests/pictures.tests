@@ -1,7 +1,7 @@
 // What's drawn in the two pictures, and when it goes.
 import test_tabs { css, wait }
+import ../app { open_after, play, start, text_of }
 import ../rules/scripts { obeying_until }
-import ./page { open_after, play, start, text_of }
 
 with test_tabs
 

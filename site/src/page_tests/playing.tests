@@ -1,7 +1,7 @@
 // Playing a scene: the two voices, the clock, her bars and the cane.
 import test_tabs { css }
+import ../app { bars, open_after, play, start, text_of }
 import ../rules/scripts { obeying_until }
-import ./page { bars, open_after, play, start, text_of }
 
 with test_tabs
 

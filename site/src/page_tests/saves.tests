@@ -1,12 +1,12 @@
 // Saving: the text of a save, reloads and other tabs, and older saves and where they're cut.
 import json
 import test_tabs { css, open_tab }
+import ../app {
+  click_all, open_after, open_save, open_saved_text, play, put_save, saved_text, start, text_of,
+}
 import ../rules/players
 import ../rules/progress { Progress }
 import ../rules/scripts { cart_monday, moves_in, obedient_day, obeying_until, save_of }
-import ./page {
-  click_all, open_after, open_save, open_saved_text, play, put_save, saved_text, start, text_of,
-}
 
 with test_tabs
 

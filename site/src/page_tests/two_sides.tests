@@ -1,6 +1,7 @@
 // Each side of the page shows what the rules have worked out, and nothing that its narrator can't
 // know.
 import test_tabs { BrowserTab, css }
+import ../app { open_after, play, put_save, start, text_of }
 import ../rules/beats { Move }
 import ../rules/journey { Journey }
 import ../rules/mind { Heed }
@@ -12,7 +13,6 @@ import ../voices/dog
 import ../voices/her
 import ../voices/her_ending
 import ../voices/her_lines
-import ./page { open_after, play, put_save, start, text_of }
 
 with test_tabs
 

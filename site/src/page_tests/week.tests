@@ -1,7 +1,7 @@
 // From one day to another: what she keeps overnight, restarting a day, and starting a new week.
 import test_tabs { BrowserTab, css, open_tab }
+import ../app { ask_for_week, bars, click_all, open_after, play, saved_text, start, text_of }
 import ../rules/scripts { good_week, mixed_morning, obedient_day, obeying_until, sausage_monday }
-import ./page { ask_for_week, bars, click_all, open_after, play, saved_text, start, text_of }
 
 with test_tabs
 

@@ -1,10 +1,10 @@
-// What the page's tests share. Each other file here has one subject, and a test goes with the rule
-// that it checks, on whichever day it's played.
+// What the page's tests share. They're in page_tests/, a subject to each file, and a test goes with
+// the rule that it checks, on whichever day it's played.
 import json
 import test_tabs { BrowserTab, css, open_tab }
-import ../rules/morning { Morning }
-import ../rules/progress { Progress }
-import ../rules/scripts
+import ./rules/morning { Morning }
+import ./rules/progress { Progress }
+import ./rules/scripts
 
 pub fn start() -> BrowserTab {
   tab = open_tab("/")
