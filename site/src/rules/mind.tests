@@ -56,7 +56,7 @@ test "a guess says where its points came from" {
   ]
 }
 
-test "when he turns down her plan, she asks to be shown" {
+test "when he says no to her plan, she asks to be shown" {
   var clues = after(:stairs, :drill, :refuse)
   clues.beats.push(Beat { order: :turn_back, move: :refuse, event: :balked })
   expect plan(clues, Record { justified: 4 }) == :show_me
@@ -112,16 +112,23 @@ test "she acts on her first guess, or on her first danger where she won't overru
   record: Record,
 ) {
   if clues.was_disobeyed() and clues.met() is none {
-    first = guesses(clues, record).first_where(it => clues.may_overrule() or it.thing.is_danger())
+    first =
+      guesses(clues, record).first_where(it => clues.restraint() is none or it.thing.is_danger())
     expect first?.thing == belief(clues, record)
   }
 }
 
-// What she says to a dog who has cried wolf so often that her points are all against him.
-fn order_after(beats: [(Order, Move, Event)]) -> Order {
-  var clues = Clues { place: :platform, background: :wings }
+// His record is so bad that her points are all against him.
+const wolf_crier = Record { false_alarms: 13 }
+
+fn clues_after(place: Place, beats: [(Order, Move, Event)]) -> Clues {
+  var clues = Clues { place, background: :wings }
   for (order, move, event) in beats { clues.beats.push(Beat { order, move, event }) }
-  plan(clues, Record { false_alarms: 13 })
+  clues
+}
+
+fn order_after(beats: [(Order, Move, Event)]) -> Order {
+  plan(clues_after(:platform, beats), wolf_crier)
 }
 
 const refusal = (Order.forward, Move.refuse, Event.balked)
@@ -137,6 +144,17 @@ test order_after {
   [refusal, (:turn_back, :veer, :balked), (:show_me, :refuse, :balked)] => :show_me
   [refusal, (:turn_back, :veer, :balked), (:show_me, :stop, :listened)] => :forward
   [(:forward, :stop, :listened), (:wait, :veer, :balked), (:show_me, :stop, :listened)] => :show_me
+}
+
+test "she holds back for the oldest reason that applies, and only from overruling a no" {
+  wait = (Order.wait, Move.go, Event.waited_in_vain)
+  veer = (Order.wait, Move.veer, Event.balked)
+  expect held_back_by(clues_after(:train, [refusal, wait, veer]), wolf_crier) == :at_the_edge
+  expect held_back_by(clues_after(:platform, [refusal, wait, veer]), wolf_crier) == :went_along
+  expect held_back_by(clues_after(:platform, [refusal, veer]), wolf_crier) == :declined_a_veer
+  expect held_back_by(clues_after(:platform, [refusal]), wolf_crier) is none
+  expect held_back_by(clues_after(:train, []), wolf_crier) is none
+  expect held_back_by(clues_after(:train, [refusal]), Record { justified: 9 }) is none
 }
 
 fn guess_at(clues: Clues, thing: Thing) -> Guess {

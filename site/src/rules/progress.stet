@@ -27,7 +27,7 @@ fn Progress.up_to_date(self) -> Progress {
   if @rules >= current_rules { return self }
   var week = Week(@morning), kept = Progress(@morning)
   for step in @steps {
-    if @rules < 2 and has_turned_down_a_guess(week.today) { break }
+    if @rules < 2 and has_said_no_to_a_guess(week.today) { break }
     if step is :move(move) and has_changed_since(@rules, week.today.scene, move) { break }
     take_step(edit week, step)
     kept.steps.push(step)
@@ -38,7 +38,7 @@ fn Progress.up_to_date(self) -> Progress {
 
 // The first rules weighed a no to her remedy differently, so the steps after one answered orders
 // that she may no longer give.
-fn has_turned_down_a_guess(journey: Journey) -> Bool {
+fn has_said_no_to_a_guess(journey: Journey) -> Bool {
   journey.scene.clues().met() is none
     and journey.scene.beats.any(
       beat => beat.is_disobedient() and beat.order is :go_round | :wait | :turn_back
@@ -49,11 +49,9 @@ fn has_turned_down_a_guess(journey: Journey) -> Bool {
 // elsewhere before the fourth. A Stop or a Refuse does the same after either order, but a Go or a
 // Veer doesn't.
 fn has_changed_since(rules: Int, scene: Scene, move: Move) -> Bool {
-  changed_in = if scene.clues().is_at_the_edge() { 3 } else { 4 }
-  rules < changed_in
-    and move is :go | :veer
-    and not scene.is_over()
-    and mind.holds_back(scene.clues(), scene.record)
+  if move is not :go | :veer or scene.is_over() { return false }
+  reason = mind.held_back_by(scene.clues(), scene.record) else return false
+  rules < (if reason == :at_the_edge { 3 } else { 4 })
 }
 
 fn take_step(edit week: Week, step: Step) {

@@ -125,7 +125,7 @@ test "what an old save keeps at the train turns out as it did" {
 }
 
 // This one was taken under the third rules, of the plays in which no Go or Veer answered her
-// overruling him after a wait in vain, or after a Veer that she had turned down.
+// overruling him after a wait in vain, or after a Veer that she had declined.
 test "so does what a third-edition save keeps anywhere" {
   set_time_limit(120s)
   dawn = players.after_temptations([:veer])

@@ -247,12 +247,12 @@ pub proof fn his_no_keeps_her_from_the_edge(scene: Scene, move: Move) {
 }
 
 // Two dogs have had the same scene so far, but for her orders, and the same thing comes of their
-// next move. If it's a Veer that she turns down from the one with the worse record, she turns it
-// down from the other too. So what the_same_noes_count_for_more asks of their Veers stays true.
+// next move. If it's a Veer that she declines from the one with the worse record, she declines it
+// from the other too. So what the_same_noes_count_for_more asks of their Veers stays true.
 pub proof fn their_veers_stay_in_step(worse: Scene, better: Scene, move: Move) {
   require worse.setup == better.setup and worse.clues().met() is none
   require mind.differ_only_in_her_orders(worse.clues(), better.clues())
-  require mind.has_turned_down_as_many(better.clues(), worse.clues())
+  require mind.has_declined_as_many(better.clues(), worse.clues())
   require better.record.justified >= worse.record.justified
     and better.record.false_alarms <= worse.record.false_alarms
   claim if worse.next_beat(move) returns first and better.next_beat(move) returns second {

@@ -165,7 +165,7 @@ fn weight_of_record(clues: Clues, record: Record) -> Text {
 
 // She mentions the edge only where she'd have overruled him without it.
 fn weight_of_edge(clues: Clues, record: Record) -> Str {
-  if not (clues.is_at_the_edge() and mind.holds_back(clues, record)) { return "" }
+  if mind.held_back_by(clues, record) != :at_the_edge { return "" }
   "But I don't argue with him at the edge of a platform."
 }
 

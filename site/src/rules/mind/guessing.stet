@@ -31,7 +31,7 @@ pub fn taught(lessons: [Lesson], no: Move, kind: Nature) -> Int {
 }
 
 // A no counts the same whichever order it answers. She offers a remedy only to a dog that she
-// believes, so if turning one down counted for less, a good record would tell against him.
+// believes, so if a no to one counted for less, a good record would tell against him.
 fn sign_of(beat: Beat, thing: Thing, lessons: [Lesson]) -> Int {
   // Doing as he's told is no sign of anything.
   claim if not beat.is_disobedient() { result == 0 }

@@ -17,7 +17,7 @@ pub fn heed(clues: Clues, record: Record) -> Heed {
   }
 
   level = alarm(clues, record)
-  if level < 0 and clues.may_overrule() { return :overrules }
+  if level < 0 and clues.restraint() is none { return :overrules }
   if level < alarm_to_believe { :checks } else { :believes }
 }
 

@@ -26,7 +26,7 @@ pub proof fn his_record_can_decide_it(clues: Clues, record: Record) {
   require clues.met() is none
   claim if alarm(clues, Record {}) returns at_first and heed(clues, record) returns now {
     spec level = at_first + 2 * record.justified - 3 * record.false_alarms
-    (now == :overrules) == (level < 0 and clues.may_overrule())
+    (now == :overrules) == (level < 0 and clues.restraint() is none)
       and (now == :believes) == (level >= 4)
   }
 }
@@ -58,10 +58,10 @@ pub spec fn differ_only_in_her_orders(one: Clues, other: Clues) -> Bool {
     }
 }
 
-// Each Veer that she has turned down from the second dog, she has turned down from the first too.
-pub spec fn has_turned_down_as_many(first: Clues, second: Clues) -> Bool {
+// Each Veer that she has declined from the second dog, she has declined from the first too.
+pub spec fn has_declined_as_many(first: Clues, second: Clues) -> Bool {
   first.beats.size == second.beats.size and every i in 0..first.beats.size {
-    if turns_down_a_veer(second.beats[i]) { turns_down_a_veer(first.beats[i]) }
+    if declines_a_veer(second.beats[i]) { declines_a_veer(first.beats[i]) }
   }
 }
 
@@ -74,7 +74,7 @@ pub proof fn the_same_noes_count_for_more(
   better: Record,
 ) {
   require differ_only_in_her_orders(one, other) and one.met() is none
-  require has_turned_down_as_many(other, one)
+  require has_declined_as_many(other, one)
   require better.justified >= record.justified and better.false_alarms <= record.false_alarms
   claim if heed(one, record) returns before and heed(other, better) returns after {
     Int(after) >= Int(before)
@@ -87,8 +87,8 @@ pub proof fn the_same_noes_count_for_more(
 }
 
 proof fn she_holds_back_as_much(one: Clues, other: Clues) {
-  require differ_only_in_her_orders(one, other) and has_turned_down_as_many(other, one)
-  claim if other.may_overrule() { one.may_overrule() }
+  require differ_only_in_her_orders(one, other) and has_declined_as_many(other, one)
+  claim if other.restraint() is none { one.restraint() is none }
 }
 
 proof fn her_best_case_is_as_good(one: Clues, other: Clues, is_danger: Bool) {
