@@ -3,22 +3,20 @@
 import json { Json }
 import ./beats { Move }
 import ./days { Day }
-import ./journey { Journey }
-import ./mind
+import ./mind { Restraint }
 import ./morning { Morning }
 import ./scene { Scene }
 import ./station { Place }
 import ./week { Week }
 
+part editions
+
 pub type Step = move(Move) | walk_on | tomorrow
 Step is Json
 
-// `rules` is the edition of the rules that the steps were taken under. The first saved no number.
-// Weeks needed no new edition, since a Monday plays just as a morning did.
+// `rules` is the number of the edition that the steps were taken under. The first saved no number.
 pub data Progress { morning: Morning, steps: List<Step> = [], rules: Int = 1 }
 Progress is Json
-
-const current_rules = 4
 
 pub fn Progress.new(morning: Morning) -> Progress { Progress { morning, rules: current_rules } }
 
@@ -27,31 +25,12 @@ fn Progress.up_to_date(self) -> Progress {
   if @rules >= current_rules { return self }
   var week = Week(@morning), kept = Progress(@morning)
   for step in @steps {
-    if @rules < 2 and has_said_no_to_a_guess(week.today) { break }
-    if step is :move(move) and has_changed_since(@rules, week.today.scene, move) { break }
+    if has_changed_since(@rules, week.today.scene, step) { break }
     take_step(edit week, step)
     kept.steps.push(step)
   }
 
   kept
-}
-
-// The first rules weighed a no to her remedy differently, so the steps after one answered orders
-// that she may no longer give.
-fn has_said_no_to_a_guess(journey: Journey) -> Bool {
-  journey.scene.clues().met() is none
-    and journey.scene.beats.any(
-      beat => beat.is_disobedient() and beat.order is :go_round | :wait | :turn_back
-    )
-}
-
-// She used to say "Forward" where she now holds back: at the edge before the third rules, and
-// elsewhere before the fourth. A Stop or a Refuse does the same after either order, but a Go or a
-// Veer doesn't.
-fn has_changed_since(rules: Int, scene: Scene, move: Move) -> Bool {
-  if move is not :go | :veer or scene.is_over() { return false }
-  reason = mind.held_back_by(scene.clues(), scene.record) else return false
-  rules < (if reason == :at_the_edge { 3 } else { 4 })
 }
 
 fn take_step(edit week: Week, step: Step) {

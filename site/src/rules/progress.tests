@@ -1,12 +1,13 @@
 // A save has only Monday's number and the steps taken. So if the dealing or the rules change,
 // people's saved journeys come back as other ones, and these tests fail. If you do mean to change
-// them, raise current_rules, and have up_to_date keep only the steps that still mean the same.
+// them, add an edition, as editions.stet says.
 import codec
 import sha256
 import ./players
 import ./scene { Setup }
 import ./scripts { obedient_day, obeying_until, save_of, steps_of }
 import ./station { Place }
+import ./journey { Journey }
 
 fn setup_text(setup: Setup) -> Text {
   notices = "{setup.sign.name} {setup.announcement?.name else "quiet"}"
@@ -61,78 +62,6 @@ test outcomes_at {
   :stairs      => "21dc91827e79cfc5"
   :platform    => "048418d2706af4cf"
   :train       => "08393e57961b6bc0"
-}
-
-// How many of these moves an old save keeps, when they follow that script.
-fn moves_kept(rules: Int, script: Str, moves: [Move]) -> Int {
-  before = steps_of([script])
-  steps = before + moves.map(move => Step.move(move))
-  kept = Progress { morning: 1, steps, rules }.up_to_date().steps
-  expect kept == steps[..kept.size]
-  kept.size - before.size
-}
-
-// He has been proved right twice by then.
-fn moves_kept_at_the_stairs(moves: [Move]) -> Int {
-  moves_kept(1, "Veer, Go, Go / Stop, Go, Go / Go / Go /", moves)
-}
-
-// An old save is cut short only after a no to a remedy that she was guessing at.
-test moves_kept_at_the_stairs {
-  [:refuse, :go]                    => 2
-  [:refuse, :refuse, :go, :go]      => 2
-  [:refuse, :stop, :go, :go]        => 2
-  [:refuse, :veer, :go, :go]        => 2
-  [:veer, :refuse, :go, :go]        => 4
-  [:veer, :veer, :refuse, :go, :go] => 5
-}
-
-fn moves_kept_at_the_train(rules: Int, moves: [Move]) -> Int {
-  moves_kept(rules, obeying_until(:train), moves)
-}
-
-// Or just before a Go or a Veer with which he answered being overruled at the train.
-test moves_kept_at_the_train {
-  1, [:stop, :go]                 => 1
-  2, [:stop, :go]                 => 1
-  2, [:refuse, :veer, :go, :go]   => 1
-  2, [:stop, :stop, :go]          => 2
-  2, [:refuse, :refuse, :go, :go] => 4
-  2, [:refuse, :stop, :veer, :go] => 4
-  2, [:go]                        => 1
-  3, [:stop, :go, :go]            => 3
-}
-
-// How each way to finish this scene turns out, of those that an old save would keep whole.
-fn kept_outcomes(rules: Int, scene: Scene) -> List<Text> {
-  if scene.is_over() {
-    moves = scene.beats.map(beat => "{beat.move.name} {beat.event.name}").join(", ")
-    return ["{moves}: {scene.verdict().name} {scene.delay()}"]
-  }
-
-  Move.all.filter(move => not has_changed_since(rules, scene, move)).flat_map(move => {
-    var next = copy scene
-    next.play(move)
-    kept_outcomes(rules, next)
-  })
-}
-
-// This fingerprint was taken under the second rules, of the plays in which no Go or Veer answered
-// her overruling him on a guess.
-test "what an old save keeps at the train turns out as it did" {
-  outcomes = players.every_start_at(:train).flat_map(scene => kept_outcomes(2, scene))
-  expect fingerprint(outcomes) == "52d45d4bebee3f01"
-}
-
-// This one was taken under the third rules, of the plays in which no Go or Veer answered her
-// overruling him after a wait in vain, or after a Veer that she had declined.
-test "so does what a third-edition save keeps anywhere" {
-  set_time_limit(120s)
-  dawn = players.after_temptations([:veer])
-  starts = Place.all
-    .flat_map(players.every_start_at)
-    .flat_map(scene => [scene, Scene(scene.setup, scene.record, dawn)])
-  expect fingerprint(starts.flat_map(scene => kept_outcomes(3, scene))) == "d64b64c0714d7a04"
 }
 
 type OldEdition = Int where 1 <= it < current_rules
