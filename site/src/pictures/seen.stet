@@ -1,4 +1,5 @@
 // The station as Dobson sees it: all there, in blues and yellows, with scribbles for words.
+import ../rules/beats { has_ended }
 import ../rules/scene { Glimpse }
 import ../voices/dog
 import ./pair { Pair, ground }
@@ -7,8 +8,6 @@ import ./stance
 import ./things
 
 pub view Seen(glimpse: Glimpse) {
-  live is_over = glimpse.beats.any(beat => beat.event.ends_scene)
-
   <svg class="picture seen" viewBox="0 0 640 300" role="img" aria-label="What Dobson sees">
     <Backdrop place={glimpse.place}/>
     <Sign/>
@@ -25,7 +24,7 @@ pub view Seen(glimpse: Glimpse) {
       </g>
     </g>
     <Pair stance={stance.after(glimpse.beats)}>
-      if not @is_over {
+      if not has_ended(glimpse.beats) {
         <Bubble words={dog.as_he_hears(glimpse.order)} key={glimpse.beats.size}/>
       }
     </Pair>

@@ -1,5 +1,5 @@
 // Where the pair stands in a picture, and how. It follows from the beats, which both of them feel.
-import ../rules/beats { Beat }
+import ../rules/beats { Beat, has_event }
 import ../rules/station { Thing }
 
 pub type DogPose = standing | alert | pulling | sitting | at_heel | nose_down | ashamed
@@ -65,8 +65,8 @@ pub fn has_gone(thing: Thing, beats: [Beat]) -> Bool {
   }
 
   match thing {
-    :sausage | :pigeon => beats.any(beat => beat.event == :indulged)
-    :cart => beats.any(beat => beat.event is :let_pass | :used_cane)
+    :sausage | :pigeon => has_event(beats, :indulged)
+    :cart => has_event(beats, :let_pass) or has_event(beats, :used_cane)
     else => false
   }
 }

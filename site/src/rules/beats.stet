@@ -50,3 +50,8 @@ pub fn Beat.is_disobedient(self) -> Bool {
 
   not is_obedient(@order, @move)
 }
+
+// These ask about a scene's beats, so that either side can ask them of what it has been given.
+pub fn has_event(beats: [Beat], event: Event) -> Bool { beats.any(beat => beat.event == event) }
+pub fn has_ended(beats: [Beat]) -> Bool { beats.any(beat => beat.event.ends_scene) }
+pub fn has_said_no(beats: [Beat]) -> Bool { beats.any(beat => beat.is_disobedient()) }

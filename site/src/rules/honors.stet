@@ -1,10 +1,8 @@
 // What a dog can be proud of, at the end of a morning.
-import ./beats { Event }
+import ./beats { has_event }
 import ./days { Day }
 import ./journey { Journey }
-import ./mind
 import ./scene { Scene }
-import ./station { Thing }
 
 pub table Honor | title: Str {
   unhurt        | "Not a scratch"
@@ -23,26 +21,22 @@ pub table condition(honor: Honor, day: Day) -> Str {
   :sausage    | _       => "You know what to do"
 }
 
-fn has_event(scene: Scene, event: Event) -> Bool { scene.beats.any(beat => beat.event == event) }
-
-// What she'll always think was there.
-pub fn last_belief(scene: Scene) -> Thing { mind.belief(scene.clues(), scene.record) }
-
 // From Tuesday she needs only the thing's kind, and not its name. Finding it by falling over it, or
 // with her cane, isn't understanding him.
 fn was_understood(scene: Scene) -> Bool {
-  (belief, truth) = (last_belief(scene), scene.setup.truth)
+  (belief, truth) = (scene.belief(), scene.setup.truth)
   is_right = if scene.dawn.day == :monday { belief == truth } else { belief.nature == truth.nature }
-  is_right and not has_event(scene, :blundered) and not has_event(scene, :used_cane)
+  is_right and not has_event(scene.beats, :blundered) and not has_event(scene.beats, :used_cane)
 }
 
 pub fn is_earned(honor: Honor, journey: Journey) -> Bool {
   scenes = journey.scenes()
   match honor {
-    :unhurt => not scenes.any(scene => has_event(scene, :blundered))
+    :unhurt => not scenes.any(scene => has_event(scene.beats, :blundered))
     :in_time => journey.train().is_in_time()
     :fast_train => journey.train() == :fast
     :understood => scenes.all(scene => not scene.setup.truth.is_danger() or was_understood(scene))
-    :sausage => scenes.any(scene => scene.setup.truth == :sausage and has_event(scene, :indulged))
+    :sausage =>
+      scenes.any(scene => scene.setup.truth == :sausage and has_event(scene.beats, :indulged))
   }
 }

@@ -5,7 +5,7 @@ import ./morning { Morning }
 import ./players
 import ./scene { Setup }
 import ./scripts { good_week, scripted }
-import ./station { Place }
+import ./station { Place, Thing }
 
 fn earned(journey: Journey) -> List<Honor> { Honor.all.filter(honor => is_earned(honor, journey)) }
 
@@ -27,7 +27,7 @@ fn flawless_plays(journey: Journey) -> List<Journey> {
     is_flawless = if truth.is_danger() {
       was_understood(scene)
     } else {
-      truth != :sausage or has_event(scene, :indulged)
+      truth != :sausage or has_event(scene.beats, :indulged)
     }
 
     return if is_flawless { [journey] } else { [] }
@@ -70,13 +70,13 @@ test "she hasn't understood a danger that she got round by the wrong name" {
     Record { justified: 3 },
   )
   for move in [Move.veer, :go] { scene.play(move) }
-  expect last_belief(scene) == :luggage and not was_understood(scene)
+  expect scene.belief() == :luggage and not was_understood(scene)
 }
 
 test "having his way over something else isn't getting the sausage" {
   // At the fork he takes her down the wrong tunnel.
   journey = scripted(["Veer, Go, Go / Stop, Go, Go / Go / Veer, Veer /"]).today
-  expect has_event(journey.past[3], :indulged) and not is_earned(:sausage, journey)
+  expect has_event(journey.past[3].beats, :indulged) and not is_earned(:sausage, journey)
 }
 
 test "from Tuesday, the wrong name will do, but the wrong kind won't" {
@@ -90,7 +90,7 @@ test "from Tuesday, the wrong name will do, but the wrong kind won't" {
     dawn,
   )
   for it in [move, :go] { scene.play(it) }
-  expect scene.is_over() and last_belief(scene) == belief and was_understood(scene) == is_understood
+  expect scene.is_over() and scene.belief() == belief and was_understood(scene) == is_understood
 }
 
 test "each day of a good week earns all but the sausage" {

@@ -1,7 +1,7 @@
 // How she works out what the dog means. Nothing here is told what is really in the way: it has only
 // her Clues, and the dog's Record. This file has those two, and its parts have her reasoning, in
 // order.
-import ./beats { Beat, Event, Move, Order }
+import ./beats { Beat, Event, Move, Order, has_event, has_said_no }
 import ./days { Day }
 import ./notices { Announcement }
 import ./station { Nature, Place, Sound, Thing }
@@ -64,5 +64,5 @@ pub fn Clues.was_disobeyed(self) -> Bool {
   // One no is enough, whatever he does before or after it.
   claim result == any beat in @beats { beat.is_disobedient() }
 
-  @beats.any(beat => beat.is_disobedient())
+  has_said_no(@beats)
 }

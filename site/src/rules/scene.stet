@@ -1,6 +1,6 @@
 // One place on the journey. This is the only rule that sees both what is really there and what she
 // thinks, so it decides what crosses from one to the other.
-import ./beats { Beat, Cue, Event, Move, Order }
+import ./beats { Beat, Cue, Event, Move, Order, has_ended, has_event }
 import ./dawn { Dawn }
 import ./days { Day }
 import ./mind { Clues, Record, Verdict }
@@ -132,6 +132,9 @@ pub fn Scene.clues(self) -> Clues {
 
 pub fn Scene.order(self) -> Order { mind.plan(@clues(), @record) }
 
+// What she thinks is there. Once the scene is over, it's what she'll always think.
+pub fn Scene.belief(self) -> Thing { mind.belief(@clues(), @record) }
+
 // His side of a scene. He can tell that there's an announcement, but not what it says.
 pub data Glimpse {
   place: Place,
@@ -153,7 +156,7 @@ pub fn Scene.glimpse(self) -> Glimpse {
   }
 }
 
-pub fn Scene.is_over(self) -> Bool { @beats.any(beat => beat.event.ends_scene) }
+pub fn Scene.is_over(self) -> Bool { has_ended(@beats) }
 
 // What she makes of his conduct. She judges by her clues alone, and yet she's never unfair.
 pub fn Scene.verdict(self) -> Verdict {
@@ -307,6 +310,5 @@ pub fn Scene.delay(self) -> Int {
 
 // However a scene with a blockage ends, they have to go another way.
 fn Scene.has_detoured(self) -> Bool {
-  @beats.any(beat => beat.event == :turned_back)
-    or (@setup.truth.nature == :blockage and @is_over())
+  has_event(@beats, :turned_back) or (@setup.truth.nature == :blockage and @is_over())
 }

@@ -1,6 +1,5 @@
 // Looking back. This is the only place where the truth, her beliefs and the signs are side by side.
 import ../pictures/seen { Seen }
-import ../rules/honors
 import ../rules/mind { Verdict }
 import ../rules/notices
 import ../rules/scene { Glimpse, Scene }
@@ -23,7 +22,7 @@ pub view Findings(scenes: List<Scene>) {
 }
 
 view Finding(scene: Scene) {
-  live belief = honors.last_belief(scene)
+  live belief = scene.belief()
   live verdict = scene.verdict()
 
   <li>

@@ -1,5 +1,5 @@
 // The journey as Dobson tells it. He's given a Glimpse, which has no notice's words in it.
-import ../rules/beats { Beat, Order }
+import ../rules/beats { Beat, Order, has_event }
 import ../rules/mind
 import ../rules/scene { Glimpse, Scene, Setup }
 import ../rules/station { Thing }
@@ -35,7 +35,8 @@ fn account(glimpse: Glimpse, index: Size) -> Text {
   beat = glimpse.beats[index]
   truth = glimpse.truth
   next_order = glimpse.beats.get(index + 1)?.order else glimpse.order
-  has_shown_her = glimpse.beats[..index].any(it => it.event is :shown | :dead_end)
+  earlier = glimpse.beats[..index]
+  has_shown_her = has_event(earlier, :shown) or has_event(earlier, :dead_end)
   match beat.event {
     :listened | :balked if has_shown_her =>
       "{protest(glimpse, index)} She knows as much as I do, so I'm not sure why."

@@ -1,15 +1,13 @@
 // The end of each day, as Dobson tells it. As ever, he has only his own side of the morning.
-import ../rules/beats { Event }
+import ../rules/beats { has_event, has_said_no }
 import ../rules/days { Day }
 import ../rules/scene { Glimpse }
 
-fn has_event(scene: Glimpse, event: Event) -> Bool { scene.beats.any(beat => beat.event == event) }
-
 fn has_eaten(scenes: [Glimpse]) -> Bool {
-  scenes.any(it => it.truth == :sausage and has_event(it, :indulged))
+  scenes.any(it => it.truth == :sausage and has_event(it.beats, :indulged))
 }
 
-fn has_failed(scenes: [Glimpse]) -> Bool { scenes.any(it => has_event(it, :blundered)) }
+fn has_failed(scenes: [Glimpse]) -> Bool { scenes.any(it => has_event(it.beats, :blundered)) }
 
 // The interview.
 pub fn tell(scenes: [Glimpse]) -> List<Text> {
@@ -53,9 +51,10 @@ table office(day: Day) -> Str {
 
 // What the two of them have become, going by the whole week's scenes.
 pub fn what_we_are(scenes: [Glimpse]) -> Str {
-  noes = scenes.filter(it => it.beats.any(beat => beat.is_disobedient()))
-  warnings = noes.count(it => it.truth.is_danger() and not has_event(it, :blundered))
-  slips = noes.count(it => not it.truth.is_danger()) + scenes.count(it => has_event(it, :blundered))
+  noes = scenes.filter(it => has_said_no(it.beats))
+  warnings = noes.count(it => it.truth.is_danger() and not has_event(it.beats, :blundered))
+  slips =
+    noes.count(it => not it.truth.is_danger()) + scenes.count(it => has_event(it.beats, :blundered))
   if noes.is_empty() {
     "I have done as I was told all week. I am a very good dog, and I am starting to think that she wanted something else."
   } else if warnings > 2 * slips {

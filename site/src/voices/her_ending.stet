@@ -1,4 +1,5 @@
 // The end of each day, as Mira tells it. As ever, she has only her own side of the morning.
+import ../rules/beats { has_event }
 import ../rules/days { Day }
 import ../rules/mind { Clues, Record }
 import ../rules/station { Place, Thing }
@@ -16,12 +17,10 @@ pub table Bond | title: Str {
   silent       | "The dog said yes"
 }
 
-fn has_mishap(clues: Clues) -> Bool { clues.beats.any(beat => beat.event == :blundered) }
-
 pub fn bond(scenes: [Clues], record: Record) -> Bond {
   // His record counts only the noes that he gave, so it can't tell of those that she went without.
   noes = scenes.count(clues => clues.was_disobeyed())
-  unwarned = scenes.count(clues => has_mishap(clues) and not clues.was_disobeyed())
+  unwarned = scenes.count(clues => has_event(clues.beats, :blundered) and not clues.was_disobeyed())
   if 0 < noes < unwarned { return :quiet }
 
   if record.standing() < 0 { return :doubted }
@@ -72,7 +71,7 @@ table what_we_are(bond: Bond) -> Str {
 }
 
 fn state(scenes: [Clues]) -> Str {
-  has_fallen = scenes.any(has_mishap)
+  has_fallen = scenes.any(clues => has_event(clues.beats, :blundered))
   if has_fallen { " I'm still rather shaken, and I hope that it doesn't show." } else { "" }
 }
 

@@ -20,7 +20,7 @@ fn Clues.restraint(self) -> Restraint? {
   claim (result == some(:went_along)) == (@place != :train and has_gone_along)
 
   if @place.may_hold(:drop) { return :at_the_edge }
-  if @beats.any(beat => beat.event is :waited_in_vain | :went_round) { return :went_along }
+  if has_event(@beats, :waited_in_vain) or has_event(@beats, :went_round) { return :went_along }
   if @has_declined_a_veer() { return :declined_a_veer }
   none
 }

@@ -10,7 +10,7 @@ pub fn verdict(clues: Clues) -> Verdict {
     return if thing.is_danger() { :justified } else { :false_alarm }
   }
 
-  if clues.beats.any(beat => beat.event == :walked_on) { :false_alarm } else { :unproven }
+  if has_event(clues.beats, :walked_on) { :false_alarm } else { :unproven }
 }
 
 pub fn Record.after(self, outcome: Verdict) -> Record {
