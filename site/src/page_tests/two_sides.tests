@@ -110,7 +110,7 @@ fn expect_ending(tab: BrowserTab, journey: Journey) {
   her_side = scenes.map(scene => scene.clues())
   expect text_of(tab, ".bond") == her_ending.bond(her_side, journey.record()).title
   expect tab.texts(css(".her .passage"))
-    == her_ending.tell(her_side, journey.record(), journey.train())
+    == her_ending.at_interview(her_side, journey.record(), journey.train())
   expect dog.borrowings(text_of(tab, ".panel.dog")) == []
   tab.click("The whole story")
   expect tab.texts(css(".story .hers"))

@@ -24,8 +24,8 @@ fn telling_of(week: Week) -> Telling {
   match day {
     :monday => Telling {
       title: her_ending.bond(her_side, journey.record()).title,
-      his: dog_ending.tell(his_side),
-      hers: her_ending.tell(her_side, journey.record(), journey.train()),
+      his: dog_ending.at_interview(his_side),
+      hers: her_ending.at_interview(her_side, journey.record(), journey.train()),
     }
     :friday => {
       scenes = week.days().flat_map(it => it.scenes())

@@ -169,7 +169,7 @@ fn all_his_passages() -> Set<Text> {
     for truth in Thing.all {
       for order in Order.all {
         glimpse = Glimpse { place: :fork, truth, has_announcement: true, beats, order }
-        for passage in tell(glimpse) + dog_ending.tell([glimpse]) { passages.add(passage) }
+        for passage in tell(glimpse) + dog_ending.at_interview([glimpse]) { passages.add(passage) }
       }
 
       scene = Glimpse { place: :fork, truth, has_announcement: true, beats, order: :forward }
@@ -197,7 +197,7 @@ test "nor does any scene that he tells" (setup: Setup, record: Record, moves: [M
 
 test "nor does his ending" (number: Morning, moves: [Move]) {
   glimpses = players.finished_by(number, moves).scenes().map(scene => scene.glimpse())
-  expect borrowings(dog_ending.tell(glimpses).join(" ")) == []
+  expect borrowings(dog_ending.at_interview(glimpses).join(" ")) == []
 }
 
 // A line could still give a notice away in other words, which only a reader would see. So if you

@@ -9,8 +9,7 @@ fn has_eaten(scenes: [Glimpse]) -> Bool {
 
 fn has_failed(scenes: [Glimpse]) -> Bool { scenes.any(it => has_event(it.beats, :blundered)) }
 
-// The interview.
-pub fn tell(scenes: [Glimpse]) -> List<Text> {
+pub fn at_interview(scenes: [Glimpse]) -> List<Text> {
   [
     "The floor that hums, then more outside, then a room with a carpet. Three people have put on their best shoes to smell us.",
     if has_failed(scenes) {

@@ -12,6 +12,6 @@ test "he smells of sausage only if it was the sausage that he went for" {
     order: :forward,
   }
 
-  expect tell([glimpse])[2].contains("I smell of sausage") == ate
+  expect at_interview([glimpse])[2].contains("I smell of sausage") == ate
   expect at_work([glimpse], :tuesday)[1].contains("I smell of sausage") == ate
 }

@@ -7,31 +7,30 @@ import ../rules/timetable { Train, clock_text }
 import ./her_lines
 
 // Where the two of them have got to.
-pub table Bond | title: Str {
-  fluent       | "Two of you, one opinion"
-  learning     | "The start of a language"
-  haggling     | "A reliable witness, mostly"
-  on_faith     | "Taken on trust"
-  doubted      | "The dog who cried wolf"
-  quiet        | "Too few noes"
-  silent       | "The dog said yes"
+pub table Bond  | title: Str {
+  fluent        | "Two of you, one opinion"
+  learning      | "The start of a language"
+  haggling      | "A reliable witness, mostly"
+  on_faith      | "Taken on trust"
+  doubted       | "The dog who cried wolf"
+  too_few_noes  | "Too few noes"
+  never_said_no | "The dog said yes"
 }
 
 pub fn bond(scenes: [Clues], record: Record) -> Bond {
   // His record counts only the noes that he gave, so it can't tell of those that she went without.
   noes = scenes.count(clues => clues.was_disobeyed())
   unwarned = scenes.count(clues => has_event(clues.beats, :blundered) and not clues.was_disobeyed())
-  if 0 < noes < unwarned { return :quiet }
+  if 0 < noes < unwarned { return :too_few_noes }
 
   if record.standing() < 0 { return :doubted }
   if record.false_alarms > 0 { return :haggling }
   if record.justified >= 3 { return :fluent }
   if record.justified > 0 { return :learning }
-  if noes > 0 { :on_faith } else { :silent }
+  if noes > 0 { :on_faith } else { :never_said_no }
 }
 
-// The interview.
-pub fn tell(scenes: [Clues], record: Record, train: Train) -> List<Text> {
+pub fn at_interview(scenes: [Clues], record: Record, train: Train) -> List<Text> {
   [
     "{arrival(train, :monday)}{state(scenes)}",
     "The job is planning timetables. “Tell us,” they say, “about a time when a colleague disagreed with you.”",
@@ -61,13 +60,13 @@ pub fn on_friday(scenes: [Clues], has_the_job: Bool) -> List<Text> {
 }
 
 table what_we_are(bond: Bond) -> Str {
-  :fluent   => "On Monday I had a dog who sometimes disobeyed. Now I have a partner, and a language that nobody else speaks. It has four words, and three of them are no."
-  :learning => "We've become two foreigners with one phrase book. It's a thin one, but everything in it we found out together."
-  :haggling => "In five days we've become an old married couple. He has his reasons, I have my doubts, and most mornings we meet in the middle."
-  :on_faith => "I have never once found out why he said no. We've become a pair who take things on trust, and I'd still like to be told."
-  :doubted  => "We've become an argument with six legs. I know his no by now, and I don't know when to believe it. But it's still his handle that I reach for."
-  :quiet    => "We've become a pair with lovely manners and a list of accidents. I needed his no much more often than it came. He has the word, and I'd like him to wear it out."
-  :silent   => "Five days, and not one no. We've become a woman who gives orders and a dog who takes them, and I had hoped for a partner."
+  :fluent        => "On Monday I had a dog who sometimes disobeyed. Now I have a partner, and a language that nobody else speaks. It has four words, and three of them are no."
+  :learning      => "We've become two foreigners with one phrase book. It's a thin one, but everything in it we found out together."
+  :haggling      => "In five days we've become an old married couple. He has his reasons, I have my doubts, and most mornings we meet in the middle."
+  :on_faith      => "I have never once found out why he said no. We've become a pair who take things on trust, and I'd still like to be told."
+  :doubted       => "We've become an argument with six legs. I know his no by now, and I don't know when to believe it. But it's still his handle that I reach for."
+  :too_few_noes  => "We've become a pair with lovely manners and a list of accidents. I needed his no much more often than it came. He has the word, and I'd like him to wear it out."
+  :never_said_no => "Five days, and not one no. We've become a woman who gives orders and a dog who takes them, and I had hoped for a partner."
 }
 
 fn state(scenes: [Clues]) -> Str {
@@ -119,11 +118,11 @@ fn example(scenes: [Clues]) -> Text {
 }
 
 table moral(bond: Bond) -> Str {
-  :fluent   => "I used to think that a good partner does as you say. Now I think it's one whose no is worth stopping for."
-  :learning => "We haven't many words yet. But I've learned to ask what he means, before I tell him that he's wrong."
-  :haggling => "He isn't always right, and he has interests of his own. I've learned to weigh a no, and not just to count it."
-  :on_faith => "This morning. I never did find out what about. I followed him anyway, and here I am."
-  :doubted  => "He disagrees with me a good deal, and too often it's over nothing. The hard part is to go on listening."
-  :quiet    => "He does disagree with me, but not enough. I needed his no much more often than I got it, and I found that out the hard way."
-  :silent   => "I wish that he would. He did everything I asked this morning, and I have never felt so much on my own."
+  :fluent        => "I used to think that a good partner does as you say. Now I think it's one whose no is worth stopping for."
+  :learning      => "We haven't many words yet. But I've learned to ask what he means, before I tell him that he's wrong."
+  :haggling      => "He isn't always right, and he has interests of his own. I've learned to weigh a no, and not just to count it."
+  :on_faith      => "This morning. I never did find out what about. I followed him anyway, and here I am."
+  :doubted       => "He disagrees with me a good deal, and too often it's over nothing. The hard part is to go on listening."
+  :too_few_noes  => "He does disagree with me, but not enough. I needed his no much more often than I got it, and I found that out the hard way."
+  :never_said_no => "I wish that he would. He did everything I asked this morning, and I have never felt so much on my own."
 }

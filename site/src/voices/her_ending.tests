@@ -5,12 +5,12 @@ import ../rules/players
 import ../rules/scene { Scene }
 import ../rules/scripts { good_week, obedient_day, scripted }
 
-fn her_ending(journey: Journey) -> List<Text> {
-  tell(journey.her_side(), journey.record(), journey.train())
+fn interview_after(journey: Journey) -> List<Text> {
+  at_interview(journey.her_side(), journey.record(), journey.train())
 }
 
 test "she answers with the last time that he proved right" {
-  passages = her_ending(players.finished(1, players.honest))
+  passages = interview_after(players.finished(1, players.honest))
   expect passages[0].starts_with(
     "We catch the 9:15, and I'm at reception at 9:45, with time for tea"
   )
@@ -22,7 +22,7 @@ test "she answers with the last time that he proved right" {
 }
 
 test "she has no example from a dog who never said no" {
-  passages = her_ending(players.finished(1, players.obedient))
+  passages = interview_after(players.finished(1, players.obedient))
   expect passages[0].contains("10:09") and passages[0].contains("shaken")
   expect passages[2].starts_with("“I wish that he would.")
 }
@@ -55,14 +55,17 @@ test "she says that he had too few noes just when he did, on Monday and on Frida
   })
 
   interview = week.past[0]
-  is_quiet = has_too_few_noes(interview.scenes())
-  expect (bond(interview.her_side(), interview.record()).title == "Too few noes") == is_quiet
-  expect her_ending(interview)[2].contains("I needed his no much more often") == is_quiet
+  too_few_on_monday = has_too_few_noes(interview.scenes())
+  expect (bond(interview.her_side(), interview.record()).title == "Too few noes")
+    == too_few_on_monday
+  expect interview_after(interview)[2].contains("I needed his no much more often")
+    == too_few_on_monday
 
-  was_quiet = has_too_few_noes(week.days().flat_map(day => day.scenes()))
+  too_few_all_week = has_too_few_noes(week.days().flat_map(day => day.scenes()))
   her_week = week.days().flat_map(day => day.her_side())
-  expect (bond_of_week(her_week).title == "Too few noes") == was_quiet
-  expect on_friday(her_week, false)[1].contains("I needed his no much more often") == was_quiet
+  expect (bond_of_week(her_week).title == "Too few noes") == too_few_all_week
+  expect on_friday(her_week, false)[1].contains("I needed his no much more often")
+    == too_few_all_week
 }
 
 fn tuesday_at_work(moves: Str) -> Text {
