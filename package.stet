@@ -21,7 +21,7 @@ limits site
 
   // The narrators, their pictures and their panels have only what they're handed. They can't fetch
   // the journey, or deal the morning again to see what's there.
-  only site/src/app, site/src/views/controls, site/src/views/masthead, site/src/views/moving, site/src/views/welcome may use site/src/game.stet
+  only site/src/app, site/src/views/controls, site/src/views/help, site/src/views/masthead, site/src/views/ways_out, site/src/views/welcome may use site/src/game.stet
   only site/src/rules/journey may use site/src/rules/morning.deal, site/src/rules/morning.deal_day
   only site/src/rules/week may use site/src/rules/journey.Journey.new
   only site/src/rules/progress may use site/src/rules/week.Week.new

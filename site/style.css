@@ -7,7 +7,9 @@
 @import "./styles/motion.css";
 @import "./styles/reasons.css";
 @import "./styles/ending.css";
+@import "./styles/ways_out.css";
 @import "./styles/welcome.css";
+@import "./styles/help.css";
 @import "./styles/learned.css";
 @import "./styles/sideways.css";
 

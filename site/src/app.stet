@@ -1,14 +1,15 @@
 import widgets/dialog
 import widgets/shortcuts
 import ./game
-import ./rules/progress { Reach }
 import ./views/controls { Controls }
+import ./views/cut_short { CutShort }
 import ./views/ending { Ending }
+import ./views/help { Help }
 import ./views/learned { Learned }
 import ./views/masthead { Masthead }
-import ./views/moving { Again }
 import ./views/panels { DogPanel, HerPanel }
-import ./views/welcome { Help, Welcome }
+import ./views/ways_out { WaysOut }
+import ./views/welcome { Welcome }
 
 view Page() {
   var listener = shortcuts.Listener()
@@ -27,7 +28,7 @@ view Page() {
     } else {
       <Masthead on.help={@shows_help = true} on.learned={@shows_learned = true}/>
       if game.journey.has_boarded {
-        <Ending week={game.week}><Again/></Ending>
+        <Ending week={game.week}><WaysOut/></Ending>
       } else {
         <Playing/>
       }
@@ -49,13 +50,4 @@ view Playing() {
     </div>
     <Controls/>
   </main>
-}
-
-view CutShort(reach: Reach) {
-  live spot = reach.place.map(place => place.name.replace("_", " ")) else "ending"
-
-  <p class="notice alert" role="status">
-    "The rules have changed, so this week goes on from here. "
-    "It had reached {reach.day.title}'s {@spot}."
-  </p>
 }

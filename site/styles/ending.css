@@ -27,15 +27,6 @@
 
 .offer { font: italic 1.1rem var(--font-heading); text-align: center; }
 
-.again { display: flex; flex-wrap: wrap; justify-content: center; gap: 0.6rem; }
-.again button { height: 2.8rem; padding-inline: 1.4rem; font-size: 1rem; }
-
-.new-week { display: flex; flex-flow: row wrap; align-items: center; justify-content: center; gap: 0.4rem 0.6rem; max-width: none; }
-.new-week label { display: flex; align-items: center; gap: 0.6rem; }
-.new-week :is(input, button) { height: 2.5rem; }
-.new-week input { width: 5.6rem; font-size: 1rem; }
-.new-week p { flex-basis: 100%; color: #a5321d; text-align: center; }
-
 .findings { display: grid; grid-template-columns: repeat(auto-fill, minmax(17rem, 1fr)); gap: 0.9rem; margin: 0; padding: 0; }
 .findings li { display: block; margin: 0; overflow: hidden; border-radius: 14px; background: #fffdf6; box-shadow: 0 0 0 1px var(--rule); }
 .findings :is(.bubble, .loudspeaker) { display: none; }

@@ -64,6 +64,10 @@ h1 em { color: #b8402a; }
   font: 700 1.25rem ui-monospace, "DejaVu Sans Mono", monospace;
 }
 
+/* The buttons at the foot of an ending or a dialog. */
+.button-row { display: flex; flex-wrap: wrap; justify-content: center; gap: 0.6rem; }
+.button-row button { height: 2.8rem; padding-inline: 1.4rem; font-size: 1rem; }
+
 .notice { margin-bottom: 0.3rem; padding: 0.2rem 0.7rem; background: var(--gold); font-size: 0.85rem; line-height: 1.3; }
 
 @media (min-width: 1600px) and (min-height: 900px) {

@@ -41,15 +41,17 @@ pub type Sound =
   | no_echo
 
 // The places are in the order that the pair comes to them.
-pub table Place | title: Str        | detour_seconds: Int {
-  forecourt     | "The forecourt"   | 120
-  ticket_hall   | "The ticket hall" | 120
-  concourse     | "The concourse"   | 120
-  fork          | "The fork"        | 120
-  stairs        | "The stairs"      | 120
-  platform      | "The platform"    | 120
-  train         | "The train"       | 45
+pub table Place | title: Str        | noun: Str     | detour_seconds: Int {
+  forecourt     | "The forecourt"   | "forecourt"   | 120
+  ticket_hall   | "The ticket hall" | "ticket hall" | 120
+  concourse     | "The concourse"   | "concourse"   | 120
+  fork          | "The fork"        | "fork"        | 120
+  stairs        | "The stairs"      | "stairs"      | 120
+  platform      | "The platform"    | "platform"    | 120
+  train         | "The train"       | "train"       | 45
 }
+
+expect Place.all.all(place => place.title == "The {place.noun}")
 
 // How often she has known a thing to turn up in a place, from 0 for never to 5 for most days.
 pub table familiarity(place: Place, thing: Thing) -> Int {

@@ -46,6 +46,7 @@ fn telling_of(week: Week) -> Telling {
   }
 }
 
+// Its children are the ways out of the day, which need the game's state.
 pub view Ending(week: Week, children: view()) {
   var look = Look.findings
   live telling = telling_of(week)
@@ -70,6 +71,9 @@ pub view Ending(week: Week, children: view()) {
     </div>
     <Honors journey={week.today}/>
     if week.is_over() { <Summary days={week.days()}/> }
+    if @is_interview {
+      <p class="offer">"They offer her four days' trial. She's due at ten, starting tomorrow."</p>
+    }
     children()
     <tabs.Tabs
       id="review"

@@ -19,6 +19,6 @@ pub view Learned(dawn: Dawn, on.close) {
     <ul class="meetings">
       for line in her_learning.yesterday(dawn) { <li>{line}</li> }
     </ul>
-    <footer class="again"><button on.click={on.close()}>"Close"</button></footer>
+    <footer class="button-row"><button on.click={on.close()}>"Close"</button></footer>
   </dialog.Dialog>
 }

@@ -3,11 +3,8 @@ import widgets/dialog
 import ../game
 import ../rules/morning { mornings_in_all }
 
-pub view Again() {
-  if game.day == :monday {
-    <p class="offer">"They offer her four days' trial. She's due at ten, starting tomorrow."</p>
-  }
-  <div class="again">
+pub view WaysOut() {
+  <div class="button-row">
     if not game.week.is_over() {
       <button class="primary" on.click={game.take_step(:tomorrow)}>"Tomorrow"</button>
     }
