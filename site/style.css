@@ -11,7 +11,7 @@
 @import "./styles/welcome.css";
 @import "./styles/help.css";
 @import "./styles/learned.css";
-@import "./styles/sideways.css";
+@import "./styles/phones.css";
 
 @palette { color: #33245a; gray: warm }
 

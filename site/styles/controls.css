@@ -49,16 +49,3 @@
 @media (max-width: 1000px) {
   .controls { grid-template-columns: 1fr; padding-block: 0.4rem 0.7rem; }
 }
-
-@media (max-width: 760px) {
-  .controls { gap: 0.25rem; margin-top: auto; padding-block: 0.25rem 0.5rem; }
-  .cue { min-height: 2.7rem; }
-  .command small { display: none; }
-  .command q { font-size: 1.1rem; }
-  .onward { height: 2.7rem; }
-  .moves { gap: 0.35rem; }
-  .move { grid-template-columns: 1fr; height: 3.4rem; padding: 0 0.2rem; text-align: center; }
-  .move :is(svg, kbd) { display: none; }
-  .move strong { font-size: 1.05rem; }
-  .move small { font-size: 0.68rem; }
-}

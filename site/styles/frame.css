@@ -81,27 +81,6 @@ h1 em { color: #b8402a; }
   .route { justify-items: start; }
 }
 
-@media (max-width: 760px) {
-  .masthead { padding-block: 0 0.3rem; }
-  .masthead h1 { position: absolute; clip-path: inset(50%); }
-  .day { font-size: 0.95rem; }
-  .tools button:not(.icon) { padding-inline: 0.3rem; font-size: 0.8rem; text-decoration: underline dotted; text-underline-offset: 3px; }
-  .tools button:not(.icon) svg { display: none; }
-  .stops { gap: 0.4rem; }
-  .clock { font-size: 1rem; }
-  .timing p { font-size: 0.72rem; }
-}
-
-/* A long day's name mustn't squeeze the clock below it. */
-@media (min-width: 351px) and (max-width: 760px) {
-  .timing { margin-left: -2rem; }
-}
-
-@media (max-width: 350px) {
-  .day { font-size: 0.78rem; }
-  .tools button:not(.icon) { font-size: 0.72rem; }
-}
-
 @keyframes appear { from { opacity: 0; translate: 0 4px; } }
 
 @media (prefers-reduced-motion: reduce) {

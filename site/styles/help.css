@@ -13,9 +13,3 @@
 .help .new-week { flex-basis: 100%; }
 .help > * + * { margin-top: 0.8rem; }
 .help .vocabulary { grid-template-columns: 1fr 1fr; margin-top: 0.8rem; }
-
-@media (max-width: 760px) {
-  .help { max-width: 94vw; padding-inline: 0.9rem; }
-  .help footer button { height: 2.5rem; padding-inline: 0.7rem; font-size: 0.88rem; }
-  .vocabulary { grid-template-columns: 1fr 1fr; }
-}

@@ -20,22 +20,3 @@
 @media (min-width: 1100px) and (min-height: 790px) {
   .earlier { display: block; }
 }
-
-/* On a phone the two voices meet in the middle, so that both can be read without scrolling. */
-@media (max-width: 760px) {
-  .panels { grid-template-columns: 1fr; gap: 0.6rem; max-height: none; }
-
-  .playing .panels { display: flex; flex: none; flex-direction: column; gap: 0; overflow: hidden; border-radius: 16px; }
-  .playing .panel { display: contents; }
-  .playing .dog .telling { background: var(--butter); }
-  .playing .her .telling { background: var(--plum); }
-  .playing :is(.imagined, .reasons) { order: 1; }
-  .playing .standing { order: 2; }
-
-  .telling { padding: 0.55rem 0.8rem; }
-  .playing .telling { padding-block: 0.35rem; }
-  .telling h3 { float: left; margin: 0 0.5rem 0 0; font-size: 1rem; line-height: 1.25rem; }
-  .telling h3 small { display: none; }
-  .dog .passage { font-size: 0.9rem; line-height: 1.25rem; }
-  .her .passage { font-size: 0.98rem; line-height: 1.25rem; }
-}

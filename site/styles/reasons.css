@@ -25,12 +25,3 @@
 .legend { display: flex; gap: 0.7rem; font-size: 0.76rem; }
 .legend span { color: var(--source); }
 .legend span::before { content: "■ "; }
-
-@media (max-width: 760px) {
-  .footing { min-height: 0; padding-inline: 0.9rem; }
-
-  /* These are set close, so that all three bars fit above the moves. */
-  .reasons { padding-top: 0.15rem; }
-  .reasons ol { gap: 0; margin-top: 0.15rem; }
-  .reasons li { line-height: 1.25; }
-}

@@ -8,8 +8,3 @@
 .cover figure { margin: 0; }
 .cover svg { border-radius: 16px; }
 .cover figcaption { margin-top: 0.3rem; color: var(--faint); font: italic 1rem var(--font-heading); text-align: center; }
-
-@media (max-width: 760px) {
-  .cover { grid-template-columns: 1fr; }
-  .welcome .onward { width: 100%; height: 3rem; }
-}
