@@ -1,4 +1,4 @@
-import ../rules/players
+import ../rules/plays
 import ../rules/station { Place }
 import ../voices/her
 
@@ -6,8 +6,8 @@ import ../voices/her
 const departures = ["There's a gulp", "explosion of pigeon", "hums across"]
 
 test "a thing leaves the picture just when she tells of its going" {
-  plays = players.every_play_at(each(Place.all))
-  for _, scene in Map.of(plays, scene => ((scene.setup.truth, scene.beats), scene)) {
+  scenes = plays.every_play_at(each(Place.all))
+  for _, scene in Map.of(scenes, scene => ((scene.setup.truth, scene.beats), scene)) {
     story = her.tell(scene.clues(), scene.record).join(" ")
     expect has_gone(scene.setup.truth, scene.beats) == departures.any(it => story.contains(it))
   }

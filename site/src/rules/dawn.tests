@@ -1,16 +1,14 @@
-import ./beats { Move }
-import ./scene { Scene, Setup }
+import ./plays { played, setup_at }
+import ./scene { Scene }
 
-fn her_side(place: Place, truth: Thing, justified: Size, moves: [Move]) -> Clues {
-  var scene =
-    Scene(Setup { place, truth, background: :engine, sign: :welcome }, Record { justified })
-  for move in moves { scene.play(move) }
+// Only a scene that's over is carried into the night.
+fn final_clues(scene: Scene) -> Clues {
   expect scene.is_over()
   scene.clues()
 }
 
-fn after(dawn: Dawn, scenes: [Clues]) -> Dawn {
-  dawn.next(scenes, Record {}) else panic("it's Friday")
+fn after(dawn: Dawn, scenes: [Scene]) -> Dawn {
+  dawn.next(scenes.map(final_clues), Record {}) else panic("it's Friday")
 }
 
 test "each count of his record is halved, and rounded down" {
@@ -20,32 +18,36 @@ test "each count of his record is halved, and rounded down" {
 }
 
 test "a lesson pairs his first no with the kind of thing that she met" {
-  expect lesson_in(her_side(:forecourt, :luggage, 0, [:stop, :refuse, :refuse, :refuse]))
-    == Lesson { no: :stop, kind: :obstacle }
-  expect lesson_in(her_side(:train, :nothing, 1, [:refuse, :go, :go]))
-    == Lesson { no: :refuse, kind: :clear }
+  stopped =
+    played(setup_at(:forecourt, :luggage, :engine), Record {}, [:stop, :refuse, :refuse, :refuse])
+  expect lesson_in(final_clues(stopped)) == Lesson { no: :stop, kind: :obstacle }
+  refused =
+    played(setup_at(:train, :nothing, :engine), Record { justified: 1 }, [:refuse, :go, :go])
+  expect lesson_in(final_clues(refused)) == Lesson { no: :refuse, kind: :clear }
 }
 
 test "a warning that she overruled is a lesson, once she has walked into the thing" {
-  expect lesson_in(her_side(:forecourt, :barrier, 0, [:refuse, :go]))
-    == Lesson { no: :refuse, kind: :blockage }
+  scene = played(setup_at(:forecourt, :barrier, :engine), Record {}, [:refuse, :go])
+  expect lesson_in(final_clues(scene)) == Lesson { no: :refuse, kind: :blockage }
 }
 
 test "walking into a thing unwarned is meeting it, but is no lesson" {
-  expect after(Dawn {}, [her_side(:stairs, :barrier, 0, [:go])])
+  scene = played(setup_at(:stairs, :barrier, :engine), Record {}, [:go])
+  expect after(Dawn {}, [scene])
     == Dawn { day: :tuesday, meetings: [Meeting { place: :stairs, thing: :barrier }] }
 }
 
 test "she keeps nothing of what she only heard, guessed or walked past" {
-  heard = her_side(:forecourt, :luggage, 4, [:stop, :go])
-  guessed = her_side(:stairs, :barrier, 4, [:refuse, :go])
-  passed = her_side(:concourse, :sausage, 0, [:refuse, :go])
-  expect heard.sounds().has(:tutting)
+  heard = played(setup_at(:forecourt, :luggage, :engine), Record { justified: 4 }, [:stop, :go])
+  guessed = played(setup_at(:stairs, :barrier, :engine), Record { justified: 4 }, [:refuse, :go])
+  passed = played(setup_at(:concourse, :sausage, :engine), Record {}, [:refuse, :go])
+  expect heard.clues().sounds().has(:tutting)
   expect after(Dawn {}, [heard, guessed, passed]) == Dawn { day: :tuesday }
 }
 
 test "a lesson lasts all week, and a meeting for one day" {
-  tuesday = after(Dawn {}, [her_side(:forecourt, :luggage, 0, [:veer, :go, :go])])
+  scene = played(setup_at(:forecourt, :luggage, :engine), Record {}, [:veer, :go, :go])
+  tuesday = after(Dawn {}, [scene])
   expect tuesday.met_at(:forecourt) == :luggage and tuesday.met_at(:platform) is none
   expect after(tuesday, [])
     == Dawn { day: :wednesday, lessons: [Lesson { no: :veer, kind: :obstacle }] }

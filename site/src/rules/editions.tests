@@ -1,5 +1,5 @@
 // Where each edition cuts an older save, and that what's kept turns out as it did.
-import ./players
+import ./plays
 import ./scripts { obeying_until, steps_of }
 
 // How many of these moves an old save keeps, when they follow that script.
@@ -45,22 +45,18 @@ test moves_kept_at_the_train {
 
 // How each way to finish this scene turns out, of those that an old save would keep whole.
 fn kept_outcomes(rules: Int, scene: Scene) -> List<Text> {
-  if scene.is_over() {
-    moves = scene.beats.map(beat => "{beat.move.name} {beat.event.name}").join(", ")
-    return ["{moves}: {scene.verdict().name} {scene.delay()}"]
-  }
-
-  Move.all.filter(move => not has_changed_since(rules, scene, :move(move))).flat_map(move => {
-    var next = copy scene
-    next.play(move)
-    kept_outcomes(rules, next)
-  })
+  plays
+    .every_play_where(scene, (now, move) => not has_changed_since(rules, now, :move(move)))
+    .map(play => {
+      moves = play.beats.map(beat => "{beat.move.name} {beat.event.name}").join(", ")
+      "{moves}: {play.verdict().name} {play.delay()}"
+    })
 }
 
 // This fingerprint was taken under the second rules, of the plays in which no Go or Veer answered
 // her overruling him on a guess.
 test "what a second-edition save keeps at the train turns out as it did" {
-  outcomes = players.every_start_at(:train).flat_map(scene => kept_outcomes(2, scene))
+  outcomes = plays.every_start_at(:train).flat_map(scene => kept_outcomes(2, scene))
   expect fingerprint(outcomes) == "52d45d4bebee3f01"
 }
 
@@ -68,9 +64,9 @@ test "what a second-edition save keeps at the train turns out as it did" {
 // her overruling him after a wait in vain, or after a Veer that she had declined.
 test "what a third-edition save keeps turns out as it did, in every place" {
   set_time_limit(120s)
-  dawn = players.after_temptations([:veer])
+  dawn = plays.after_temptations([:veer])
   starts = Place.all
-    .flat_map(players.every_start_at)
+    .flat_map(plays.every_start_at)
     .flat_map(scene => [scene, Scene(scene.setup, scene.record, dawn)])
   expect fingerprint(starts.flat_map(scene => kept_outcomes(3, scene))) == "d64b64c0714d7a04"
 }

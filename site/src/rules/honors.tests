@@ -3,7 +3,7 @@ import ./dawn { Dawn }
 import ./mind { Record }
 import ./morning { Morning }
 import ./players
-import ./scene { Setup }
+import ./plays { played, setup_at }
 import ./scripts { good_week, scripted }
 import ./station { Place, Thing }
 
@@ -65,11 +65,7 @@ test "all five honors can be had at once, on the first morning" {
 }
 
 test "she hasn't understood a danger that she got round by the wrong name" {
-  var scene = Scene(
-    Setup { place: :ticket_hall, truth: :wet_floor, background: :wheels, sign: :welcome },
-    Record { justified: 3 },
-  )
-  for move in [Move.veer, :go] { scene.play(move) }
+  scene = played(setup_at(:ticket_hall, :wet_floor, :wheels), Record { justified: 3 }, [:veer, :go])
   expect scene.belief() == :luggage and not was_understood(scene)
 }
 
@@ -84,12 +80,8 @@ test "from Tuesday, the wrong name will do, but the wrong kind won't" {
   (move, belief, is_understood) =
     each((Move.veer, Thing.luggage, true), (Move.refuse, Thing.barrier, false))
   background = if move == :veer { station.Sound.wheels } else { :drill }
-  var scene = Scene(
-    Setup { place: :ticket_hall, truth: :wet_floor, background, sign: :welcome },
-    Record { justified: 3 },
-    dawn,
-  )
-  for it in [move, :go] { scene.play(it) }
+  setup = setup_at(:ticket_hall, :wet_floor, background)
+  scene = played(setup, Record { justified: 3 }, [move, :go], dawn)
   expect scene.is_over() and scene.belief() == belief and was_understood(scene) == is_understood
 }
 

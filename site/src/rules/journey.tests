@@ -1,5 +1,6 @@
 import ./beats { Order }
 import ./players
+import ./plays
 import ./scripts { scripted }
 
 fn blunders(journey: Journey) -> Int {
@@ -61,7 +62,7 @@ test "however he behaves, they reach a train that hasn't left" (number: Morning,
 }
 
 test "even the slowest way to play each place gets them to the last train" {
-  delays = Place.all.map(place => players.every_play_at(place).map(scene => scene.delay()))
+  delays = Place.all.map(place => plays.every_play_at(place).map(scene => scene.delay()))
   longest = delays.sum(each_play => each_play.max() else panic("every place can be played"))
   expect Place.all.size * seconds_to_cross + longest <= Train.very_late.leaves
 }

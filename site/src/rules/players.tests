@@ -1,12 +1,10 @@
 // Dogs of different characters, for tests that play whole mornings.
 import ./beats { Move }
-import ./dawn { Dawn }
 import ./journey { Journey }
-import ./mind { Lesson, Record }
+import ./mind
 import ./morning { Morning }
 import ./progress { Step }
-import ./scene { Scene, Setup }
-import ./station { Place }
+import ./scene { Scene }
 import ./week { Week }
 
 // He says what he sees, in the way that she was taught, and obeys any order that's safe.
@@ -76,39 +74,4 @@ pub fn steps_in(week: Week) -> List<Step> {
   }
 
   steps
-}
-
-// He has given each of these noes for a temptation so often that it can count no more against him.
-pub fn after_temptations(noes: [Move]) -> Dawn {
-  lessons = noes.flat_map(no => [Lesson { no, kind: :temptation }; 3])
-  Dawn { day: :friday, lessons }
-}
-
-// Every way to finish this scene.
-fn every_play(scene: Scene) -> List<Scene> {
-  if scene.is_over() { return [scene] }
-  Move.all.flat_map(move => {
-    var next = copy scene
-    next.play(move)
-    every_play(next)
-  })
-}
-
-// Every way to arrive at a place, on any morning, with any record that he could have by then.
-pub fn every_start_at(place: Place) -> List<Scene> {
-  var setups = Set<Setup>(), starts = List<Scene>()
-  for number in 1..=morning.mornings_in_all { setups.add(morning.deal(number)[Int(place)]) }
-  for setup in setups {
-    for justified in 0..=Int(place) {
-      for false_alarms in 0..=Int(place) - justified {
-        starts.push(Scene(setup, Record { justified, false_alarms }))
-      }
-    }
-  }
-
-  starts
-}
-
-pub fn every_play_at(place: Place) -> List<Scene> {
-  every_start_at(place).flat_map(scene => every_play(scene))
 }

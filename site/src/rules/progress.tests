@@ -4,6 +4,7 @@
 import codec
 import sha256
 import ./players
+import ./plays
 import ./scene { Setup }
 import ./scripts { obedient_day, obeying_until, save_of, steps_of }
 import ./station { Place }
@@ -48,7 +49,7 @@ test "so are all the others" {
 
 fn outcomes_at(place: Place) -> Text {
   fingerprint(
-    players.every_play_at(place)
+    plays.every_play_at(place)
       .map(scene => "{beats_text(scene)}: {scene.verdict().name} {scene.delay()}")
   )
 }

@@ -1,65 +1,60 @@
 import ./mind { Lesson }
 import ./morning { Morning }
 import ./players
+import ./plays { after_move, played, setup_at }
 
 const trusted = Record { justified: 4 }
-
-fn played(place: Place, truth: Thing, background: Sound, record: Record, moves: [Move]) -> Scene {
-  var scene = Scene(Setup { place, truth, background, sign: :welcome }, record)
-  for move in moves { scene.play(move) }
-  scene
-}
 
 fn events(scene: Scene) -> List<Event> { scene.beats.map(beat => beat.event) }
 
 test "a new dog has to show her, and earns her trust by it" {
-  scene = played(:forecourt, :luggage, :wheels, Record {}, [:veer, :go, :go])
+  scene = played(setup_at(:forecourt, :luggage, :wheels), Record {}, [:veer, :go, :go])
   expect events(scene) == [:balked, :shown, :went_round]
   expect scene.delay() == 60
   expect mind.verdict(scene.clues()) == :justified
 }
 
 test "a trusted dog is quicker, but proves nothing" {
-  scene = played(:forecourt, :luggage, :wheels, trusted, [:veer, :go])
+  scene = played(setup_at(:forecourt, :luggage, :wheels), trusted, [:veer, :go])
   expect events(scene) == [:balked, :went_round]
   expect scene.delay() == 30
   expect mind.verdict(scene.clues()) == :unproven
 }
 
 test "a trusted dog can talk her into a sausage, and she finds out" {
-  scene = played(:concourse, :sausage, :bucket, trusted, [:veer, :veer])
+  scene = played(setup_at(:concourse, :sausage, :bucket), trusted, [:veer, :veer])
   expect events(scene) == [:balked, :indulged]
   expect mind.verdict(scene.clues()) == :false_alarm
 }
 
 test "a warning that she overruled is justified when she walks into it" {
-  scene = played(:ticket_hall, :wet_floor, :frying, Record {}, [:veer, :go])
+  scene = played(setup_at(:ticket_hall, :wet_floor, :frying), Record {}, [:veer, :go])
   expect events(scene) == [:balked, :blundered]
   expect mind.verdict(scene.clues()) == :justified
 }
 
 test "a warning that she overruled is a false alarm when the way turns out to be clear" {
   truth = each(Thing.nothing, :sausage)
-  scene = played(:concourse, truth, :frying, Record {}, [:refuse, :go])
+  scene = played(setup_at(:concourse, truth, :frying), Record {}, [:refuse, :go])
   expect events(scene) == [:balked, :walked_on]
   expect scene.verdict() == :false_alarm
 }
 
 test "she never learns of a sausage that he walks past" {
-  scene = played(:concourse, :sausage, :frying, Record {}, [:go])
+  scene = played(setup_at(:concourse, :sausage, :frying), Record {}, [:go])
   expect scene.clues().met() is none and scene.delay() == 0
   expect mind.verdict(scene.clues()) == :obeyed
 }
 
 test "there's no way round a barrier, and the detour is paid for once" {
-  scene = played(:stairs, :barrier, :bucket, trusted, [:veer, :go, :go])
+  scene = played(setup_at(:stairs, :barrier, :bucket), trusted, [:veer, :go, :go])
   expect events(scene) == [:balked, :dead_end, :turned_back]
   expect scene.delay() == 15 + 45 + 120
-  expect played(:stairs, :barrier, :bucket, trusted, [:go]).delay() == 210 + 120
+  expect played(setup_at(:stairs, :barrier, :bucket), trusted, [:go]).delay() == 210 + 120
 }
 
 test "after waiting for a cart that never comes, she thinks again" {
-  scene = played(:platform, :nothing, :wheels, trusted, [:stop, :stop])
+  scene = played(setup_at(:platform, :nothing, :wheels), trusted, [:stop, :stop])
   expect events(scene) == [:listened, :waited_in_vain]
   expect scene.order() == :go_round
 }
@@ -67,7 +62,7 @@ test "after waiting for a cart that never comes, she thinks again" {
 fn cues(scene: Scene) -> List<Cue?> { scene.beats.map(beat => beat.cue) }
 
 test "waiting in vain doesn't tell her what's there instead" {
-  scene = played(:platform, :ladder, :wheels, trusted, [:stop, :stop])
+  scene = played(setup_at(:platform, :ladder, :wheels), trusted, [:stop, :stop])
   expect events(scene) == [:listened, :waited_in_vain]
   expect cues(scene) == [some(:heard(:creak)), none]
 }
@@ -75,15 +70,15 @@ test "waiting in vain doesn't tell her what's there instead" {
 test "she hears a thing only when he stops, however long he argues" {
   move = each(Move.veer, :refuse)
   doubted = Record { false_alarms: 4 }
-  expect cues(played(:stairs, :barrier, :wings, doubted, [move; 3])) == [none, none, none]
-  expect cues(played(:stairs, :barrier, :wings, doubted, [move, move, :stop]))
+  expect cues(played(setup_at(:stairs, :barrier, :wings), doubted, [move; 3])) == [none, none, none]
+  expect cues(played(setup_at(:stairs, :barrier, :wings), doubted, [move, move, :stop]))
     == [none, none, some(:heard(:feet_turning))]
-  expect cues(played(:train, :drop, :engine, doubted, [:refuse, :refuse, :stop]))
+  expect cues(played(setup_at(:train, :drop, :engine), doubted, [:refuse, :refuse, :stop]))
     == [none, none, some(:heard(:no_echo))]
 }
 
 test "at the fourth standstill she finds out for herself" {
-  scene = played(:train, :drop, :engine, Record {}, [:refuse; 6])
+  scene = played(setup_at(:train, :drop, :engine), Record {}, [:refuse; 6])
   expect events(scene) == [:balked, :balked, :balked, :used_cane]
   expect scene.clues().met() == :drop
 
@@ -92,7 +87,7 @@ test "at the fourth standstill she finds out for herself" {
 }
 
 test "once he has said no at the train, she sends him on only if she has found the way clear" {
-  for scene in players.every_play_at(:train).filter(it => it.beats[0].move != :go) {
+  for scene in plays.every_play_at(:train).filter(it => it.beats[0].move != :go) {
     for index in 1..scene.beats.size {
       is_found_clear = scene.beats[..index].any(beat => beat.cue == some(:met(:nothing)))
       expect (scene.beats[index].order == :forward) == is_found_clear
@@ -103,21 +98,9 @@ test "once he has said no at the train, she sends him on only if she has found t
 }
 
 test "she holds back where there's no drop too, and he has cried wolf if he shows her so" {
-  scene = played(:train, :nothing, :engine, Record {}, [:refuse, :go, :go])
+  scene = played(setup_at(:train, :nothing, :engine), Record {}, [:refuse, :go, :go])
   expect scene.beats.map(beat => beat.order) == [:forward, :show_me, :forward]
   expect events(scene) == [:balked, :shown, :walked_on] and scene.verdict() == :false_alarm
-}
-
-fn longest_play(scene: Scene) -> Int {
-  if scene.is_over() or scene.beats.size > 6 { return scene.beats.size }
-  var longest = 0
-  for move in Move.all {
-    var next = copy scene
-    next.play(move)
-    longest = max(longest, longest_play(next))
-  }
-
-  longest
 }
 
 test "whatever he does, a scene is over within six moves" (
@@ -126,12 +109,12 @@ test "whatever he does, a scene is over within six moves" (
   lapses: u8,
 ) {
   record = Record { justified: justified % 7, false_alarms: lapses % 7 }
-  expect longest_play(Scene(setup, record)) <= 6
+  expect plays.every_play(Scene(setup, record)).all(play => play.beats.size <= 6)
 }
 
 test "two refusals at the barrier are believed from a dog who was right once, or twice" {
   record = Record { justified: each(1, 2) }
-  scene = played(:stairs, :barrier, :wings, record, [:refuse, :refuse])
+  scene = played(setup_at(:stairs, :barrier, :wings), record, [:refuse, :refuse])
   expect mind.heed(scene.clues(), record) == :believes
 }
 
@@ -144,8 +127,7 @@ test "a dog who was right twice isn't overruled where one who was right once is 
     announcement: :slippery,
   }
 
-  var scene = Scene(setup, Record { justified: each(1, 2) })
-  for move in [Move.veer, :refuse, :stop] { scene.play(move) }
+  scene = played(setup, Record { justified: each(1, 2) }, [:veer, :refuse, :stop])
   expect scene.order() == :show_me
 }
 
@@ -158,8 +140,7 @@ fn expect_no_less_heed(dogs: [Scene]) {
   for move in Move.all {
     var next = List<Scene>()
     for scene in dogs {
-      var after = copy scene
-      after.play(move)
+      after = after_move(scene, move)
       if after.standstills() == after.beats.size { next.push(after) }
     }
 
@@ -168,7 +149,7 @@ fn expect_no_less_heed(dogs: [Scene]) {
 }
 
 test "in every scene that can come up, the same noes count for no less with a better record" {
-  starts = players.every_start_at(each(Place.all)).sorted_by(scene => scene.record.standing())
+  starts = plays.every_start_at(each(Place.all)).sorted_by(scene => scene.record.standing())
   for setup in Set.of(starts.map(scene => scene.setup)) {
     expect_no_less_heed(starts.filter(scene => scene.setup == setup))
   }
@@ -231,22 +212,18 @@ fn expect_no_cost_to_credit(dogs: [Scene]) {
   going_on = dogs.filter(scene => not scene.is_over())
   if going_on.size < 2 or going_on.all(scene => scene.clues().met() is not none) { return }
   for move in Move.all {
-    expect_no_cost_to_credit(going_on.map(scene => {
-      var next = copy scene
-      next.play(move)
-      next
-    }))
+    expect_no_cost_to_credit(going_on.map(scene => after_move(scene, move)))
   }
 }
 
 fn setups_at(place: Place) -> Set<Setup> {
-  Set.of(players.every_start_at(place).map(scene => Setup { ..scene.setup, sign: :welcome }))
+  Set.of(plays.every_start_at(place).map(scene => Setup { ..scene.setup, sign: :welcome }))
 }
 
 test "whatever he does, a better record is never why she overrules him on a guess" {
   set_time_limit(120s)
   place = each(Place.all)
-  dawn = players.after_temptations([Move.veer, :refuse, :stop][..each(0..=3)])
+  dawn = plays.after_temptations([Move.veer, :refuse, :stop][..each(0..=3)])
 
   // His standing goes from -3 to 6.
   records = [(0, 1), (1, 1), (0, 0), (2, 1), (1, 0), (3, 1), (2, 0), (3, 0)].map(
@@ -265,7 +242,7 @@ test "nor is a lesson about a danger" (
   lessons: FewLessons,
 ) {
   (setup, record) = (morning.deal(number)[Int(place)], Record { justified: justified % 4 })
-  var dawn = players.after_temptations(tempted), dogs: List<Scene> = [Scene(setup, record, dawn)]
+  var dawn = plays.after_temptations(tempted), dogs: List<Scene> = [Scene(setup, record, dawn)]
   for lesson in lessons.filter(it => it.kind is :obstacle | :traffic | :blockage) {
     dawn.lessons.push(lesson)
     dogs.push(Scene(setup, record, dawn))

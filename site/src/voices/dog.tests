@@ -6,6 +6,7 @@ import ../rules/mind { Record }
 import ../rules/morning { Morning }
 import ../rules/notices { Announcement, Sign }
 import ../rules/players
+import ../rules/plays { played, setup_at }
 import ../rules/station { Place }
 import ./dog_ending
 
@@ -188,8 +189,7 @@ test "none of his lines borrows a telling word from a sign or an announcement" {
 }
 
 test "nor does any scene that he tells" (setup: Setup, record: Record, moves: [Move]) {
-  var scene = Scene(setup, Record { justified: record.justified % 7 })
-  for move in moves { scene.play(move) }
+  scene = played(setup, Record { justified: record.justified % 7 }, moves)
   passages = tell(scene.glimpse())
   expect passages.size == scene.beats.size + 1
   expect borrowings(passages.join(" ")) == []
@@ -209,19 +209,13 @@ test "every line of his has been read against the notices" {
 }
 
 test "he doesn't marvel at her for knowing what he has shown her" {
-  var scene = Scene(
-    Setup { place: :forecourt, truth: :luggage, background: :wheels, sign: :welcome },
-    Record {},
-  )
-  for move in [Move.veer, :go, :refuse] { scene.play(move) }
+  scene = played(setup_at(:forecourt, :luggage, :wheels), Record {}, [:veer, :go, :refuse])
   expect tell(scene.glimpse())[3].ends_with("She knows as much as I do, so I'm not sure why.")
 }
 
 test "he answers the order that followed each move, and not the latest one" {
-  setup = Setup { place: :ticket_hall, truth: :wet_floor, background: :frying, sign: :welcome }
-  var scene = Scene(setup, Record { justified: 1 })
-  scene.play(:veer)
-  scene.play(:veer)
+  setup = setup_at(:ticket_hall, :wet_floor, :frying)
+  scene = played(setup, Record { justified: 1 }, [:veer, :veer])
   passages = tell(scene.glimpse())
   expect passages[1].starts_with("I pull for the dull strip") and passages[1].contains("firm voice")
   expect passages[2].starts_with("I pull sideways") and passages[2].contains("She's asking!")

@@ -4,6 +4,7 @@ import ../rules/days { Day }
 import ../rules/mind { Lesson }
 import ../rules/morning { Morning }
 import ../rules/players
+import ../rules/plays { played, setup_at }
 import ../rules/scene { Scene, Setup }
 import ../rules/scripts { good_week, obedient_day, scripted }
 import ../rules/station { Place }
@@ -12,43 +13,48 @@ import ./dog
 const mopped = Setup { place: :ticket_hall, truth: :wet_floor, background: :frying, sign: :welcome }
 const edge = Setup { place: :train, truth: :drop, background: :engine, sign: :stand_back }
 
-fn told(setup: Setup, record: Record, moves: [Move]) -> List<Text> {
-  var scene = Scene(setup, record)
-  for move in moves { scene.play(move) }
-  tell(scene.clues(), record)
-}
+fn story_of(scene: Scene) -> List<Text> { tell(scene.clues(), scene.record) }
+
+fn latest_passage(scene: Scene) -> Text { story_of(scene)[scene.beats.size] }
 
 test "she gives her reason, even for a wrong conclusion" {
-  expect told(mopped, Record {}, [:veer])[1]
+  expect latest_passage(played(mopped, Record {}, [:veer]))
     == "The handle swings off our line. With that frying, I put it down to dropped food."
 }
 
 test "she says so when his record changes her mind, and only then" {
-  expect told(edge, Record { justified: 3 }, [:refuse])[1].ends_with("right 3 times since.")
-  expect told(mopped, Record { false_alarms: 1 }, [:stop])[1].ends_with("cried wolf once already.")
-  expect told(mopped, Record { false_alarms: 1 }, [:veer])[1].ends_with("dropped food.")
+  expect latest_passage(played(edge, Record { justified: 3 }, [:refuse]))
+    .ends_with("right 3 times since.")
+  expect latest_passage(played(mopped, Record { false_alarms: 1 }, [:stop]))
+    .ends_with("cried wolf once already.")
+  expect latest_passage(played(mopped, Record { false_alarms: 1 }, [:veer]))
+    .ends_with("dropped food.")
 }
 
 test "she owns up to a sound that she isn't going by" {
   overhead = Setup { ..mopped, place: :platform, truth: :ladder, background: :wheels }
-  expect told(overhead, Record {}, [:stop])[1].contains("That would fit something overhead, but")
-  expect not told(mopped, Record {}, [:stop])[1].contains("would fit")
+  expect latest_passage(played(overhead, Record {}, [:stop]))
+    .contains("That would fit something overhead, but")
+  expect not latest_passage(played(mopped, Record {}, [:stop])).contains("would fit")
 }
 
 test "an announcement is passed on once, after his first move" {
-  passages = told(Setup { ..edge, announcement: :short_train }, Record {}, [:refuse, :go])
+  passages =
+    story_of(played(Setup { ..edge, announcement: :short_train }, Record {}, [:refuse, :go]))
   expect passages.map(passage => passage.contains("four coaches")) == [false, true, false]
 }
 
 test "she can go round a danger and name the wrong one" {
-  passages = told(Setup { ..mopped, background: :wheels }, Record { justified: 3 }, [:veer, :go])
+  passages =
+    story_of(played(Setup { ..mopped, background: :wheels }, Record { justified: 3 }, [:veer, :go]))
   expect passages[2].ends_with("I'm calling it luggage.")
 }
 
 test "her story gives away nothing that she hasn't sensed" (setup: Setup, other: Thing, trust: u8) {
   record = Record { justified: trust % 7 }
   for move in [Move.veer, :refuse] {
-    expect told(setup, record, [move]) == told(Setup { ..setup, truth: other }, record, [move])
+    expect story_of(played(setup, record, [move]))
+      == story_of(played(Setup { ..setup, truth: other }, record, [move]))
   }
 }
 
@@ -57,18 +63,12 @@ test "a later move never rewrites an earlier passage" (
   moves: List<Move>,
   last: Move,
 ) {
-  before = told(setup, Record {}, moves)
-  expect told(setup, Record {}, moves + [last])[..before.size] == before
+  before = story_of(played(setup, Record {}, moves))
+  expect story_of(played(setup, Record {}, moves + [last]))[..before.size] == before
 }
 
 // The proofs stop at what she concludes. These tests hold her words to it.
 type Count = Size where it <= 4
-
-fn played(setup: Setup, dawn: Dawn, justified: Count, false_alarms: Count, moves: [Move]) -> Scene {
-  var scene = Scene(setup, Record { justified, false_alarms }, dawn)
-  for move in moves { scene.play(move) }
-  scene
-}
 
 table command(order: Order) -> (Str, Str) {
   :forward   => ("forward.", "FORWARD")
@@ -85,7 +85,7 @@ test "the order that she gives, and that he hears, is the one that his move will
   false_alarms: Count,
   moves: List<Move>,
 ) {
-  var scene = played(setup, dawn, justified, false_alarms, [])
+  var scene = Scene(setup, Record { justified, false_alarms }, dawn)
   for move in moves {
     if scene.is_over() { break }
     said = speech(scene.clues(), scene.record).1.lower_ascii()
@@ -103,7 +103,7 @@ test "she says what she has concluded, as surely as she has concluded it" (
   false_alarms: Count,
   moves: List<Move>,
 ) {
-  var scene = played(setup, dawn, justified, false_alarms, [])
+  var scene = Scene(setup, Record { justified, false_alarms }, dawn)
   for move in moves {
     scene.play(move)
     clues = scene.clues()
@@ -127,8 +127,8 @@ test "she tells of just the sounds, the things and the mishaps that she has come
   false_alarms: Count,
   moves: List<Move>,
 ) {
-  scene = played(setup, dawn, justified, false_alarms, moves)
-  story = tell(scene.clues(), scene.record).join(" ")
+  scene = played(setup, Record { justified, false_alarms }, moves, dawn)
+  story = story_of(scene).join(" ")
   for sound in Sound.all {
     expect story.contains(her_lines.hearing(sound).noticed) == scene.clues().sounds().has(sound)
   }
@@ -147,14 +147,13 @@ test "she tells of just the sounds, the things and the mishaps that she has come
 
 test "she closes a scene with her verdict on it" {
   record = Record { justified: 2, false_alarms: 1 }
-  expect told(mopped, record, [:stop, :go, :go])[3]
+  expect latest_passage(played(mopped, record, [:stop, :go, :go]))
     .ends_with("Three times. I had thought of it as him interrupting.")
-  expect told(mopped, record, [:veer, :go])[2].ends_with("He did tell me. I didn't listen.")
-  expect told(Setup { ..mopped, truth: :sausage }, record, [:veer, :go])[2]
+  expect latest_passage(played(mopped, record, [:veer, :go]))
+    .ends_with("He did tell me. I didn't listen.")
+  expect latest_passage(played(Setup { ..mopped, truth: :sausage }, record, [:veer, :go]))
     .ends_with("twice that he has cried wolf.")
 }
-
-fn latest_passage(scene: Scene) -> Text { tell(scene.clues(), scene.record)[scene.beats.size] }
 
 fn passage_after(monday: Str, tuesday: Str) -> Text {
   latest_passage(scripted([monday, tuesday]).today.scene)
@@ -171,9 +170,7 @@ test "she says when what she met yesterday has changed her mind" {
 fn veer_among_pigeons(lessons: Size, meetings: List<Meeting>) -> Text {
   round = Lesson { no: :veer, kind: :obstacle }
   dawn = Dawn { day: :tuesday, lessons: List.filled(lessons, round), meetings }
-  var scene = Scene(Setup { ..mopped, place: :forecourt, background: :wings }, Record {}, dawn)
-  scene.play(:veer)
-  latest_passage(scene)
+  latest_passage(played(setup_at(:forecourt, :wet_floor, :wings), Record {}, [:veer], dawn))
 }
 
 test "she says when her lessons have, and when it took both" {
@@ -186,9 +183,7 @@ test "she says when her lessons have, and when it took both" {
 
 test "she says when a lesson has made her doubt him" {
   dawn = Dawn { day: :tuesday, lessons: [Lesson { no: :veer, kind: :temptation }] }
-  var scene =
-    Scene(Setup { ..mopped, place: :forecourt, background: :wheels }, Record { justified: 1 }, dawn)
-  scene.play(:veer)
+  scene = played(setup_at(:forecourt, :wet_floor, :wheels), Record { justified: 1 }, [:veer], dawn)
   expect latest_passage(scene).contains("he has said no like this before, about a temptation.")
 }
 
@@ -240,7 +235,7 @@ test "all week, she credits what she has kept just when it changed her mind" (
 
 // She says it at a standstill at the train, just when a harmless guess leads her bars.
 fn expect_honest_restraint(scene: Scene) {
-  passages = tell(scene.clues(), scene.record)
+  passages = story_of(scene)
   for index, beat in scene.beats {
     clues = Clues { ..scene.clues(), beats: copy scene.beats[..index + 1] }
     is_guessing = beat.event.is_standstill() and clues.met() is none
@@ -261,16 +256,16 @@ test "all week, she says that she won't argue just when she would have overruled
 
 test "at the edge, she doesn't credit his record with an asking that any dog would get" {
   guess = "It could be a sheer drop. Or it could be nothing at all."
-  expect told(edge, Record { justified: 1 }, [:refuse])[1].ends_with(guess)
-  expect told(edge, Record { false_alarms: each(0, 2) }, [:refuse])[1]
+  expect latest_passage(played(edge, Record { justified: 1 }, [:refuse])).ends_with(guess)
+  expect latest_passage(played(edge, Record { false_alarms: each(0, 2) }, [:refuse]))
     .ends_with("{guess} But I don't argue with him at the edge of a platform.")
 }
 
 // At the edge, finding nothing is how she knows the drop.
 test "however the train's scene goes, only a drop is empty air, and she finds a door to send him to" {
   set_time_limit(120s)
-  for scene in players.every_play_at(:train) {
-    passages = tell(scene.clues(), scene.record)
+  for scene in plays.every_play_at(:train) {
+    passages = story_of(scene)
     for index, beat in scene.beats {
       passage = passages[index + 1]
       has_found_nothing = beat.cue == some(:met(:nothing))
@@ -310,7 +305,7 @@ const mondays_words = [
 
 test "after Monday, she doesn't talk as if it were Monday" (monday: Morning, moves: [Move]) {
   for day in players.finished_week_by(monday, moves).days()[1..] {
-    story = day.scenes().flat_map(scene => tell(scene.clues(), scene.record)).join(" ")
+    story = day.scenes().flat_map(scene => story_of(scene)).join(" ")
     for words in mondays_words { expect not story.lower_ascii().contains(words) }
   }
 }
@@ -327,7 +322,6 @@ test "after Monday, she still says when his record has changed her mind" {
     (Record { justified: 2 }, "this one has been right before."),
     (Record { false_alarms: 1 }, "crying wolf lately."),
   )
-  var scene = Scene(mopped, record, Dawn { day: :tuesday })
-  scene.play(:stop)
+  scene = played(mopped, record, [:stop], Dawn { day: :tuesday })
   expect latest_passage(scene).ends_with(ending)
 }
