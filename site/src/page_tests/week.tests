@@ -95,7 +95,7 @@ test "Monday starts again with a clean record and clock" {
   expect text_of(tab, ".dog .passage") == first_sight
 }
 
-test "starting again keeps to the same morning, when that isn't the first" {
+test "restarting keeps to the same morning, when that isn't the first" {
   tab = open_after([obeying_until(:train, "Go")], monday: 7)
   click_all(tab, each("Board the train, This morning again", "How to play, Restart morning 7"))
   tab.click("Restart")

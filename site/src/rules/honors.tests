@@ -75,7 +75,7 @@ test "having his way over something else isn't getting the sausage" {
   expect has_event(journey.past[3].beats, :indulged) and not is_earned(:sausage, journey)
 }
 
-test "from Tuesday, the wrong name will do, but the wrong kind won't" {
+test "from Tuesday, Understood allows the wrong name, but not the wrong kind" {
   dawn = Dawn { day: each(Day.all[1..]) }
   (move, belief, is_understood) =
     each((Move.veer, Thing.luggage, true), (Move.refuse, Thing.barrier, false))

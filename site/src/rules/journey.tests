@@ -68,7 +68,7 @@ test "even the slowest way to play each place gets them to the last train" {
 }
 
 // Scene.delay is proved to be at most 435 seconds, plus the detour if the way is closed.
-test "nor can anything that she learns make them miss it, on any later day" {
+test "nothing that she learns can make them miss the last train, on any day" {
   for number in 1..=morning.mornings_in_all {
     for day in Day.all {
       closed = morning.deal_day(number, day).filter(setup => setup.truth.nature == :blockage)

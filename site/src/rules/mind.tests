@@ -19,7 +19,7 @@ test "the same refusal is overruled, checked or believed, by his record" {
   expect plan(clues, Record { justified: 3, false_alarms: 1 }) == :show_me
 }
 
-test "at the train it's never overruled, but takes as much to be believed" {
+test "at the train a refusal is never overruled, but takes as much to be believed" {
   // The case for a clear way is 5 + 3, and for a drop it's 1 + 5.
   clues = after(:train, :engine, :refuse)
   expect alarm(clues, Record {}) == -2
@@ -71,7 +71,7 @@ test "doing as she says adds nothing to the case for any guess" {
   expect guesses(clues, Record {}) == guesses(before, Record {})
 }
 
-test "the same moves count when she didn't ask for them" {
+test "a Stop or a Veer adds to her guesses when she didn't ask for it" {
   move = each(Move.stop, :veer)
   before = after(:platform, :wheels, :refuse)
   var clues = copy before

@@ -38,7 +38,7 @@ test "a dealt morning is the same as ever" {
   ]
 }
 
-test "so are all the others" {
+test "all 365 mornings are dealt as they always were" {
   var lines = List<Text>()
   for number in 1..=morning.mornings_in_all {
     for setup in setups_on(number) { lines.push(setup_text(setup)) }

@@ -188,14 +188,18 @@ test "none of his lines borrows a telling word from a sign or an announcement" {
   for passage in all_his_passages() { expect borrowings(passage) == [] }
 }
 
-test "nor does any scene that he tells" (setup: Setup, record: Record, moves: [Move]) {
+test "no scene that he tells borrows a telling word from a notice" (
+  setup: Setup,
+  record: Record,
+  moves: [Move],
+) {
   scene = played(setup, Record { justified: record.justified % 7 }, moves)
   passages = tell(scene.glimpse())
   expect passages.size == scene.beats.size + 1
   expect borrowings(passages.join(" ")) == []
 }
 
-test "nor does his ending" (number: Morning, moves: [Move]) {
+test "his interview borrows no telling word from a notice" (number: Morning, moves: [Move]) {
   glimpses = players.finished_by(number, moves).scenes().map(scene => scene.glimpse())
   expect borrowings(dog_ending.at_interview(glimpses).join(" ")) == []
 }

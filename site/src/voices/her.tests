@@ -173,7 +173,7 @@ fn veer_among_pigeons(lessons: Size, meetings: List<Meeting>) -> Text {
   latest_passage(played(setup_at(:forecourt, :wet_floor, :wings), Record {}, [:veer], dawn))
 }
 
-test "she says when her lessons have, and when it took both" {
+test "she says when her lessons have changed her mind, and when it took yesterday too" {
   lesson = "he has said no like this before, about something to go round."
   expect not veer_among_pigeons(2, []).contains("changes my mind")
   expect veer_among_pigeons(3, []).ends_with("What changes my mind is that {lesson}")
@@ -281,7 +281,7 @@ test "however the train's scene goes, only a drop is empty air, and she finds a 
   }
 }
 
-test "anywhere else, finding nothing is empty air" {
+test "anywhere but at the train, finding nothing is empty air" {
   (place, event) = (each(Place.all[..6]), each(Event.shown, :used_cane))
   no = Beat { order: :forward, move: :refuse, event: :balked }
   look = Beat { order: :show_me, move: :go, event, cue: :met(:nothing) }
@@ -317,7 +317,7 @@ test "she names no day but today, and those that have gone" {
   }
 }
 
-test "after Monday, she still says when his record has changed her mind" {
+test "after Monday, she says when his record has changed her mind" {
   (record, ending) = each(
     (Record { justified: 2 }, "this one has been right before."),
     (Record { false_alarms: 1 }, "crying wolf lately."),
