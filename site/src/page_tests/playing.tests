@@ -5,17 +5,21 @@ import ../rules/scripts { obeying_until }
 
 with test_tabs
 
+// README.md gives this scene as its example.
 test "a scene is told in both voices, and ends with a way on" {
   tab = start()
   expect text_of(tab, ".dog .passage").contains("a heap of boxes")
   expect text_of(tab, ".her .passage").contains("Forty paces")
   expect text_of(tab, ".command q") == "Dobson, forward."
   tab.click("Veer")
-  expect text_of(tab, ".her .passage").contains("It could be luggage.")
+  expect text_of(tab, ".her .passage")
+    == "The handle swings off our line. It could be luggage. Or it could be a pigeon."
   expect text_of(tab, ".command q") == "What is it, then? Show me."
   tab.click("Go")
   expect text_of(tab, ".command q") == "Good boy. Find a way round."
   tab.click("Go")
+  expect text_of(tab, ".timing strong, .margin, .tally span")
+    == "Making the 9:15 | with 7 min to spare | Proved right: 1 | Cried wolf: 0"
   expect ["Go", "Stop", "Veer", "Refuse"].all(move => tab.is_disabled(move))
   tab.click("Walk on")
   expect text_of(tab, ".route h2") == "The ticket hall" and not tab.is_disabled("Go")
