@@ -28,11 +28,13 @@ fn Clues.restraint(self) -> Restraint? {
 fn Clues.has_declined_a_veer(self) -> Bool {
   // Only the first time that she listens can tell her anything new.
   claim result == any at in 0..@beats.size {
-    declines_a_veer(@beats[at]) and every later in at..@beats.size {
-      if @beats[later].event == :listened {
-        any earlier in 0..at { @beats[earlier].event == :listened }
+    @beats[at].move == :veer
+      and @beats[at].order is :wait | :turn_back
+      and every later in at..@beats.size {
+        if @beats[later].event == :listened {
+          any earlier in 0..at { @beats[earlier].event == :listened }
+        }
       }
-    }
   }
 
   veered_at = @beats.find_last_where(declines_a_veer) else return false
